@@ -1,0 +1,137 @@
+// What one controller knows of the choices that one controller, maybe itself, has made.
+//
+// A record is *safe* once more controllers hold it than may fail together. Until then, everyone who
+// has it passes it along. Records become safe in order, so one count says which of them are.
+import ./group { Choice, Group, Id }
+
+// Consecutive records of one history, as they travel to a peer.
+pub data Excerpt {
+  owner: Id,
+  safe: Size,   // How many of the owner's records the sender knows to be safe.
+  first: Size,  // The position of `choices[0]` in the owner's history.
+  choices: List<Choice>,
+  holders: List<Id>,  // Who is known to hold all of these that aren't safe.
+}
+
+pub fn Excerpt.end(self) -> Size { @first + @choices.size }
+
+pub type History {
+  pub readonly owner: Id,   // Who made the choices.
+  pub readonly keeper: Id,  // Who has this copy.
+  pub readonly tolerance: Size,
+
+  // There's a gap wherever a record became safe without passing through here.
+  pub readonly records: List<Choice?> = [],
+  pub readonly safe: Size = 0,
+
+  // Controller c is known to hold each record before `reach[c]`, unless that record is safe.
+  pub readonly reach: List<Size>,
+}
+  claim @keeper < @reach.size <= 256
+  // Every record that still has to be passed along is here.
+  claim @safe <= @records.size and every at in @safe..@records.size { @records[at] is not none }
+
+pub fn History.new(group: Group, owner: Id, keeper: Id) -> History {
+  require keeper < group.size
+
+  History { owner, keeper, tolerance: group.tolerance, reach: List.filled(group.size, 0) }
+}
+
+// Whether the first `count` records have enough holders for one to outlive any tolerated failure.
+spec fn History.is_spread(self, count: Int) -> Bool {
+  @reach.count(held => held >= count) >= @tolerance + 1
+}
+
+pub spec fn History.keeps_records_of(self, earlier: History) -> Bool {
+  @records.size >= earlier.records.size
+    and every at, record in earlier.records { record is none or @records[at] == record }
+}
+
+// Notes that `holder` has the first `count` records, apart from safe ones.
+pub fn History.note_holder(edit self, holder: Id, count: Size) {
+  require holder < @reach.size, count <= @records.size
+  claim @reach == (old @reach).with_item_at(holder, max((old @reach)[holder], count))
+  claim @records == old @records
+
+  // A record becomes safe only when it has enough holders, and as soon as it has.
+  claim @safe == old @safe or (@safe > old @safe and @is_spread(@safe))
+  claim @safe == @records.size or not @is_spread(@safe + 1)
+
+  @reach[holder] = max(@reach[holder], count)
+  while @safe < @records.size and @reach.count(held => held > @safe) > @tolerance { @safe += 1 }
+}
+
+// Stops counting on a controller that has restarted. Safe records stay safe, since that controller
+// counts as failed until it has them back.
+pub fn History.forget_holder(edit self, holder: Id) {
+  require holder < @reach.size
+  claim @reach == (old @reach).with_item_at(holder, 0)
+  claim @records == old @records and @safe == old @safe
+
+  @reach[holder] = 0
+}
+
+// Adds a choice that the keeper has just made.
+pub fn History.append(edit self, choice: Choice) {
+  claim @records == old @records + [some(choice)]
+
+  @records.push(choice)
+  @note_holder(@keeper, @records.size)
+}
+
+// Adds the records that a peer sent, and what it knew of them.
+pub fn History.absorb(edit self, excerpt: Excerpt) {
+  require excerpt.first <= max(excerpt.safe, @records.size)
+  claim @keeps_records_of(old self)
+  claim every at, choice in excerpt.choices {
+    @records.get(excerpt.first + at) == some(some(choice))
+  }
+
+  @records.grow_to(max(excerpt.safe, excerpt.end()), none)
+  @safe = max(@safe, excerpt.safe)
+  for at, choice in excerpt.choices {
+    edit record = @records[excerpt.first + at]
+    if record is some(held) and held != choice { panic("a history has two versions") }
+    record = choice
+  }
+
+  @note_holder(@keeper, @records.size)
+  for holder in excerpt.holders { @note_holder(holder, excerpt.end()) }
+}
+
+// Returns the records to attach to traffic for `peer`.
+pub fn History.news_for(self, peer: Id) -> Excerpt? {
+  require peer < @reach.size
+
+  // They're exactly those that aren't safe, and that the peer isn't known to hold.
+  claim (result is none) == (@safe == @records.size or @reach[peer] >= @records.size)
+  claim if result is some(excerpt) {
+    excerpt.first == max(@safe, @reach[peer]) and @has_excerpt(excerpt, @records.size)
+  }
+
+  first = max(@safe, @reach[peer])
+  if first < @records.size { @excerpt(first, @records.size) } else { none }
+}
+
+// Whether `excerpt` is a true copy of the records from its first one to `end`.
+pub spec fn History.has_excerpt(self, excerpt: Excerpt, end: Int) -> Bool {
+  excerpt.owner == @owner
+    and excerpt.safe == @safe
+    and excerpt.first + excerpt.choices.size == end <= @records.size
+    and every at, choice in excerpt.choices { @records[excerpt.first + at] == some(choice) }
+}
+
+fn History.excerpt(self, first: Size, end: Size) -> Excerpt {
+  require first <= end <= @records.size
+  claim result.first == first and @has_excerpt(result, end)
+
+  var choices = List<Choice>(), holders = List<Id>()
+  for record in @records[first..end] { choices.push(record else panic("an excerpt has no gaps")) }
+  if end > @safe {
+    for holder, held in @reach {
+      if held >= end { holders.push(holder) }
+    }
+  }
+
+  Excerpt { owner: @owner, safe: @safe, first, choices, holders }
+}

@@ -1,0 +1,64 @@
+const four = Group { size: 4, tolerance: 2 }
+
+// Controller 0's own history, after it has taken a message from each of `senders`.
+fn own_history(senders: [Id]) -> History {
+  var history = History.new(four, owner: 0, keeper: 0)
+  for from in senders { history.append(:message(from)) }
+  history
+}
+
+test "a record is safe once it has one more holder than the crashes to survive" {
+  var history = own_history([1, 2, 3])
+  history.note_holder(1, 3)
+  expect history.safe == 0
+  history.note_holder(2, 2)
+  expect history.safe == 2
+  history.note_holder(3, 3)
+  expect history.safe == 3
+}
+
+test "a holder counts once, however often it says so" {
+  var history = own_history([1])
+  for _ in 0..3 { history.note_holder(1, 1) }
+  expect history.safe == 0
+}
+
+test "with no crashes to survive, nothing is passed along" {
+  var history = History.new(Group { size: 2, tolerance: 0 }, owner: 0, keeper: 0)
+  history.append(:reading(7))
+  expect history.safe == 1 and history.news_for(1) is none
+}
+
+test "a peer is only sent what it lacks" {
+  var history = own_history([1, 2, 3])
+  history.note_holder(1, 2)
+  expect history.news_for(1)
+    == Excerpt { owner: 0, safe: 0, first: 2, choices: [:message(3)], holders: [0] }
+  expect history.news_for(2)?.choices == [:message(1), :message(2), :message(3)]
+}
+
+test "a holder that has restarted no longer counts, but what was safe stays safe" {
+  var history = own_history([1, 2])
+  history.note_holder(1, 2)
+  history.note_holder(2, 1)
+  history.forget_holder(1)
+  history.note_holder(2, 2)
+  expect history.safe == 1
+  expect history.news_for(1)?.first == 1
+}
+
+test "records are passed along until they're safe, and no further" {
+  var second = History.new(four, owner: 0, keeper: 1)
+  second.absorb(own_history([3]).news_for(1) else panic("no news"))
+  expect second.safe == 0 and second.news_for(0) is none
+
+  var third = History.new(four, owner: 0, keeper: 2)
+  third.absorb(second.news_for(2) else panic("no news"))
+  expect third.safe == 1 and third.news_for(3) is none
+}
+
+test "records that became safe elsewhere leave a gap" {
+  var history = History.new(four, owner: 0, keeper: 3)
+  history.absorb(Excerpt { owner: 0, safe: 2, first: 2, choices: [:reading(9)], holders: [0] })
+  expect history.records == [none, none, :reading(9)] and history.safe == 2
+}
