@@ -1,0 +1,16 @@
+// What controllers say to each other. The network may lose, repeat, delay and reorder frames.
+import ./group { Id, Word }
+import ./history { Excerpt }
+
+pub data Frame { from: Id, to: Id, body: Body }
+
+pub type Body =
+  // The messages from position `first` on, with the records that they may depend on.
+  | messages(first: Size, words: List<Word>, excerpts: List<Excerpt>)
+  | message_receipt(count: Size, holdings: List<Holding>)
+  // Records that can't wait for a message, since an outside action is waiting for them.
+  | records(excerpts: List<Excerpt>)
+  | record_receipt(holdings: List<Holding>)
+
+// Says that the sender has the first `count` records of `owner`, apart from safe ones.
+pub data Holding { owner: Id, count: Size }
