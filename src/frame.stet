@@ -2,7 +2,12 @@
 import ./group { Id, Word }
 import ./history { Excerpt }
 
-pub data Frame { from: Id, to: Id, body: Body }
+pub data Frame {
+  from: Id,
+  to: Id,
+  restarts: List<Size>,  // How often each controller has restarted, as far as the sender knew.
+  body: Body,
+}
 
 pub type Body =
   // The messages from position `first` on, with the records that they may depend on.
@@ -11,6 +16,10 @@ pub type Body =
   // Records that can't wait for a message, since an outside action is waiting for them.
   | records(excerpts: List<Excerpt>)
   | record_receipt(holdings: List<Holding>)
+  // A restarted controller asks for every record that a peer has.
+  | question
+  // `count` is how many of the asker's messages the peer has, which needn't be sent again.
+  | answer(is_intact: Bool, count: Size, excerpts: List<Excerpt>)
 
 // Says that the sender has the first `count` records of `owner`, apart from safe ones.
 pub data Holding { owner: Id, count: Size }

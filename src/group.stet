@@ -7,7 +7,7 @@ pub type Id = Int where 0 <= it < 256
 pub type Word = u32
 
 // The controllers 0 to `size - 1`, of which `tolerance` may have failed at the same time.
-pub data Group { size: Size, tolerance: Size } where tolerance < size <= 256
+pub data Group { size: Size, tolerance: Size } where 2 <= size <= 256, tolerance < size
 
 // What a controller chose to handle next. Nothing else about its run is unpredictable.
 pub type Choice =

@@ -113,6 +113,20 @@ pub fn History.news_for(self, peer: Id) -> Excerpt? {
   if first < @records.size { @excerpt(first, @records.size) } else { none }
 }
 
+// Returns every record that's here, for a peer that has lost its own.
+pub fn History.all_excerpts(self) -> List<Excerpt> {
+  var excerpts = List<Excerpt>(), first: Size = 0
+  for at, record in @records {
+    if record is none {
+      if first < at { excerpts.push(@excerpt(first, at)) }
+      first = at + 1
+    }
+  }
+
+  if first < @records.size { excerpts.push(@excerpt(first, @records.size)) }
+  excerpts
+}
+
 // Whether `excerpt` is a true copy of the records from its first one to `end`.
 pub spec fn History.has_excerpt(self, excerpt: Excerpt, end: Int) -> Bool {
   excerpt.owner == @owner

@@ -62,3 +62,13 @@ test "records that became safe elsewhere leave a gap" {
   history.absorb(Excerpt { owner: 0, safe: 2, first: 2, choices: [:reading(9)], holders: [0] })
   expect history.records == [none, none, :reading(9)] and history.safe == 2
 }
+
+test "a restarted peer is given every record, on both sides of a gap" {
+  var history = History.new(four, owner: 0, keeper: 3)
+  history.absorb(Excerpt { owner: 0, safe: 0, first: 0, choices: [:reading(8)], holders: [0] })
+  history.absorb(Excerpt { owner: 0, safe: 2, first: 2, choices: [:reading(9)], holders: [0] })
+
+  var restarted = History.new(four, owner: 0, keeper: 1)
+  for excerpt in history.all_excerpts() { restarted.absorb(excerpt) }
+  expect restarted.records == [:reading(8), none, :reading(9)]
+}

@@ -26,6 +26,9 @@ pub fn Link.unacknowledged(self) -> [Word] {
 
 pub fn Link.acknowledge(edit self, count: Size) { @acknowledged = max(@acknowledged, count) }
 
+// The peer has lost its memory, so every message has to be sent again.
+pub fn Link.rewind(edit self) { @acknowledged = 0 }
+
 // Stores the peer's messages from position `first` on. A sender always starts from the first one
 // that wasn't acknowledged, so frames may overlap but can't leave a gap.
 pub fn Link.store(edit self, first: Size, words: [Word]) {

@@ -2,11 +2,13 @@
 //
 // The controller's main loop passes in what happens (`receive`, `sense`, `retry`), gives each
 // `next_input` to its program, and passes on what the program does (`send`, `request`). Then it
-// carries out each `release_action`, and transmits `take_frames`.
+// carries out each `release_action`, and transmits `take_frames`. After a crash, the same loop
+// starts a fresh program beside `Node.restarted`, whose inputs begin with the old ones.
 import ./frame { Body, Frame, Holding }
 import ./group { Group, Id, Word }
 import ./history { Excerpt, History }
 import ./link { Link }
+import ./roll_call { RollCall }
 
 pub type Input = message(from: Id, word: Word) | reading(Word)
 
@@ -16,9 +18,16 @@ pub data Action { number: Size, word: Word }
 // `needs[c]` is how many of controller c's records have to be safe first.
 data HeldAction { action: Action, needs: List<Size> }
 
+pub type Phase =
+  | pooling(RollCall)  // It has restarted, and is collecting everyone's records.
+  | running            // It has its records, though it may still be replaying them.
+  | halted             // Too many failed at once, so its history may be lost. It won't guess.
+
 pub type Node {
   pub readonly id: Id,
   pub readonly group: Group,
+  pub readonly phase: Phase = :running,
+  pub readonly restarts: List<Size>,      // How often each controller is known to have restarted.
   pub readonly histories: List<History>,  // By owner, including this controller's own.
   pub readonly handled: Size = 0,         // How many choices the program has been given.
   links: List<Link>,                      // By peer.
@@ -36,17 +45,41 @@ pub fn Node.new(group: Group, id: Id) -> Node {
   Node {
     id,
     group,
+    restarts: List.filled(group.size, 0),
     histories: List.filled_by(group.size, owner => History.new(group, owner, keeper: id)),
     links: List.filled(group.size, Link.new()),
     first_helper: id + 1,
   }
 }
 
+// `count` comes from flash, and has to be larger after each crash.
+pub fn Node.restarted(group: Group, id: Id, count: Size) -> Node {
+  require id < group.size, count > 0
+
+  var node = Node.new(group, id)
+  node.restarts[id] = count
+  node.phase = :pooling(RollCall.new(group, caller: id))
+  node.retry()
+  node
+}
+
+// Whether the program has handled its whole history, so that new choices can be made.
+pub fn Node.is_caught_up(self) -> Bool {
+  @phase is :running and @handled == @histories[@id].records.size
+}
+
 // Records a reading from outside, which will be the next input.
-pub fn Node.sense(edit self, word: Word) { @histories[@id].append(:reading(word)) }
+pub fn Node.sense(edit self, word: Word) {
+  require @is_caught_up()
+
+  @histories[@id].append(:reading(word))
+}
 
 // Returns what the program has to handle next. The choice is recorded before the program sees it.
+// In a replay it's there already, and the program may have to wait for that message to be resent.
 pub fn Node.next_input(edit self) -> Input? {
+  if @phase is not :running { return none }
+
   edit own = @histories[@id]
   if @handled == own.records.size {
     own.append(:message(try @links.find_where(link => link.has_message())))
@@ -88,6 +121,12 @@ pub fn Node.release_action(edit self) -> Action? {
 pub fn Node.receive(edit self, frame: Frame) {
   require frame.to == @id
 
+  // A frame that left before its sender knew of some crash may come from an abandoned run, or pass
+  // on records from one, or count on a holder that has since forgotten. So it's dropped, and its
+  // sender tries again. A question carries none of those, and its sender needs the news.
+  @learn_of_restarts(frame.restarts)
+  if frame.restarts != @restarts and frame.body is not :question { return }
+
   match frame.body {
     :messages(first, words, excerpts) => {
       // The records and the messages are stored together, so nothing here can come to depend on a
@@ -105,6 +144,47 @@ pub fn Node.receive(edit self, frame: Frame) {
       @reply(frame.from, :record_receipt(holdings))
     }
     :record_receipt(holdings) => @note_holdings(frame.from, holdings)
+    :question => {
+      excerpts = @histories.flat_map(history => history.all_excerpts())
+      @reply(frame.from, :answer(@phase is :running, @links[frame.from].received.size, excerpts))
+    }
+    :answer(is_intact, count, excerpts) => {
+      _ = @absorb(excerpts)
+      @links[frame.from].acknowledge(count)
+      @note_answer(frame.from, is_intact)
+    }
+  }
+}
+
+fn Node.learn_of_restarts(edit self, restarts: [Size]) {
+  for peer, count in restarts {
+    if count <= @restarts[peer] { continue }
+    @restarts[peer] = count
+    for edit history in @histories { history.forget_holder(peer) }
+    @links[peer].rewind()
+    if @links[peer].has_unacknowledged() { @due.add(peer) }
+    @start_roll_call_again()
+  }
+}
+
+// A peer that answered before it knew of a crash could since have taken records from the run that
+// crashed. So the answers that count have to agree on who has restarted.
+fn Node.start_roll_call_again(edit self) {
+  :pooling(roll_call) = @phase else return
+  for peer, standing in roll_call.standings {
+    if peer != @id and standing is not :silent { @due.add(peer) }
+  }
+
+  @phase = :pooling(RollCall.new(@group, caller: @id))
+}
+
+fn Node.note_answer(edit self, peer: Id, is_intact: Bool) {
+  :pooling(roll_call) = edit @phase else return
+  roll_call.note_answer(peer, is_intact)
+  match roll_call.verdict() {
+    :incomplete => {}
+    :enough => @phase = :running
+    :too_many_failed => @phase = :halted
   }
 }
 
@@ -119,21 +199,27 @@ fn Node.note_holdings(edit self, holder: Id, holdings: [Holding]) {
 
 fn Node.reply(edit self, to: Id, take body: Body) { @replies.push(@frame_to(to, body)) }
 
-fn Node.frame_to(self, to: Id, take body: Body) -> Frame { Frame { from: @id, to, body } }
+fn Node.frame_to(self, to: Id, take body: Body) -> Frame {
+  Frame { from: @id, to, restarts: @restarts, body }
+}
 
 // Whether an answer is outstanding, so that `retry` has to be called if none comes.
 pub fn Node.is_waiting(self) -> Bool {
-  not @held.is_empty() or @links.any(link => link.has_unacknowledged())
+  @phase is :pooling(_) or not @held.is_empty() or @links.any(link => link.has_unacknowledged())
 }
 
 pub fn Node.retry(edit self) {
   for peer, link in @links {
-    if link.has_unacknowledged() { @due.add(peer) }
+    if link.has_unacknowledged() or @awaits_answer_from(peer) { @due.add(peer) }
   }
 
   // The last helpers may be down, so the next ones get a turn.
   @is_spread_due = true
   @first_helper = (@first_helper + @group.tolerance) % @group.size
+}
+
+fn Node.awaits_answer_from(self, peer: Id) -> Bool {
+  @phase is :pooling(roll_call) and roll_call.standings[peer] is :silent
 }
 
 pub fn Node.take_frames(edit self) -> List<Frame> {
@@ -160,6 +246,10 @@ fn Node.enlist_helpers(edit self) {
 }
 
 fn Node.traffic_for(self, peer: Id) -> Body? {
+  if @phase is not :running {
+    return if @awaits_answer_from(peer) { :question } else { none }
+  }
+
   excerpts = @histories.filter_map(history => history.news_for(peer))
   link = @links[peer]
   if link.has_unacknowledged() {

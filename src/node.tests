@@ -81,3 +81,121 @@ test "a retry sends a lost message again, and turns to other helpers" {
   nodes[0].retry()
   expect nodes[0].take_frames().map(sent => sent.to) == [4, 3]
 }
+
+fn Node.crash(edit self) { self = Node.restarted(@group, @id, @restarts[@id] + 1) }
+
+// Delivers frames until nobody has more to say.
+fn settle(edit nodes: [Node]) {
+  loop {
+    var frames = List<Frame>()
+    for edit node in nodes { frames.append(node.take_frames()) }
+    if frames.is_empty() { return }
+    for sent in frames { nodes[sent.to].receive(sent) }
+  }
+}
+
+// The same, with retries.
+fn recover(edit nodes: [Node]) {
+  for _ in 0..3 {
+    settle(edit nodes)
+    for edit node in nodes { node.retry() }
+  }
+}
+
+test "a replay follows the records, and waits for a message that's late" {
+  var nodes = nodes_of(4, tolerance: 1)
+  for from in [2, 1] {
+    nodes[from].send(0, Word(10 * from))
+    settle(edit nodes)
+    _ = nodes[0].next_input()
+  }
+
+  nodes[0].send(3, 7)
+  settle(edit nodes)
+  nodes[0].crash()
+  for question in nodes[0].take_frames() { nodes[question.to].receive(question) }
+  [answer_of_2, messages_of_2] = nodes[2].take_frames() else panic("expected two frames")
+  for sent in nodes[1].take_frames() + nodes[3].take_frames() { nodes[0].receive(sent) }
+  expect nodes[0].phase is :pooling(_) and nodes[0].next_input() is none
+
+  nodes[0].receive(answer_of_2)
+  expect nodes[0].phase is :running and nodes[0].next_input() is none
+
+  nodes[0].receive(messages_of_2)
+  expect [nodes[0].next_input(), nodes[0].next_input()] == [:message(2, 20), :message(1, 10)]
+  expect nodes[0].is_caught_up()
+}
+
+test "a message from an abandoned run is dropped when it turns up" {
+  var nodes = nodes_of(3, tolerance: 1)
+  nodes[0].press(5)
+  nodes[0].send(1, 7)
+  late = nodes[0].only_frame()
+  nodes[0].crash()
+  recover(edit nodes)
+  expect nodes[0].is_caught_up() and nodes[0].handled == 0
+
+  nodes[1].receive(late)
+  expect nodes[1].next_input() is none and nodes[1].histories[0].records.is_empty()
+}
+
+test "an abandoned choice can't come back through a second controller that crashes" {
+  var nodes = nodes_of(3, tolerance: 2)
+  nodes[0].press(5)
+  nodes[0].send(1, 7)
+  exchange(edit nodes, nodes[0].only_frame())
+  _ = nodes[1].next_input()
+  nodes[1].send(2, 8)
+  late = nodes[1].only_frame()
+
+  // Controller 2 answers first, and only then gets the frame. Controller 1 answers with nothing.
+  nodes[0].crash()
+  [to_1, to_2] = nodes[0].take_frames() else panic("expected two questions")
+  exchange(edit nodes, to_2)
+  nodes[1].crash()
+  _ = nodes[1].take_frames()
+  nodes[2].receive(late)
+  exchange(edit nodes, to_1)
+  expect nodes[0].phase is :pooling(_)
+
+  recover(edit nodes)
+  expect nodes[0].is_caught_up() and nodes[0].handled == 0
+  expect nodes[2].next_input() is none
+}
+
+test "a restarted controller gets back the records that it held for others" {
+  var nodes = nodes_of(3, tolerance: 1)
+  nodes[0].press(5)
+  nodes[0].request(6)
+  settle(edit nodes)
+  for id in [1, 0] {
+    nodes[id].crash()
+    recover(edit nodes)
+  }
+
+  expect nodes[0].next_input() == :reading(5)
+}
+
+test "a receipt from a holder that has since restarted releases nothing" {
+  var nodes = nodes_of(4, tolerance: 2)
+  nodes[0].press(5)
+  nodes[0].request(6)
+  [to_1, to_2] = nodes[0].take_frames() else panic("expected two frames")
+  nodes[1].receive(to_1)
+  late = nodes[1].only_frame()
+  exchange(edit nodes, to_2)
+
+  nodes[1].crash()
+  question = nodes[1].take_frames()[0]
+  nodes[0].receive(question)
+  nodes[0].receive(late)
+  expect nodes[0].release_action() is none
+}
+
+test "after more crashes than it can survive, a controller halts" {
+  var nodes = nodes_of(3, tolerance: 1)
+  for id in 0..2 { nodes[id].crash() }
+  recover(edit nodes)
+  expect nodes.map(node => node.phase is :halted) == [true, true, false]
+  expect nodes[0].next_input() is none and not nodes[0].is_waiting()
+}
