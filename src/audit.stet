@@ -1,0 +1,150 @@
+// A referee that sees every controller and forgets nothing. It keeps its own account of what each
+// program did and what caused it, and takes no controller's word for what's safe.
+import ./group { Choice, Id, Word }
+import ./node { Action, Input, Node }
+import ./program { Effect }
+
+pub table Violation | message: Str {
+  survivor_orphaned | "a survivor depends on a choice that wasn't recovered"
+  replay_differs    | "a replay differs from the run that it repeats"
+  action_at_risk    | "a released action's history wouldn't survive the stated number of crashes"
+  action_unfounded  | "an action was released that no surviving history asks for"
+  abandoned_message | "a history has a message that no surviving run sent"
+}
+
+// `serial` tells a step from an abandoned one that had the same position.
+data StepId { owner: Id, at: Size, serial: Size }
+
+// `cause` is the step that sent this one's message.
+data Step { id: StepId, input: Input, effects: List<Effect>, cause: StepId? }
+data Output { word: Word, cause: StepId }
+
+// The true history of one controller.
+data Account {
+  steps: List<Step> = [],
+  messages: Map<Id, List<Output>> = Map(),  // By receiver.
+  actions: List<Output> = [],
+  exposed: Size = 0,  // How many of the steps some released action depends on.
+
+  // How far the present run has come.
+  handled: Size = 0,
+  taken: Map<Id, Int> = Map(),  // By sender.
+}
+
+pub type Audit { tolerance: Size, accounts: List<Account>, serial: Size = 0 }
+
+pub fn Audit.new(size: Size, tolerance: Size) -> Audit {
+  Audit { tolerance, accounts: List.filled(size, Account {}) }
+}
+
+pub fn Audit.step_count(self, id: Id) -> Size { @accounts[id].steps.size }
+
+// Notes that a program was given `input`, either afresh or in a replay.
+pub fn Audit.note_step(edit self, id: Id, input: Input, effects: [Effect]) {
+  cause = if input is :message(from, word) { some(@take_message(from, id, word)) } else { none }
+  edit account = @accounts[id]
+  at = account.handled
+  account.handled += 1
+  if account.steps.get(at) is some(original) {
+    if original.input != input or original.effects != effects { fail Violation.replay_differs }
+    return
+  }
+
+  step = StepId { owner: id, at, serial: @serial }
+  @serial += 1
+  account.steps.push(Step { id: step, input, effects: copy effects, cause })
+  for effect in effects {
+    match effect {
+      :send(to, word) => account.messages.get_or_insert(to, []).push(Output { word, cause: step })
+      :act(word) => account.actions.push(Output { word, cause: step })
+    }
+  }
+}
+
+// Returns the step that sent the next message from `from` to `to`.
+fn Audit.take_message(edit self, from: Id, to: Id, word: Word) -> StepId {
+  at = @accounts[to].taken.get(from) else 0
+  @accounts[to].taken.increment(from)
+  messages = @accounts[from].messages.get(to) else fail Violation.abandoned_message
+  message = messages.get(at) else fail Violation.abandoned_message
+  if message.word != word { fail Violation.abandoned_message }
+  message.cause
+}
+
+// Notes that an action was released. `nodes` has none for a controller that's down.
+pub fn Audit.note_action(edit self, id: Id, action: Action, nodes: [Node?]) {
+  asked = @accounts[id].actions.get(action.number) else fail Violation.action_unfounded
+  if asked.word != action.word { fail Violation.action_unfounded }
+
+  var causes: List<StepId> = [asked.cause]
+  while causes.pop() is some(cause) {
+    if not @stands(cause) { fail Violation.action_unfounded }
+    edit account = @accounts[cause.owner]
+    while account.exposed <= cause.at {
+      step = account.steps[account.exposed]
+      if not can_survive(step, @tolerance, nodes) { fail Violation.action_at_risk }
+      if step.cause is some(earlier) { causes.push(earlier) }
+      account.exposed += 1
+    }
+  }
+}
+
+// Notes that a restarted controller will replay `count` choices, and abandon the rest.
+pub fn Audit.note_recovery(edit self, id: Id, count: Size, nodes: [Node?]) {
+  edit account = @accounts[id]
+  if count > account.steps.size { fail Violation.replay_differs }
+  if count < account.exposed { fail Violation.action_at_risk }
+  account.steps.truncate(count)
+  for _, edit messages in account.messages { messages.retain(message => message.cause.at < count) }
+  account.actions.retain(action => action.cause.at < count)
+  account.handled = 0
+  account.taken.clear()
+
+  for owner, other in @accounts {
+    // This controller no longer counts as failed, so it has to hold its share again.
+    for step in other.steps[..other.exposed] {
+      if not can_survive(step, @tolerance, nodes) { fail Violation.action_at_risk }
+    }
+
+    // A failed controller's history is checked when it recovers, since it may be abandoned too.
+    if has_failed(nodes[owner]) { continue }
+    if other.steps.any(step => step.cause is some(cause) and not @stands(cause)) {
+      fail if owner == id { Violation.abandoned_message } else { Violation.survivor_orphaned }
+    }
+  }
+}
+
+fn Audit.stands(self, id: StepId) -> Bool { @accounts[id.owner].steps.get(id.at)?.id == id }
+
+// Whether every history has been replayed, every message handled and every action carried out.
+// `done[c]` is how many actions controller c's devices have carried out.
+pub fn Audit.is_settled(self, done: [Size]) -> Bool {
+  for id, account in @accounts {
+    if account.handled != account.steps.size or done[id] != account.actions.size { return false }
+    for to, messages in account.messages {
+      if (@accounts[to].taken.get(id) else 0) != messages.size { return false }
+    }
+  }
+
+  true
+}
+
+// A failure lasts from the crash until the controller has pooled the records.
+pub fn has_failed(node: Node?) -> Bool { not (node is some(up) and up.phase is :running) }
+
+// Whether some memory would still hold the step's choice, however many more crashes are allowed.
+fn can_survive(step: Step, tolerance: Size, nodes: [Node?]) -> Bool {
+  choice: Choice = match step.input {
+    :message(from, _) => :message(from)
+    :reading(word) => :reading(word)
+  }
+
+  crashes_left = tolerance - nodes.count(node => has_failed(node))
+  holders = nodes.count(node => {
+    not has_failed(node)
+      and node is some(up)
+      and up.histories[step.id.owner].records.get(step.id.at) == some(some(choice))
+  })
+
+  holders > crashes_left
+}
