@@ -9,6 +9,7 @@ pub table Violation | message: Str {
   replay_differs    | "a replay differs from the run that it repeats"
   action_at_risk    | "a released action's history wouldn't survive the stated number of crashes"
   action_unfounded  | "an action was released that no surviving history asks for"
+  action_skipped    | "an action was released before an earlier one"
   abandoned_message | "a history has a message that no surviving run sent"
 }
 

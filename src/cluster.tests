@@ -1,0 +1,135 @@
+// These tests are harsher than any elevator: everyone talks to everyone, any frame may turn up at
+// any later time, and crashes are frequent. The referee fails a test as soon as a rule is broken.
+import random
+import ./program { Effect }
+
+// A program whose every effect depends on the order of all that it has been given.
+data Gossip { id: Id, size: Size, digest: u64 = 0 }
+
+Gossip is Program {
+  fn react(edit self, input: Input) -> List<Effect> {
+    (source, word) = match input {
+      :message(from, word) => (u64(from), word)
+      :reading(word) => (u64(@size), word)
+    }
+
+    @digest = (@digest +% source +% (u64(word) << 8) +% 1) *% 0x9e37_79b9_7f4a_7c15
+    var rng = random.new(@digest), effects = List<Effect>()
+
+    // A word's last two bits count the hops that it has left.
+    hops = word % 4
+    if hops > 0 {
+      for _ in 0..rng.between(1, 2) {
+        peer = (@id + rng.between(1, @size - 1)) % @size
+        effects.push(:send(peer, Word(rng.below(1 << 20) * 4) + hops - 1))
+      }
+    }
+
+    if rng.below(4) == 0 { effects.push(:act(Word(rng.below(1 << 20)))) }
+    effects
+  }
+}
+
+type Storm { cluster: Cluster<Gossip>, rng: random.Rng, in_flight: List<Frame> = [] }
+
+fn Storm.new(size: Size, tolerance: Size, seed: Int) -> Storm {
+  programs = List.filled_by(size, id => Gossip { id, size })
+  Storm { cluster: Cluster.new(programs, tolerance), rng: random.new(seed) }
+}
+
+// Does random things, with no more than `overlap` controllers failed at once.
+fn Storm.rage(edit self, steps: Size, overlap: Size) {
+  crash_rate = @rng.between(1, 6)
+  for _ in 0..steps {
+    id = @rng.below(@cluster.nodes.size)
+    match @rng.below(100) {
+      0..=5 => @cluster.sense(id, Word(@rng.below(64)))
+      6..=11 => @cluster.retry(id)
+      12..=29 => if @cluster.is_down(id) { @cluster.restart(id) }
+      roll if roll < 30 + crash_rate => if @cluster.can_crash(id, overlap) { @cluster.crash(id) }
+      else => @move_a_frame()
+    }
+
+    @in_flight.append(@cluster.take_frames())
+  }
+}
+
+// Favors the newest frames, so that work gets done while a few others grow very old.
+fn Storm.move_a_frame(edit self) {
+  if @in_flight.is_empty() { return }
+  window = if @rng.below(5) == 0 { @in_flight.size } else { min(@in_flight.size, 4) }
+  at = @in_flight.size - 1 - @rng.below(window)
+  match @rng.below(20) {
+    0 => _ = @in_flight.remove(at)
+    1 => @cluster.deliver(@in_flight[at])
+    else => @cluster.deliver(@in_flight.remove(at))
+  }
+}
+
+// Restarts everyone, and delivers everything until there's nothing left to say.
+fn Storm.calm_down(edit self) {
+  size = @cluster.nodes.size
+  for id in 0..size {
+    if @cluster.is_down(id) { @cluster.restart(id) }
+  }
+
+  for _ in 0..10 {
+    for id in 0..size { @cluster.retry(id) }
+    loop {
+      @in_flight.append(@cluster.take_frames())
+      if @in_flight.is_empty() { break }
+      for sent in replace(edit @in_flight, []) { @cluster.deliver(sent) }
+    }
+  }
+}
+
+test "within the limit, the rules hold and everyone recovers" {
+  set_time_limit(120s)
+  (size, tolerance) = each((2, 1), (3, 1), (3, 2), (4, 1), (4, 2), (4, 3), (5, 2), (6, 3))
+  var abandoned = 0, cut_short = 0, actions = 0
+  for seed in 0..1000 {
+    var storm = Storm.new(size, tolerance, seed)
+    storm.rage(steps: 600, overlap: tolerance)
+    storm.calm_down()
+    expect storm.cluster.is_settled()
+    for id in 0..size { expect not storm.cluster.is_waiting(id) }
+
+    for notice in storm.cluster.take_notices() {
+      if notice.news is :pooled(_, count) { abandoned += count }
+      if notice.news is :replayed(_, false) { cut_short += 1 }
+      if notice.news is :acted(_) { actions += 1 }
+    }
+  }
+
+  // The storms have to reach the cases that they're here for.
+  expect abandoned > 0 and cut_short > 0 and actions > 0
+}
+
+test "past the limit, the rules still hold, and the run either settles or halts" {
+  set_time_limit(120s)
+  (size, tolerance) = each((3, 0), (3, 1), (4, 1), (4, 2), (5, 2))
+  var halts = 0
+  for seed in 0..500 {
+    var storm = Storm.new(size, tolerance, seed)
+    storm.rage(steps: 200, overlap: tolerance)
+    storm.rage(steps: 200, overlap: size)
+    storm.calm_down()
+    has_halted = storm.cluster.take_notices().any(notice => notice.news is :halted)
+    expect storm.cluster.is_settled() != has_halted
+    halts += Int(has_halted)
+  }
+
+  expect halts > 0
+}
+
+test "a replay doesn't make a device act again" {
+  var storm = Storm.new(3, tolerance: 1, seed: 1)
+  for word in 0..20 { storm.cluster.sense(0, Word(word)) }
+  storm.calm_down()
+  expect storm.cluster.take_notices().any(notice => notice.id == 0 and notice.news is :acted(_))
+
+  storm.cluster.crash(0)
+  storm.calm_down()
+  expect storm.cluster.take_notices().map(notice => notice.news)
+    is [:crashed, :restarted, :pooled(_, 0), :replayed(_, true)]
+}
