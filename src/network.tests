@@ -1,0 +1,31 @@
+import ./frame { Body, Holding }
+
+fn frame_of(body: Body) -> Frame { Frame { from: 0, to: 1, restarts: [0, 0, 0], body } }
+
+test "each part of a frame is counted under its purpose" {
+  var network = Network.new(0, random.new(1))
+  holdings: List<Holding> = [Holding { owner: 0, count: 1 }]
+  _ = network.transmit(frame_of(:message_receipt(1, holdings)))
+  _ = network.transmit(frame_of(:record_receipt(holdings)))
+  _ = network.transmit(frame_of(:question))
+  expect network.usage == Usage {
+    frames: 3,
+    messages: 4,
+    attached_records: 3,
+    early_records: 6,
+    restart_counts: 9,
+    pooling: 3,
+  }
+}
+
+test "frames are lost, repeated and delayed, and the lost ones are counted too" {
+  var network = Network.new(20, random.new(1)), repeats = 0, late = 0
+  for _ in 0..10_000 {
+    deliveries = network.transmit(frame_of(:question))
+    repeats += Int(deliveries.size == 2)
+    late += deliveries.count(delivery => delivery.delay > 10ms)
+  }
+
+  expect 1800 < network.usage.lost_frames < 2200 and network.usage.pooling == 30_000
+  expect 100 < repeats < 220 and 170 < late < 310
+}
