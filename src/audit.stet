@@ -38,6 +38,9 @@ pub fn Audit.new(size: Size, tolerance: Size) -> Audit {
   Audit { tolerance, accounts: List.filled(size, Account {}) }
 }
 
+// How many choices have been made, including abandoned ones.
+pub fn Audit.choice_count(self) -> Size { @serial }
+
 pub fn Audit.step_count(self, id: Id) -> Size { @accounts[id].steps.size }
 
 // Notes that a program was given `input`, either afresh or in a replay.

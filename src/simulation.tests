@@ -1,0 +1,78 @@
+const usual = Settings {
+  floors: 4,
+  passengers: 12,
+  crashes: 12,
+  tolerance: 2,
+  overlap: 2,
+  loss: 10,
+  seed: 0,
+}
+
+fn notices_of(settings: Settings) -> (List<Notice>, Outcome) {
+  var notices = List<Notice>()
+  outcome = run(settings, (_, notice) => notices.push(notice))
+  (notices, outcome)
+}
+
+// Counts from the notices alone.
+fn most_failed_in(notices: [Notice]) -> Size {
+  var failed = Set<Id>(), most: Size = 0
+  for notice in notices {
+    if notice.news is :crashed { failed.add(notice.id) }
+    if notice.news is :pooled(_, _) { failed.swap_remove(notice.id) }
+    most = max(most, failed.size)
+  }
+
+  most
+}
+
+test "within the limit, every crash is recovered and every passenger is picked up" {
+  set_time_limit(120s)
+  (floors, tolerance) = each((1, 1), (2, 1), (2, 3), (4, 2), (8, 3))
+  loss = each(0, 10, 50)
+  var most = 0
+  for seed in 0..100 {
+    (notices, outcome) =
+      notices_of(Settings { ..usual, floors, tolerance, overlap: tolerance, loss, seed })
+
+    expect outcome.ending == :finished and outcome.picked_up == 12
+    expect notices.count(notice => notice.news is :crashed) == 12
+    expect outcome.most_failed == most_failed_in(notices) and outcome.most_failed <= tolerance
+    most = max(most, outcome.most_failed)
+  }
+
+  expect most == tolerance
+}
+
+test "past the limit, a run halts or finishes, and breaks no rule" {
+  var halts = 0
+  for seed in 0..100 {
+    (_, outcome) = notices_of(Settings { ..usual, crashes: 3, overlap: 3, seed })
+    if outcome.ending is :halted {
+      expect outcome.most_failed == 3
+      halts += 1
+    } else {
+      expect outcome.ending == :finished
+    }
+  }
+
+  expect 0 < halts < 100
+}
+
+test "crashes happen even in an empty building" {
+  (notices, outcome) = notices_of(Settings { ..usual, passengers: 0 })
+  expect outcome.ending == :finished and notices.count(notice => notice.news is :crashed) == 12
+}
+
+test "the same seed gives the same run" {
+  expect notices_of(usual) == notices_of(usual)
+  expect notices_of(usual) != notices_of(Settings { ..usual, seed: 1 })
+}
+
+test "surviving more crashes costs more bytes" {
+  extra = [0, 1, 2, 3].map(tolerance => {
+    notices_of(Settings { ..usual, crashes: 0, loss: 0, tolerance }).1.usage.extra()
+  })
+
+  for at in 1..4 { expect extra[at - 1] < extra[at] }
+}
