@@ -4,7 +4,7 @@ import ./group { Choice, Id, Word }
 import ./node { Action, Input, Node }
 import ./program { Effect }
 
-pub table Violation | message: Str {
+pub table Violation | message: LogLine {
   survivor_orphaned | "a survivor depends on a choice that wasn't recovered"
   replay_differs    | "a replay differs from the run that it repeats"
   action_at_risk    | "a released action's history wouldn't survive the stated number of crashes"

@@ -1,0 +1,114 @@
+// The words that the command prints.
+import unicode
+import ./cluster { News, Notice }
+import ./elevator { Signal, name_of }
+import ./network { Usage }
+import ./node { Input }
+import ./simulation { Outcome, Settings }
+
+pub type Detail =
+  | summary  // only the totals
+  | replays  // crashes and replays too
+  | actions  // outside actions too
+
+pub fn heading(settings: Settings) -> Text {
+  landings = settings.floors.with_noun("landing", "landings")
+  failures = settings.tolerance.with_noun("failure", "failures")
+  "A car, a door and {landings}, built to survive {failures} at once. Seed {settings.seed}."
+}
+
+// Returns the lines that tell of a notice, which at some levels of detail are none.
+pub fn lines_for(at: Duration, notice: Notice, detail: Detail) -> List<Text> {
+  if detail is :summary or (detail is :replays and notice.news is :acted(_)) { return [] }
+
+  time = "{at.seconds()}.{(at.ms() % 1000).zero_pad(3)}s"
+  var lines: List<Text> = ["{time.pad_start(9)}  {name_of(notice.id)} {story(notice.news)}"]
+  if notice.news is :replayed(inputs, _) {
+    for index, input in inputs {
+      number = "{index + 1}"
+      lines.push("{number.pad_start(14)}. {describe(input)}")
+    }
+  }
+
+  lines
+}
+
+fn story(news: News) -> Text {
+  match news {
+    :crashed => "crashes"
+    :restarted => "restarts, and asks for everyone's records"
+    :pooled(kept, 0) => "gets back {choices(kept)}"
+    :pooled(kept, abandoned) =>
+      "gets back {choices(kept)}, and abandons {abandoned} that no survivor knew of"
+    :replayed([], true) => "has nothing to replay"
+    :replayed(inputs, true) => "has replayed {choices(inputs.size)}"
+    :replayed(inputs, false) => "is cut short after replaying {choices(inputs.size)}"
+    :halted => "halts: too many controllers have lost their records at once"
+    :acted(word) => "acts: {Signal.of_word(word)}"
+  }
+}
+
+fn choices(count: Size) -> Text { count.with_noun("choice", "choices") }
+
+fn describe(input: Input) -> Text {
+  match input {
+    :message(from, word) => "from {name_of(from)}: {Signal.of_word(word)}"
+    :reading(word) => "sensed: {Signal.of_word(word)}"
+  }
+}
+
+// Counts of what the notices told.
+pub data Totals {
+  crashes: Size = 0,
+  restarts: Size = 0,
+  replays: Size = 0,
+  replayed: Size = 0,
+  abandoned: Size = 0,
+  actions: Size = 0,
+}
+
+pub fn Totals.add(edit self, news: News) {
+  match news {
+    :crashed => @crashes += 1
+    :restarted => @restarts += 1
+    :pooled(_, abandoned) => @abandoned += abandoned
+    :replayed(inputs, is_complete) => {
+      @replays += Int(is_complete)
+      @replayed += inputs.size
+    }
+    :halted => {}
+    :acted(_) => @actions += 1
+  }
+}
+
+pub fn summary(settings: Settings, totals: Totals, outcome: Outcome) -> Text {
+  rows = [
+    row("Passengers", Int(settings.passengers)),
+    row("  picked up", outcome.picked_up),
+    row("Outside actions", totals.actions),
+    row("Choices made", outcome.choices),
+    row("  replayed", totals.replayed),
+    row("  abandoned", totals.abandoned),
+    row("Crashes", totals.crashes),
+    row("  most failed at once", outcome.most_failed),
+    row("  replays completed", totals.replays),
+    row("Writes to flash", totals.restarts),
+    row("Frames sent", outcome.usage.frames),
+    row("  lost", outcome.usage.lost_frames),
+  ]
+
+  unicode.format_table(rows + byte_rows(outcome.usage), [:left, :right])
+}
+
+fn byte_rows(usage: Usage) -> List<List<Text>> {
+  [
+    row("Bytes of messages and their receipts", usage.messages),
+    row("Extra bytes carried", usage.extra()),
+    row("  records attached to messages", usage.attached_records),
+    row("  records sent ahead of actions", usage.early_records),
+    row("  restart counts", usage.restart_counts),
+    row("  pooling after crashes", usage.pooling),
+  ]
+}
+
+fn row(label: Str, count: Size) -> List<Text> { [label, count.with_commas()] }
