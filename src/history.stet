@@ -33,6 +33,8 @@ pub type History {
 
 pub fn History.new(group: Group, owner: Id, keeper: Id) -> History {
   require keeper < group.size
+  claim result.tolerance == group.tolerance and result.safe == 0 and result.records.is_empty()
+  claim result.reach.size == group.size and every held in result.reach { held == 0 }
 
   History { owner, keeper, tolerance: group.tolerance, reach: List.filled(group.size, 0) }
 }
@@ -74,6 +76,7 @@ pub fn History.forget_holder(edit self, holder: Id) {
 // Adds a choice that the keeper has just made.
 pub fn History.append(edit self, choice: Choice) {
   claim @records == old @records + [some(choice)]
+  claim @safe == old @safe or @is_spread(@safe)
 
   @records.push(choice)
   @note_holder(@keeper, @records.size)
@@ -83,6 +86,9 @@ pub fn History.append(edit self, choice: Choice) {
 pub fn History.absorb(edit self, excerpt: Excerpt) {
   require excerpt.first <= max(excerpt.safe, @records.size)
   claim @keeps_records_of(old self)
+
+  // Apart from what the peer knew to be safe, only records with enough holders become so.
+  claim @safe == max(old @safe, excerpt.safe) or @is_spread(@safe)
   claim every at, choice in excerpt.choices {
     @records.get(excerpt.first + at) == some(some(choice))
   }
@@ -115,6 +121,9 @@ pub fn History.news_for(self, peer: Id) -> Excerpt? {
 
 // Returns every record that's here, for a peer that has lost its own.
 pub fn History.all_excerpts(self) -> List<Excerpt> {
+  claim every excerpt in result { @has_excerpt(excerpt, excerpt.first + excerpt.choices.size) }
+  claim every at, record in @records { record is none or covers(result, at) }
+
   var excerpts = List<Excerpt>(), first: Size = 0
   for at, record in @records {
     if record is none {
@@ -125,6 +134,10 @@ pub fn History.all_excerpts(self) -> List<Excerpt> {
 
   if first < @records.size { excerpts.push(@excerpt(first, @records.size)) }
   excerpts
+}
+
+pub spec fn covers(excerpts: [Excerpt], at: Int) -> Bool {
+  any excerpt in excerpts { excerpt.first <= at < excerpt.first + excerpt.choices.size }
 }
 
 // Whether `excerpt` is a true copy of the records from its first one to `end`.
@@ -138,6 +151,7 @@ pub spec fn History.has_excerpt(self, excerpt: Excerpt, end: Int) -> Bool {
 fn History.excerpt(self, first: Size, end: Size) -> Excerpt {
   require first <= end <= @records.size
   claim result.first == first and @has_excerpt(result, end)
+  claim every holder in result.holders { holder < @reach.size and @reach[holder] >= end }
 
   var choices = List<Choice>(), holders = List<Id>()
   for record in @records[first..end] { choices.push(record else panic("an excerpt has no gaps")) }

@@ -22,7 +22,7 @@ pub data Usage {
   pooling: Size = 0,
 }
 
-pub fn Usage.extra(self) -> Size {
+pub fn Usage.extra(self) -> Int {
   @attached_records + @early_records + @restart_counts + @pooling
 }
 

@@ -5,7 +5,7 @@
 // carries out each `release_action`, and transmits `take_frames`. After a crash, the same loop
 // starts a fresh program beside `Node.restarted`, whose inputs begin with the old ones.
 import ./frame { Body, Frame, Holding }
-import ./group { Group, Id, Word }
+import ./group { Choice, Group, Id, Word }
 import ./history { Excerpt, History }
 import ./link { Link }
 import ./roll_call { RollCall }
@@ -78,6 +78,19 @@ pub fn Node.sense(edit self, word: Word) {
 // Returns what the program has to handle next. The choice is recorded before the program sees it.
 // In a replay it's there already, and the program may have to wait for that message to be resent.
 pub fn Node.next_input(edit self) -> Input? {
+  // Each input is the next one in the records, and a new choice is only made after the last of
+  // them.
+  claim if result is some(input) {
+    @phase is :running
+      and @handled == old @handled + 1
+      and is_record_of(@histories[@id].records[old @handled], input)
+  }
+
+  claim if result is none { @handled == old @handled }
+  claim if old @phase is :running and old @handled < (old @histories)[@id].records.size {
+    @histories == old @histories
+  }
+
   if @phase is not :running { return none }
 
   edit own = @histories[@id]
@@ -94,6 +107,13 @@ pub fn Node.next_input(edit self) -> Input? {
   input
 }
 
+spec fn is_record_of(record: Choice?, input: Input) -> Bool {
+  match input {
+    :message(from, _) => record is some(:message(sender)) and sender == from
+    :reading(word) => record is some(:reading(recorded)) and recorded == word
+  }
+}
+
 pub fn Node.send(edit self, to: Id, word: Word) {
   require to < @group.size and to != @id
 
@@ -103,6 +123,13 @@ pub fn Node.send(edit self, to: Id, word: Word) {
 
 // Holds a command to a device until every record that's known here is safe.
 pub fn Node.request(edit self, word: Word) {
+  claim (old @held.items()).is_prefix_of(@held.items()) and @held.size == old @held.size + 1
+  claim @held[old @held.size].action == Action { number: old @action_count, word }
+  claim @held[old @held.size].needs.size == @histories.size
+  claim every owner, history in @histories {
+    @held[old @held.size].needs[owner] == history.records.size
+  }
+
   needs = @histories.map(history => Size(history.records.size))
   @held.push_back(HeldAction { action: Action { number: @action_count, word }, needs })
   @action_count += 1
@@ -110,6 +137,14 @@ pub fn Node.request(edit self, word: Word) {
 }
 
 pub fn Node.release_action(edit self) -> Action? {
+  // The oldest action is released exactly when all that it waits for is safe.
+  claim (result is not none) == (old @held.size > 0 and (old self).are_safe((old @held)[0].needs))
+  claim if result is some(action) {
+    action == (old @held)[0].action and @held.items() == (old @held.items())[1..]
+  } else {
+    @held.items() == old @held.items()
+  }
+
   oldest = try @held.first()
   for owner, count in oldest.needs {
     if @histories[owner].safe < count { return none }
@@ -118,8 +153,42 @@ pub fn Node.release_action(edit self) -> Action? {
   @held.pop_front()?.action
 }
 
+spec fn Node.are_safe(self, needs: [Size]) -> Bool {
+  every owner, count in needs { owner < @histories.size and @histories[owner].safe >= count }
+}
+
+// Whether the frame left before its sender knew of a restart that's known here.
+spec fn Node.is_stale(self, frame: Frame) -> Bool {
+  any id, count in @restarts { id < frame.restarts.size and frame.restarts[id] < count }
+}
+
+spec fn Node.has_learned_nothing_since(self, earlier: Node) -> Bool {
+  @links.size == earlier.links.size
+    and @histories.size == earlier.histories.size
+    and (every peer, link in @links { link.received == earlier.links[peer].received })
+    and every owner, history in @histories {
+      history.records == earlier.histories[owner].records
+        and history.safe == earlier.histories[owner].safe
+    }
+}
+
+spec fn Node.has_stored(self, excerpt: Excerpt) -> Bool {
+  excerpt.owner < @histories.size and every at, choice in excerpt.choices {
+    @histories[excerpt.owner].records.get(excerpt.first + at) == some(some(choice))
+  }
+}
+
 pub fn Node.receive(edit self, frame: Frame) {
   require frame.to == @id
+
+  // A stale frame adds no message and no record, and makes nothing safe.
+  claim if (old self).is_stale(frame) { @has_learned_nothing_since(old self) }
+
+  // Any other frame's messages are stored, and so is each record that came with them.
+  claim if not (old self).is_stale(frame) and frame.body is :messages(first, words, excerpts) {
+    @links[frame.from].received.size >= first + words.size
+      and every excerpt in excerpts { @has_stored(excerpt) }
+  }
 
   // A frame that left before its sender knew of some crash may come from an abandoned run, or pass
   // on records from one, or count on a holder that has since forgotten. So it's dropped, and its
@@ -157,6 +226,11 @@ pub fn Node.receive(edit self, frame: Frame) {
 }
 
 fn Node.learn_of_restarts(edit self, restarts: [Size]) {
+  require restarts.size == @restarts.size
+  claim @restarts.size == restarts.size
+  claim every id, count in @restarts { count == max((old @restarts)[id], restarts[id]) }
+  claim @has_learned_nothing_since(old self)
+
   for peer, count in restarts {
     if count <= @restarts[peer] { continue }
     @restarts[peer] = count
@@ -246,6 +320,14 @@ fn Node.enlist_helpers(edit self) {
 }
 
 fn Node.traffic_for(self, peer: Id) -> Body? {
+  // No message leaves without the records that it may depend on.
+  claim if result is some(:messages(_, _, excerpts)) {
+    every history in @histories {
+      history.news_for(peer) is none
+        or any excerpt in excerpts { history.news_for(peer) == excerpt }
+    }
+  }
+
   if @phase is not :running {
     return if @awaits_answer_from(peer) { :question } else { none }
   }

@@ -42,3 +42,12 @@ pub fn RollCall.verdict(self) -> Verdict {
   intact = @standings.count(standing => standing is :intact)
   if intact >= @group.size - @group.tolerance { :enough } else { :too_many_failed }
 }
+
+// Whichever controllers held a safe record, a finished roll call has heard from one that still
+// does.
+pub proof fn reaches_a_holder(roll_call: RollCall, is_holder: [Bool]) {
+  require roll_call.verdict() is :enough
+  require is_holder.size == roll_call.group.size
+  require is_holder.count(holds => holds) > roll_call.group.tolerance
+  claim any id, standing in roll_call.standings { is_holder[id] and standing is :intact }
+}
