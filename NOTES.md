@@ -1,9 +1,9 @@
 # Notes
 
 ## Open questions
-- **When does a failure end?** SPEC.md doesn't say. Here it lasts from the crash until the controller
-  has pooled the records, since until then it's no use as a holder. A crash during the replay is a
-  new failure.
+- **When does a failure end?** SPEC.md doesn't say. Here it lasts from the crash until the
+  controller has pooled the records, since until then it's no use as a holder. A crash during the
+  replay is a new failure.
 - **May a controller use flash at all?** Here it writes one number each time that it restarts: how
   often it has. Nothing else is stored, so there are no checkpoints. A replay starts from power-on,
   and memory grows with the history.
@@ -18,3 +18,22 @@
 4. A crash never makes a device act twice, skip an action, or act on a history that's then changed.
 5. While failures stay within the limit, every controller recovers and every passenger is picked up.
 6. Past the limit, controllers stop rather than guess, so rules 1 to 4 still hold.
+
+## Other rules
+- Controllers fail only by crashing, and always restart. The network never damages a frame, and a
+  frame may be any size.
+- A recovery needs an answer from every controller, so it waits for any that are down.
+- A halt is permanent, and ends the run at once. If failures go past `--tolerate` but one of the
+  controllers finishes pooling before it hears of that, the run may go on.
+- A button press is lost if its landing is down or recovering, or if it crashes and no survivor
+  has heard of the press. Its lamp hasn't lit then, so the passenger presses again each second.
+- After a replay, the car and the door read their position sensors again, which is a new choice.
+- An address is one byte, so there are at most 254 landings.
+- There are exactly `--crashes` crashes, unless the run halts. They come in bursts of `--overlap`,
+  and one that would exceed that waits. Any that are left when the elevator comes to rest happen
+  then.
+- A frame takes 1 to 10 ms, but 3% take up to 500 ms and 2% arrive twice. A controller is down for
+  100 to 300 ms.
+- Bytes are counted as they're sent, even if they're lost. A message that's sent again, after a loss
+  or for a replay, counts under messages and not as extra.
+- A replay that a crash cuts short is printed as far as it got, and its choices count as replayed.
