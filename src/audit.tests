@@ -1,8 +1,21 @@
 // These tests tell the referee of runs that break each rule.
+// A test that expects an objection should give only one reason for it, or that check could go
+// blind.
+import ./frame { Frame }
 import ./group { Group }
+import ./history { Excerpt }
 
-fn three_nodes() -> List<Node?> {
-  List.filled_by(3, id => some(Node.new(Group { size: 3, tolerance: 1 }, id)))
+const three = Group { size: 3, tolerance: 1 }
+
+fn three_nodes() -> List<Node?> { List.filled_by(3, id => some(Node.new(three, id))) }
+
+// Puts the first choice of `owner` in the memories of `holders`.
+fn give_copies(edit nodes: [Node?], holders: [Id], owner: Id, choice: Choice) {
+  excerpt = Excerpt { owner, safe: 0, first: 0, choices: [choice], holders: [] }
+  for to in holders {
+    edit node = nodes[to] else panic("the holder is down")
+    node.receive(Frame { from: owner, to, restarts: node.restarts, body: :records([excerpt]) })
+  }
 }
 
 // Controller 0 has handled a reading, and sent a message to controller 1.
@@ -22,6 +35,24 @@ test "a replay has to repeat its inputs" {
   var audit = after_one_step()
   audit.note_recovery(0, 1, three_nodes())
   expect audit.note_step(0, :reading(4), [:send(1, 7), :act(6)]) fails :replay_differs
+}
+
+test "a replay has to repeat its effects" {
+  var audit = after_one_step()
+  audit.note_recovery(0, 1, three_nodes())
+  expect audit.note_step(0, :reading(5), [:send(1, 7)]) fails :replay_differs
+}
+
+test "a recovery can't bring back more choices than were made" {
+  var audit = after_one_step()
+  expect audit.note_recovery(0, 2, three_nodes()) fails :replay_differs
+}
+
+test "a message has to have the word that was sent, and can only be handled once" {
+  var audit = after_one_step()
+  is_repeat = each(false, true)
+  if is_repeat { audit.note_step(1, :message(0, 7), []) }
+  expect audit.note_step(1, :message(0, if is_repeat { 7 } else { 8 }), []) fails :abandoned_message
 }
 
 test "a message from an abandoned run can't be handled" {
@@ -47,9 +78,109 @@ test "an action needs a second copy of each choice behind it, whoever made that"
   expect audit.note_action(1, Action { number: 0, word: 9 }, nodes) fails :action_unfounded
 }
 
+const first_action = Action { number: 0, word: 6 }
+
+test "an action needs exactly one more copy than there may be crashes" {
+  (tolerance, copies) = (each(0..3), each(0..=3))
+  var audit = Audit.new(3, tolerance), nodes = three_nodes()
+  audit.note_step(0, :reading(5), [:act(6)])
+  give_copies(edit nodes, List.filled_by(copies, id => Id(id)), owner: 0, :reading(5))
+  if copies > tolerance {
+    expect audit.note_action(0, first_action, nodes) succeeds
+  } else {
+    expect audit.note_action(0, first_action, nodes) fails :action_at_risk
+  }
+}
+
+test "a record of some other choice isn't a copy" {
+  var audit = after_one_step(), nodes = three_nodes()
+  give_copies(edit nodes, [0], owner: 0, :reading(5))
+  give_copies(edit nodes, [1, 2], owner: 0, :reading(4))
+  expect audit.note_action(0, first_action, nodes) fails :action_at_risk
+}
+
+test "a controller that has failed uses up a crash, and its copy doesn't count" {
+  var audit = after_one_step(), nodes = three_nodes()
+  nodes[2] = each(none, some(Node.restarted(three, 2, 1)))
+  if nodes[2] is not none { give_copies(edit nodes, [2], owner: 0, :reading(5)) }
+  expect audit.note_action(0, first_action, nodes) fails :action_at_risk
+
+  give_copies(edit nodes, [0], owner: 0, :reading(5))
+  expect audit.note_action(0, first_action, nodes) succeeds
+}
+
+test "an action is at risk if any one choice in the chain behind it is" {
+  var audit = after_one_step(), nodes = three_nodes()
+  audit.note_step(1, :message(0, 7), [:send(2, 8)])
+  audit.note_step(2, :message(1, 8), [:act(6)])
+
+  choices: List<Choice> = [:reading(5), :message(0), :message(1)]
+  weakest = each(none, some(0), some(1), some(2))
+  for owner, choice in choices {
+    give_copies(edit nodes, [owner], owner, choice)
+    if weakest != owner { give_copies(edit nodes, [(owner + 1) % 3], owner, choice) }
+  }
+
+  if weakest is none {
+    expect audit.note_action(2, first_action, nodes) succeeds
+  } else {
+    expect audit.note_action(2, first_action, nodes) fails :action_at_risk
+  }
+}
+
+test "an action depends on its controller's earlier choices too" {
+  var audit = Audit.new(3, tolerance: 1), nodes = three_nodes()
+  audit.note_step(0, :reading(4), [])
+  audit.note_step(0, :reading(5), [:act(6)])
+  second = Excerpt { owner: 0, safe: 1, first: 1, choices: [:reading(5)], holders: [] }
+  for to in 1..3 {
+    edit node = nodes[to] else panic("the holder is down")
+    node.receive(Frame { from: 0, to, restarts: node.restarts, body: :records([second]) })
+  }
+
+  expect audit.note_action(0, first_action, nodes) fails :action_at_risk
+}
+
+test "an action can't rest on a message whose sender's choice was abandoned" {
+  var audit = after_one_step(), nodes = three_nodes()
+  audit.note_step(1, :message(0, 7), [:act(6)])
+  give_copies(edit nodes, [0, 1], owner: 1, :message(0))
+  audit.note_recovery(0, 0, [nodes[0], none, nodes[2]])
+  expect audit.note_action(1, first_action, nodes) fails :action_unfounded
+}
+
+// Controller 0 has also released its action, and controllers 0 and 1 hold its choice.
+fn after_one_action() -> (Audit, List<Node?>) {
+  var audit = after_one_step(), nodes = three_nodes()
+  give_copies(edit nodes, [0, 1], owner: 0, :reading(5))
+  audit.note_action(0, first_action, nodes)
+  (audit, nodes)
+}
+
+test "a choice that an action depends on has to be recovered" {
+  var (audit, nodes) = after_one_action()
+  expect audit.note_recovery(0, 1, nodes) succeeds
+  expect audit.note_recovery(0, 0, nodes) fails :action_at_risk
+}
+
+test "a controller that recovers has to get back the copies that an action relied on" {
+  var (audit, nodes) = after_one_action()
+  expect audit.note_recovery(1, 0, nodes) succeeds
+
+  nodes[1] = Node.new(three, 1)
+  expect audit.note_recovery(1, 0, nodes) fails :action_at_risk
+}
+
 test "a run isn't settled while a message or an action is outstanding" {
   var audit = after_one_step()
   expect not audit.is_settled([1, 0, 0])
   audit.note_step(1, :message(0, 7), [])
   expect not audit.is_settled([0, 0, 0]) and audit.is_settled([1, 0, 0])
+}
+
+test "nor while a replay is unfinished" {
+  var audit = Audit.new(3, tolerance: 1)
+  audit.note_step(0, :reading(5), [])
+  audit.note_recovery(0, 1, three_nodes())
+  expect not audit.is_settled([0, 0, 0])
 }

@@ -133,3 +133,61 @@ test "a replay doesn't make a device act again" {
   expect storm.cluster.take_notices().map(notice => notice.news)
     is [:crashed, :restarted, :pooled(_, 0), :replayed(_, true)]
 }
+
+// The tests below sabotage a cluster, to show that it really asks the referee.
+
+// A program that acts on each reading.
+data Echo {}
+
+Echo is Program {
+  fn react(edit self, input: Input) -> List<Effect> {
+    if input is :reading(word) { [:act(word)] } else { [] }
+  }
+}
+
+fn Cluster.deliver_all(edit self) {
+  while not @frames.is_empty() {
+    for sent in @take_frames() { @deliver(sent) }
+  }
+}
+
+// Controller 0 has acted on one reading.
+fn echo_cluster() -> Cluster<Echo> {
+  var cluster = Cluster.new([Echo {}, Echo {}], tolerance: 1)
+  cluster.sense(0, 5)
+  cluster.deliver_all()
+  expect cluster.take_notices() == [Notice { id: 0, news: :acted(5) }]
+  cluster
+}
+
+test "an action that's released too soon is caught, before its device acts" {
+  var cluster = Cluster.new([Echo {}, Echo {}], tolerance: 0)
+  cluster.audit = Audit.new(2, tolerance: 1)
+  expect cluster.sense(0, 5) fails :action_at_risk
+  expect cluster.take_notices().is_empty()
+}
+
+test "a recovery from a peer that has secretly lost its records is caught" {
+  var cluster = echo_cluster()
+  cluster.nodes[1] = Node.new(cluster.group, 1)
+  cluster.crash(0)
+  cluster.restart(0)
+  expect cluster.deliver_all() fails :action_at_risk
+}
+
+test "a program that does something else in its replay is caught" {
+  var cluster = Storm.new(2, tolerance: 1, seed: 0).cluster
+  cluster.sense(0, 1)
+  cluster.deliver_all()
+  cluster.crash(0)
+  cluster.programs[0].digest = 1
+  cluster.restart(0)
+  expect cluster.deliver_all() fails :replay_differs
+}
+
+test "an action that would reach its device out of turn is caught" {
+  var cluster = echo_cluster()
+  cluster.hardware[0].actions_done = 0
+  cluster.sense(0, 6)
+  expect cluster.deliver_all() fails :action_skipped
+}
