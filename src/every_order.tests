@@ -1,0 +1,231 @@
+// Tries every order of frames, timers, readings, crashes and restarts in the smallest groups, with
+// the referee watching. A frame stays in the network for good, so it may arrive at any later time,
+// any number of times, or never.
+import ./cluster { Cluster }
+import ./frame { Frame }
+import ./group { Id, Word }
+import ./history { History }
+import ./node { Input, Phase }
+import ./program { Effect, Program }
+
+// Passes each reading around the group. The last controller to get it acts on it.
+data Relay { id: Id, size: Size }
+
+Relay is Program {
+  fn react(edit self, input: Input) -> List<Effect> {
+    word = match input {
+      :reading(word) => word * 4
+      :message(_, word) => word + 1
+    }
+
+    if Int(word % 4) == @size - 1 { [:act(word)] } else { [:send((@id + 1) % @size, word)] }
+  }
+}
+
+type Move = deliver(Frame) | retry(Id) | sense(Id) | crash(Id) | restart(Id)
+
+// All of a run's state, apart from the network.
+data World {
+  cluster: Cluster<Relay>,
+  readings_left: List<Id>,  // Who will get each one, from last to first.
+  crashes_left: Size,
+  has_timers: Bool,  // Timers multiply the states, so the larger searches leave them out.
+  most_failed: Size = 0,
+}
+
+// Has a bit for each frame that has been sent, by its position in `Search.frames`.
+data Network { bits: [u64; 64] = [0; 64] }
+
+fn Network.has(self, at: Size) -> Bool { (@bits[at / 64] >> (at % 64)) & 1 == 1 }
+fn Network.add(edit self, at: Size) { @bits[at / 64] |= u64(1) << (at % 64) }
+fn Network.remove(edit self, at: Size) { @bits[at / 64] &= ~(u64(1) << (at % 64)) }
+
+fn Network.has_all(self, other: Network) -> Bool {
+  every at, word in other.bits { word & @bits[at] == word }
+}
+
+data State { world: World, network: Network }
+
+// What the runs came to, so that a test can tell that it reached its cases.
+data Tally { actions: Size = 0, replayed: Size = 0, abandoned: Size = 0, halts: Size = 0 }
+
+data Visit { world: World, networks: List<Network> = [] }
+
+// A World can't be a Map's key, so worlds are sorted into buckets by this much of each controller.
+type Outline = List<(Phase, List<Size>, List<History>, Size, Bool)?>
+
+type Search {
+  tolerance: Size,
+  frames: Map<Frame, Size> = Map(),
+  visits: Map<Outline, List<Visit>> = Map(),
+  tally: Tally = Tally {},
+}
+
+fn try_every_order(
+  size: Size,
+  tolerance: Size,
+  readings: [Id],
+  crashes: Size,
+  has_timers: Bool = true,
+) -> Tally {
+  cluster = Cluster.new(List.filled_by(size, id => Relay { id, size }), tolerance)
+  world = World { cluster, readings_left: readings.reversed(), crashes_left: crashes, has_timers }
+  var search = Search { tolerance }, pending = Deque<State>()
+  pending.push_back(State { world, network: Network {} })
+  while pending.pop_front() is some(state) {
+    for next in take search.expand(state) { pending.push_back(next) }
+  }
+
+  search.tally
+}
+
+fn State.moves(self, frames: Map<Frame, Size>) -> List<Move> {
+  var moves = List<Move>()
+  for sent, at in frames {
+    if @network.has(at) { moves.push(:deliver(sent)) }
+  }
+
+  for id, node in @world.cluster.nodes {
+    up = node else {
+      moves.push(:restart(id))
+      continue
+    }
+
+    if @world.has_timers and up.is_waiting() { moves.push(:retry(id)) }
+    if @world.crashes_left > 0 { moves.push(:crash(id)) }
+    if @world.readings_left.last() == id and up.is_caught_up() { moves.push(:sense(id)) }
+  }
+
+  moves
+}
+
+// Whether the frame can never matter again. Its receiver knows of more restarts than it tells of,
+// and won't crash and forget them. It's tried once more, to be sure that it's ignored.
+fn World.is_spent(self, sent: Frame) -> Bool {
+  receiver = @cluster.nodes[sent.to] else return false
+  is_older = every id, count in sent.restarts { count <= receiver.restarts[id] }
+  if @crashes_left > 0 or not is_older or sent.restarts == receiver.restarts { return false }
+
+  var later = copy receiver
+  later.receive(sent)
+  later == receiver
+}
+
+// Returns the frames that were sent.
+fn World.play(edit self, move: Move) -> List<Frame> {
+  match move {
+    :deliver(sent) => @cluster.deliver(sent)
+    :retry(id) => @cluster.retry(id)
+    :restart(id) => @cluster.restart(id)
+    :sense(id) => {
+      @cluster.sense(id, Word(@readings_left.size))
+      _ = @readings_left.pop()
+    }
+    :crash(id) => {
+      @cluster.crash(id)
+      @crashes_left -= 1
+      @most_failed = max(@most_failed, @cluster.failed_count())
+    }
+  }
+
+  @cluster.take_frames()
+}
+
+// Returns the states that are one move away.
+fn Search.expand(edit self, take state: State) -> List<State> {
+  for sent, at in @frames {
+    if state.network.has(at) and state.world.is_spent(sent) { state.network.remove(at) }
+  }
+
+  if not @visit(state) { return [] }
+
+  var next = List<State>()
+  for move in state.moves(@frames) {
+    var world = copy state.world, network = state.network
+    for sent in world.play(move) {
+      if not world.is_spent(sent) { network.add(@frames.get_or_insert(sent, @frames.size)) }
+    }
+
+    @count_notices(edit world)
+    if world != state.world {
+      next.push(State { world, network })
+    } else if network != state.network {
+      // Only the network grew, so every other move can wait until after this one.
+      return [State { world, network }]
+    }
+  }
+
+  next
+}
+
+// Returns false if this world has been seen with all of these frames, so nothing new can follow.
+fn Search.visit(edit self, state: State) -> Bool {
+  outline: Outline = state.world.cluster.nodes.map(
+    node => node.map(up => (up.phase, up.restarts, up.histories, up.handled, up.is_waiting()))
+  )
+  edit bucket = @visits.get_or_insert(outline, [])
+  if edit bucket.first_where(visit => visit.world == state.world) is some(visit) {
+    if visit.networks.any(network => network.has_all(state.network)) { return false }
+    visit.networks.retain(network => not state.network.has_all(network))
+    visit.networks.push(state.network)
+    return true
+  }
+
+  bucket.push(Visit { world: state.world, networks: [state.network] })
+  expect_recovery(state.world, @tolerance)
+  true
+}
+
+fn Search.count_notices(edit self, edit world: World) {
+  for notice in world.cluster.take_notices() {
+    if notice.news is :acted(_) { @tally.actions += 1 }
+    if notice.news is :halted { @tally.halts += 1 }
+    if notice.news is :replayed(inputs, _) { @tally.replayed += inputs.size }
+    if notice.news is :pooled(_, count) { @tally.abandoned += count }
+  }
+}
+
+// Even if every frame so far is lost, a calm network has to bring the group to rest.
+fn expect_recovery(take world: World, tolerance: Size) {
+  var cluster = world.cluster
+  for _ in 0..4 {
+    for id in 0..cluster.nodes.size {
+      if cluster.is_down(id) { cluster.restart(id) } else { cluster.retry(id) }
+    }
+
+    loop {
+      frames = cluster.take_frames()
+      if frames.is_empty() { break }
+      for sent in frames { cluster.deliver(sent) }
+    }
+
+    if cluster.is_settled() { return }
+  }
+
+  expect world.most_failed > tolerance
+  expect cluster.nodes.any(node => node?.phase is some(:halted))
+}
+
+test "two controllers, one reading and two crashes, which may go past the limit" {
+  set_time_limit(120s)
+  tally = try_every_order(size: 2, tolerance: 1, readings: [0], crashes: 2)
+  expect tally.actions > 0 and tally.replayed > 0 and tally.abandoned > 0 and tally.halts > 0
+}
+
+test "two controllers, a reading at each and one crash" {
+  set_time_limit(120s)
+  tally = try_every_order(size: 2, tolerance: 1, readings: [0, 1], crashes: 1)
+  expect tally.actions > 0 and tally.replayed > 0 and tally.abandoned > 0 and tally.halts == 0
+}
+
+test "three controllers, one reading and one crash" {
+  set_time_limit(120s)
+  tally = try_every_order(size: 3, each(1, 2), readings: [0], crashes: 1, has_timers: false)
+  expect tally.actions > 0 and tally.replayed > 0 and tally.abandoned > 0 and tally.halts == 0
+}
+
+test "three controllers, one reading and two crashes, which may go past the limit" {
+  set_time_limit(300s)
+  tally = try_every_order(size: 3, tolerance: 1, readings: [0], crashes: 2, has_timers: false)
+  expect tally.actions > 0 and tally.replayed > 0 and tally.abandoned > 0 and tally.halts > 0
+}
