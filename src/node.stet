@@ -30,7 +30,7 @@ pub type Node {
   pub readonly restarts: List<Size>,      // How often each controller is known to have restarted.
   pub readonly histories: List<History>,  // By owner, including this controller's own.
   pub readonly handled: Size = 0,         // How many choices the program has been given.
-  links: List<Link>,                      // By peer.
+  pub readonly links: List<Link>,         // By peer.
   held: Deque<HeldAction> = Deque(),
   action_count: Size = 0,
   replies: List<Frame> = [],
@@ -38,6 +38,21 @@ pub type Node {
   is_spread_due: Bool = false,  // Whether to send records out on behalf of a held action.
   first_helper: Size,           // The first peer to be asked to hold such records.
 }
+  claim @id < @group.size
+  claim @restarts.size == @group.size and @histories.size == @group.size
+  claim @links.size == @group.size
+  claim every owner, history in @histories {
+    history.owner == owner
+      and history.keeper == @id
+      and history.tolerance == @group.tolerance
+      and history.reach.size == @group.size
+  }
+
+  // Only `next_input` uses up a record or a message.
+  claim every method except [next_input] {
+    @handled == old @handled
+      and every peer, link in @links { link.taken == (old @links)[peer].taken }
+  }
 
 pub fn Node.new(group: Group, id: Id) -> Node {
   require id < group.size
@@ -71,6 +86,7 @@ pub fn Node.is_caught_up(self) -> Bool {
 // Records a reading from outside, which will be the next input.
 pub fn Node.sense(edit self, word: Word) {
   require @is_caught_up()
+  claim @histories[@id].records == (old @histories)[@id].records + [some(:reading(word))]
 
   @histories[@id].append(:reading(word))
 }
@@ -86,6 +102,18 @@ pub fn Node.next_input(edit self) -> Input? {
       and is_record_of(@histories[@id].records[old @handled], input)
   }
 
+  // A message's word is the first of its sender's that the program hasn't been given.
+  claim if result is some(:message(from, word)) {
+    from < @links.size and (old @links)[from].received.get((old @links)[from].taken) == word
+  }
+
+  claim every peer, link in @links {
+    is_taken = result is some(:message(from, _)) and from == peer
+    link.taken == (old @links)[peer].taken + Int(is_taken)
+  }
+
+  // It only holds back when it has to.
+  claim (result is not none) == (old self).has_input()
   claim if result is none { @handled == old @handled }
   claim if old @phase is :running and old @handled < (old @histories)[@id].records.size {
     @histories == old @histories
@@ -107,6 +135,15 @@ pub fn Node.next_input(edit self) -> Input? {
   input
 }
 
+// Whether the controller is running, and has what the program needs next.
+spec fn Node.has_input(self) -> Bool {
+  @phase is :running and match @histories[@id].records.get(@handled) {
+    none => any link in @links { link.taken < link.received.size }
+    some(some(:message(from))) => @links.get(from) is some(link) and link.taken < link.received.size
+    some(_) => true
+  }
+}
+
 spec fn is_record_of(record: Choice?, input: Input) -> Bool {
   match input {
     :message(from, _) => record is some(:message(sender)) and sender == from
@@ -116,6 +153,7 @@ spec fn is_record_of(record: Choice?, input: Input) -> Bool {
 
 pub fn Node.send(edit self, to: Id, word: Word) {
   require to < @group.size and to != @id
+  claim @links[to].sent == (old @links)[to].sent + [word] and @due.has(to)
 
   @links[to].send(word)
   @due.add(to)
