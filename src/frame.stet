@@ -23,3 +23,17 @@ pub type Body =
 
 // Says that the sender has the first `count` records of `owner`, apart from safe ones.
 pub data Holding { owner: Id, count: Size }
+
+pub spec fn Frame.excerpts(self) -> [Excerpt] {
+  match @body {
+    :messages(_, _, excerpts) | :records(excerpts) | :answer(_, _, excerpts) => excerpts
+    :message_receipt(_, _) | :record_receipt(_) | :question => []
+  }
+}
+
+pub spec fn Frame.holdings(self) -> [Holding] {
+  match @body {
+    :message_receipt(_, holdings) | :record_receipt(holdings) => holdings
+    :messages(_, _, _) | :records(_) | :question | :answer(_, _, _) => []
+  }
+}

@@ -15,6 +15,13 @@ pub data Excerpt {
 
 pub fn Excerpt.end(self) -> Size { @first + @choices.size }
 
+// Whether one of the excerpts has the record of `owner` at position `at`.
+pub spec fn covers(excerpts: [Excerpt], owner: Int, at: Int) -> Bool {
+  any excerpt in excerpts {
+    excerpt.owner == owner and excerpt.first <= at < excerpt.first + excerpt.choices.size
+  }
+}
+
 pub type History {
   pub readonly owner: Id,   // Who made the choices.
   pub readonly keeper: Id,  // Who has this copy.
@@ -112,7 +119,9 @@ pub fn History.news_for(self, peer: Id) -> Excerpt? {
   // They're exactly those that aren't safe, and that the peer isn't known to hold.
   claim (result is none) == (@safe == @records.size or @reach[peer] >= @records.size)
   claim if result is some(excerpt) {
-    excerpt.first == max(@safe, @reach[peer]) and @has_excerpt(excerpt, @records.size)
+    excerpt.first == max(@safe, @reach[peer])
+      and excerpt.first + excerpt.choices.size == @records.size
+      and @is_source_of(excerpt)
   }
 
   first = max(@safe, @reach[peer])
@@ -121,8 +130,8 @@ pub fn History.news_for(self, peer: Id) -> Excerpt? {
 
 // Returns every record that's here, for a peer that has lost its own.
 pub fn History.all_excerpts(self) -> List<Excerpt> {
-  claim every excerpt in result { @has_excerpt(excerpt, excerpt.first + excerpt.choices.size) }
-  claim every at, record in @records { record is none or covers(result, at) }
+  claim every excerpt in result { @is_source_of(excerpt) }
+  claim every at, record in @records { record is none or covers(result, @owner, at) }
 
   var excerpts = List<Excerpt>(), first: Size = 0
   for at, record in @records {
@@ -136,22 +145,19 @@ pub fn History.all_excerpts(self) -> List<Excerpt> {
   excerpts
 }
 
-pub spec fn covers(excerpts: [Excerpt], at: Int) -> Bool {
-  any excerpt in excerpts { excerpt.first <= at < excerpt.first + excerpt.choices.size }
-}
-
-// Whether `excerpt` is a true copy of the records from its first one to `end`.
-pub spec fn History.has_excerpt(self, excerpt: Excerpt, end: Int) -> Bool {
+// Whether `excerpt` is a true copy of some of the records, and of what's known about them.
+pub spec fn History.is_source_of(self, excerpt: Excerpt) -> Bool {
+  end = excerpt.first + excerpt.choices.size
   excerpt.owner == @owner
     and excerpt.safe == @safe
-    and excerpt.first + excerpt.choices.size == end <= @records.size
+    and end <= @records.size
+    and (every holder in excerpt.holders { holder < @reach.size and @reach[holder] >= end })
     and every at, choice in excerpt.choices { @records[excerpt.first + at] == some(choice) }
 }
 
 fn History.excerpt(self, first: Size, end: Size) -> Excerpt {
   require first <= end <= @records.size
-  claim result.first == first and @has_excerpt(result, end)
-  claim every holder in result.holders { holder < @reach.size and @reach[holder] >= end }
+  claim result.first == first and result.choices.size == end - first and @is_source_of(result)
 
   var choices = List<Choice>(), holders = List<Id>()
   for record in @records[first..end] { choices.push(record else panic("an excerpt has no gaps")) }

@@ -4,9 +4,11 @@
 // `next_input` to its program, and passes on what the program does (`send`, `request`). Then it
 // carries out each `release_action`, and transmits `take_frames`. After a crash, the same loop
 // starts a fresh program beside `Node.restarted`, whose inputs begin with the old ones.
+part node_frames
+
 import ./frame { Body, Frame, Holding }
 import ./group { Choice, Group, Id, Word }
-import ./history { Excerpt, History }
+import ./history { Excerpt, History, covers }
 import ./link { Link }
 import ./roll_call { RollCall }
 
@@ -335,6 +337,25 @@ fn Node.awaits_answer_from(self, peer: Id) -> Bool {
 }
 
 pub fn Node.take_frames(edit self) -> List<Frame> {
+  // The waiting replies go first. Every other frame tells the truth about this controller.
+  claim (old @replies).is_prefix_of(result) and @replies.is_empty()
+  claim every at in (old @replies).size..result.size { @is_author_of(result[at]) }
+
+  // Each peer that's owed messages or a question is sent them.
+  claim every peer, link in @links {
+    if (old @due).has(peer) and @phase is :running and link.has_unacknowledged() {
+      any sent in result { sent.to == peer and sent.body is :messages(_, _, _) }
+    }
+  }
+
+  claim if @phase is :pooling(roll_call) {
+    every peer, standing in roll_call.standings {
+      if (old @due).has(peer) and standing is :silent {
+        any sent in result { sent.to == peer and sent.body is :question }
+      }
+    }
+  }
+
   if @is_spread_due and not @held.is_empty() { @enlist_helpers() }
   @is_spread_due = false
 
@@ -358,6 +379,8 @@ fn Node.enlist_helpers(edit self) {
 }
 
 fn Node.traffic_for(self, peer: Id) -> Body? {
+  claim if result is some(body) { @may_say(peer, body) }
+
   // No message leaves without the records that it may depend on.
   claim if result is some(:messages(_, _, excerpts)) {
     every history in @histories {
