@@ -10,7 +10,7 @@ import ./frame { Body, Frame, Holding }
 import ./group { Choice, Group, Id, Word }
 import ./history { Excerpt, History, covers }
 import ./link { Link }
-import ./roll_call { RollCall }
+import ./roll_call { RollCall, Standing, Verdict, unanswered, verdict_of, with_answer }
 
 pub type Input = message(from: Id, word: Word) | reading(Word)
 
@@ -50,6 +50,11 @@ pub type Node {
       and history.reach.size == @group.size
   }
 
+  // It stops pooling as soon as everyone has answered.
+  claim if @phase is :pooling(roll_call) {
+    roll_call.group == @group and roll_call.standings.has(:silent)
+  }
+
   // Only `next_input` uses up a record or a message.
   claim every method except [next_input] {
     @handled == old @handled
@@ -58,6 +63,7 @@ pub type Node {
 
 pub fn Node.new(group: Group, id: Id) -> Node {
   require id < group.size
+  claim result.is_blank(group, id, restart_count: 0) and result.phase is :running
 
   Node {
     id,
@@ -72,12 +78,31 @@ pub fn Node.new(group: Group, id: Id) -> Node {
 // `count` comes from flash, and has to be larger after each crash.
 pub fn Node.restarted(group: Group, id: Id, count: Size) -> Node {
   require id < group.size, count > 0
+  claim result.is_blank(group, id, count)
+  claim result.phase is :pooling(roll_call) and roll_call.standings == unanswered(group.size, id)
 
   var node = Node.new(group, id)
   node.restarts[id] = count
   node.phase = :pooling(RollCall.new(group, caller: id))
   node.retry()
   node
+}
+
+// Whether it's a controller that has just started, and knows of nothing but its own restarts.
+pub spec fn Node.is_blank(self, group: Group, id: Int, restart_count: Int) -> Bool {
+  @group == group
+    and @id == id
+    and (every peer, count in @restarts {
+      count == if peer == id { restart_count } else { 0 }
+    })
+    and (every history in @histories {
+      history.records.is_empty() and every held in history.reach { held == 0 }
+    })
+    and (every link in @links { link.received.is_empty() and link.sent.is_empty() })
+    and @handled == 0
+    and @held.is_empty()
+    and @action_count == 0
+    and @replies.is_empty()
 }
 
 // Whether the program has handled its whole history, so that new choices can be made.
@@ -198,7 +223,7 @@ spec fn Node.are_safe(self, needs: [Size]) -> Bool {
 }
 
 // Whether the frame left before its sender knew of a restart that's known here.
-spec fn Node.is_stale(self, frame: Frame) -> Bool {
+pub spec fn Node.is_stale(self, frame: Frame) -> Bool {
   any id, count in @restarts { id < frame.restarts.size and frame.restarts[id] < count }
 }
 
@@ -212,7 +237,7 @@ spec fn Node.has_learned_nothing_since(self, earlier: Node) -> Bool {
     }
 }
 
-spec fn Node.has_stored(self, excerpt: Excerpt) -> Bool {
+pub spec fn Node.has_stored(self, excerpt: Excerpt) -> Bool {
   excerpt.owner < @histories.size and every at, choice in excerpt.choices {
     @histories[excerpt.owner].records.get(excerpt.first + at) == some(some(choice))
   }
@@ -224,10 +249,34 @@ pub fn Node.receive(edit self, frame: Frame) {
   // A stale frame adds no message and no record, and makes nothing safe.
   claim if (old self).is_stale(frame) { @has_learned_nothing_since(old self) }
 
-  // Any other frame's messages are stored, and so is each record that came with them.
-  claim if not (old self).is_stale(frame) and frame.body is :messages(first, words, excerpts) {
+  // Any other frame's messages are stored, and so is each record that it has.
+  claim if not (old self).is_stale(frame) and frame.body is :messages(first, words, _) {
     @links[frame.from].received.size >= first + words.size
-      and every excerpt in excerpts { @has_stored(excerpt) }
+  }
+
+  claim if not (old self).is_stale(frame) {
+    every excerpt in frame.excerpts() { @has_stored(excerpt) }
+  }
+
+  // It learns of each restart that the sender knew of.
+  claim every id, count in @restarts { count == max((old @restarts)[id], frame.restarts[id]) }
+
+  // A question is always answered. Like any reply, the answer is true of the controller as it's
+  // left.
+  claim (old @replies).is_prefix_of(@replies)
+  claim every at in (old @replies).size..@replies.size { @is_author_of(@replies[at]) }
+  claim if frame.body is :question {
+    @replies.size == (old @replies).size + 1
+      and @replies.last() is some(reply)
+      and reply.to == frame.from
+      and reply.body is :answer(_, _, _)
+  }
+
+  // It leaves pooling exactly when the roll call is complete.
+  claim if old @phase is :pooling(_) {
+    @is_decided_by((old self).standings_after(frame))
+  } else {
+    @phase == old @phase
   }
 
   // A frame that left before its sender knew of some crash may come from an abandoned run, or pass
@@ -270,6 +319,11 @@ fn Node.learn_of_restarts(edit self, restarts: [Size]) {
   claim @restarts.size == restarts.size
   claim every id, count in @restarts { count == max((old @restarts)[id], restarts[id]) }
   claim @has_learned_nothing_since(old self)
+  claim if old @phase is :pooling(_) and @restarts != old @restarts {
+    @phase is :pooling(roll_call) and roll_call.standings == unanswered(@group.size, @id)
+  } else {
+    @phase == old @phase
+  }
 
   for peer, count in restarts {
     if count <= @restarts[peer] { continue }
@@ -293,6 +347,12 @@ fn Node.start_roll_call_again(edit self) {
 }
 
 fn Node.note_answer(edit self, peer: Id, is_intact: Bool) {
+  claim if old @phase is :pooling(roll_call) {
+    @is_decided_by(with_answer(roll_call.standings, peer, is_intact))
+  } else {
+    @phase == old @phase
+  }
+
   :pooling(roll_call) = edit @phase else return
   roll_call.note_answer(peer, is_intact)
   match roll_call.verdict() {
@@ -303,6 +363,9 @@ fn Node.note_answer(edit self, peer: Id, is_intact: Bool) {
 }
 
 fn Node.absorb(edit self, excerpts: [Excerpt]) -> List<Holding> {
+  claim every excerpt in excerpts { @has_stored(excerpt) }
+  claim @has_holdings(result)
+
   for excerpt in excerpts { @histories[excerpt.owner].absorb(excerpt) }
   excerpts.map(excerpt => Holding { owner: excerpt.owner, count: excerpt.end() })
 }
