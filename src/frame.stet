@@ -1,6 +1,6 @@
 // What controllers say to each other. The network may lose, repeat, delay and reorder frames.
 import ./group { Id, Word }
-import ./history { Excerpt }
+import ./history { Excerpt, says_held }
 
 pub data Frame {
   from: Id,
@@ -36,4 +36,14 @@ pub spec fn Frame.holdings(self) -> [Holding] {
     :message_receipt(_, holdings) | :record_receipt(holdings) => holdings
     :messages(_, _, _) | :records(_) | :question | :answer(_, _, _) => []
   }
+}
+
+pub spec fn says_holding(holdings: [Holding], owner: Int, count: Int) -> Bool {
+  any holding in holdings { holding.owner == owner and count <= holding.count }
+}
+
+// Whether the frame says that `holder` has the first `count` records of `owner`.
+pub spec fn Frame.vouches_for(self, owner: Int, holder: Int, count: Int) -> Bool {
+  says_held(@excerpts(), owner, holder, count)
+    or (holder == @from and says_holding(@holdings(), owner, count))
 }

@@ -22,6 +22,20 @@ pub spec fn covers(excerpts: [Excerpt], owner: Int, at: Int) -> Bool {
   }
 }
 
+// Whether one of the excerpts says that the first `count` records of `owner` are safe.
+pub spec fn says_safe(excerpts: [Excerpt], owner: Int, count: Int) -> Bool {
+  any excerpt in excerpts { excerpt.owner == owner and count <= excerpt.safe }
+}
+
+// Whether one of the excerpts says that `holder` has the first `count` records of `owner`.
+pub spec fn says_held(excerpts: [Excerpt], owner: Int, holder: Int, count: Int) -> Bool {
+  any excerpt in excerpts {
+    excerpt.owner == owner
+      and count <= excerpt.first + excerpt.choices.size
+      and any named in excerpt.holders { named == holder }
+  }
+}
+
 pub type History {
   pub readonly owner: Id,   // Who made the choices.
   pub readonly keeper: Id,  // Who has this copy.
@@ -47,13 +61,23 @@ pub fn History.new(group: Group, owner: Id, keeper: Id) -> History {
 }
 
 // Whether the first `count` records have enough holders for one to outlive any tolerated failure.
-spec fn History.is_spread(self, count: Int) -> Bool {
+pub spec fn History.is_spread(self, count: Int) -> Bool {
   @reach.count(held => held >= count) >= @tolerance + 1
 }
 
 pub spec fn History.keeps_records_of(self, earlier: History) -> Bool {
   @records.size >= earlier.records.size
     and every at, record in earlier.records { record is none or @records[at] == record }
+}
+
+pub spec fn History.has(self, at: Int) -> Bool { @records.get(at) is some(some(_)) }
+
+// Whether all that has become safe since `earlier` has enough holders, or the excerpts say so.
+pub spec fn History.trusts_only(self, earlier: History, excerpts: [Excerpt]) -> Bool {
+  (@safe == earlier.safe or says_safe(excerpts, @owner, @safe) or @is_spread(@safe))
+    and every at, record in @records {
+      record is not none or at < earlier.safe or says_safe(excerpts, @owner, at + 1)
+    }
 }
 
 // Notes that `holder` has the first `count` records, apart from safe ones.
@@ -96,6 +120,21 @@ pub fn History.absorb(edit self, excerpt: Excerpt) {
 
   // Apart from what the peer knew to be safe, only records with enough holders become so.
   claim @safe == max(old @safe, excerpt.safe) or @is_spread(@safe)
+  claim @records.size
+    == max(max(old @records.size, excerpt.safe), excerpt.first + excerpt.choices.size)
+  claim every at in 0..@records.size {
+    @has(at) == ((old self).has(at) or excerpt.first <= at < excerpt.first + excerpt.choices.size)
+  }
+
+  // It counts on itself, and on the holders that the peer named.
+  claim every holder, held in @reach {
+    is_named = any named in excerpt.holders { named == holder }
+    held >= (old @reach)[holder]
+      and (held == (old @reach)[holder]
+        or (holder == @keeper and held <= @records.size)
+        or (is_named and held == excerpt.first + excerpt.choices.size))
+  }
+
   claim every at, choice in excerpt.choices {
     @records.get(excerpt.first + at) == some(some(choice))
   }

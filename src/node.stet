@@ -4,11 +4,11 @@
 // `next_input` to its program, and passes on what the program does (`send`, `request`). Then it
 // carries out each `release_action`, and transmits `take_frames`. After a crash, the same loop
 // starts a fresh program beside `Node.restarted`, whose inputs begin with the old ones.
-part node_frames
+part node_frames, node_steps
 
-import ./frame { Body, Frame, Holding }
+import ./frame { Body, Frame, Holding, says_holding }
 import ./group { Choice, Group, Id, Word }
-import ./history { Excerpt, History, covers }
+import ./history { Excerpt, History, covers, says_held, says_safe }
 import ./link { Link }
 import ./roll_call { RollCall, Standing, Verdict, unanswered, verdict_of, with_answer }
 
@@ -18,7 +18,7 @@ pub type Input = message(from: Id, word: Word) | reading(Word)
 pub data Action { number: Size, word: Word }
 
 // `needs[c]` is how many of controller c's records have to be safe first.
-data HeldAction { action: Action, needs: List<Size> }
+pub data HeldAction { action: Action, needs: List<Size> }
 
 pub type Phase =
   | pooling(RollCall)  // It has restarted, and is collecting everyone's records.
@@ -33,9 +33,9 @@ pub type Node {
   pub readonly histories: List<History>,  // By owner, including this controller's own.
   pub readonly handled: Size = 0,         // How many choices the program has been given.
   pub readonly links: List<Link>,         // By peer.
-  held: Deque<HeldAction> = Deque(),
-  action_count: Size = 0,
-  replies: List<Frame> = [],
+  pub readonly held: Deque<HeldAction> = Deque(),
+  pub readonly action_count: Size = 0,
+  pub readonly replies: List<Frame> = [],
   due: Set<Id> = Set(),         // The peers that are owed traffic.
   is_spread_due: Bool = false,  // Whether to send records out on behalf of a held action.
   first_helper: Size,           // The first peer to be asked to hold such records.
@@ -53,6 +53,11 @@ pub type Node {
   // It stops pooling as soon as everyone has answered.
   claim if @phase is :pooling(roll_call) {
     roll_call.group == @group and roll_call.standings.has(:silent)
+  }
+
+  // All that it knows comes from its own choices, or from frames that it accepted.
+  claim every pub method except [receive] {
+    @follows(old self, none) and @restarts == old @restarts
   }
 
   // Only `next_input` uses up a record or a message.
@@ -272,12 +277,9 @@ pub fn Node.receive(edit self, frame: Frame) {
       and reply.body is :answer(_, _, _)
   }
 
-  // It leaves pooling exactly when the roll call is complete.
-  claim if old @phase is :pooling(_) {
-    @is_decided_by((old self).standings_after(frame))
-  } else {
-    @phase == old @phase
-  }
+  // It learns nothing that the frame doesn't say, forgets that a restarted peer was a holder, and
+  // leaves pooling exactly when the roll call is complete.
+  claim @follows(old self, (old self).accepted(frame))
 
   // A frame that left before its sender knew of some crash may come from an abandoned run, or pass
   // on records from one, or count on a holder that has since forgotten. So it's dropped, and its
@@ -319,6 +321,17 @@ fn Node.learn_of_restarts(edit self, restarts: [Size]) {
   claim @restarts.size == restarts.size
   claim every id, count in @restarts { count == max((old @restarts)[id], restarts[id]) }
   claim @has_learned_nothing_since(old self)
+  claim every owner, history in @histories {
+    every peer, held in history.reach {
+      held
+        == if @restarts[peer] == (old @restarts)[peer] {
+          (old @histories)[owner].reach[peer]
+        } else {
+          0
+        }
+    }
+  }
+
   claim if old @phase is :pooling(_) and @restarts != old @restarts {
     @phase is :pooling(roll_call) and roll_call.standings == unanswered(@group.size, @id)
   } else {
@@ -365,12 +378,44 @@ fn Node.note_answer(edit self, peer: Id, is_intact: Bool) {
 fn Node.absorb(edit self, excerpts: [Excerpt]) -> List<Holding> {
   claim every excerpt in excerpts { @has_stored(excerpt) }
   claim @has_holdings(result)
+  claim every owner, history in @histories {
+    history.keeps_records_of((old @histories)[owner])
+      and history.trusts_only((old @histories)[owner], excerpts)
+  }
+
+  claim every owner, history in @histories {
+    every at in 0..history.records.size {
+      if history.has(at) {
+        (old @histories)[owner].has(at) or covers(excerpts, owner, at)
+      }
+    }
+  }
+
+  claim every owner, history in @histories {
+    every holder, held in history.reach {
+      held == (old @histories)[owner].reach[holder]
+        or (holder == @id and held <= history.records.size)
+        or says_held(excerpts, owner, holder, held)
+    }
+  }
 
   for excerpt in excerpts { @histories[excerpt.owner].absorb(excerpt) }
   excerpts.map(excerpt => Holding { owner: excerpt.owner, count: excerpt.end() })
 }
 
 fn Node.note_holdings(edit self, holder: Id, holdings: [Holding]) {
+  claim every owner, history in @histories {
+    history.records == (old @histories)[owner].records
+      and history.trusts_only((old @histories)[owner], [])
+  }
+
+  claim every owner, history in @histories {
+    every peer, held in history.reach {
+      held == (old @histories)[owner].reach[peer]
+        or (peer == holder and says_holding(holdings, owner, held))
+    }
+  }
+
   for holding in holdings { @histories[holding.owner].note_holder(holder, holding.count) }
 }
 

@@ -46,28 +46,3 @@ pub spec fn Node.has_holdings(self, holdings: [Holding]) -> Bool {
     holding.owner < @histories.size and holding.count <= @histories[holding.owner].records.size
   }
 }
-
-// Who has answered a pooling controller, once it has received the frame. News of a restart voids
-// the answers so far, and a stale answer doesn't count.
-pub spec fn Node.standings_after(self, frame: Frame) -> [Standing] {
-  has_news = any id, count in @restarts { id < frame.restarts.size and frame.restarts[id] > count }
-  standings = match @phase {
-    :pooling(roll_call) if not has_news => roll_call.standings
-    else => unanswered(@group.size, @id)
-  }
-
-  match frame.body {
-    :answer(is_intact, _, _) if not @is_stale(frame) =>
-      with_answer(standings, frame.from, is_intact)
-    else => standings
-  }
-}
-
-// Whether the phase is the one that these answers call for.
-pub spec fn Node.is_decided_by(self, standings: [Standing]) -> Bool {
-  match verdict_of(standings, @group.tolerance) {
-    :incomplete => @phase is :pooling(roll_call) and roll_call.standings == standings
-    :enough => @phase is :running
-    :too_many_failed => @phase is :halted
-  }
-}

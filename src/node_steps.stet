@@ -1,0 +1,141 @@
+// What one call may do to a controller's state. Every public method is proved to keep to this.
+part of node
+
+pub spec fn Node.accepted(self, frame: Frame) -> Frame? {
+  if @is_stale(frame) { none } else { frame }
+}
+
+// Whether this state can come straight after `earlier`. `heard` is the frame that was accepted in
+// between, if there was one.
+pub spec fn Node.follows(self, earlier: Node, heard: Frame?) -> Bool {
+  @id == earlier.id
+    and @group == earlier.group
+    and @restarts_follow(earlier, heard)
+    and @records_follow(earlier, heard)
+    and @safety_follows(earlier, heard)
+    and @holders_follow(earlier, heard)
+    and @messages_follow(earlier, heard)
+    and @phase_follows(earlier, heard)
+    and @actions_follow(earlier)
+}
+
+pub spec fn excerpts_in(heard: Frame?) -> [Excerpt] {
+  if heard is some(frame) { frame.excerpts() } else { [] }
+}
+
+// No restart is forgotten, and an accepted frame's sender knew of exactly the same ones.
+pub spec fn Node.restarts_follow(self, earlier: Node, heard: Frame?) -> Bool {
+  require @group == earlier.group
+
+  (every id, count in @restarts { count >= earlier.restarts[id] })
+    and if heard is some(frame) { frame.restarts == @restarts }
+}
+
+// Whether it has added one record to its own history, without hearing of it from anyone.
+pub spec fn Node.has_chosen(self, earlier: Node, heard: Frame?) -> Bool {
+  require @group == earlier.group
+
+  heard is none
+    and earlier.phase is :running
+    and @histories[@id].records.size == earlier.histories[@id].records.size + 1
+    and @histories[@id].has(earlier.histories[@id].records.size)
+}
+
+// No record is lost or changed. The new ones are the frame's, or else one choice of its own.
+pub spec fn Node.records_follow(self, earlier: Node, heard: Frame?) -> Bool {
+  require @group == earlier.group
+
+  (every excerpt in excerpts_in(heard) { @has_stored(excerpt) })
+    and every owner, history in @histories {
+      before = earlier.histories[owner]
+      history.keeps_records_of(before) and every at in 0..history.records.size {
+        if history.has(at) {
+          before.has(at)
+            or covers(excerpts_in(heard), owner, at)
+            or (owner == @id and at == before.records.size and @has_chosen(earlier, heard))
+        }
+      }
+    }
+}
+
+pub spec fn Node.safety_follows(self, earlier: Node, heard: Frame?) -> Bool {
+  require @group == earlier.group
+
+  every owner, history in @histories {
+    history.trusts_only(earlier.histories[owner], excerpts_in(heard))
+  }
+}
+
+// It only counts on itself, on holders that the frame vouches for, and on those that it already
+// counted on and that haven't restarted.
+pub spec fn Node.holders_follow(self, earlier: Node, heard: Frame?) -> Bool {
+  require @group == earlier.group
+
+  every owner, history in @histories {
+    every holder, held in history.reach {
+      held == 0
+        or (holder == @id and held <= history.records.size)
+        or (heard is some(frame) and frame.vouches_for(owner, holder, held))
+        or (held == earlier.histories[owner].reach[holder]
+          and @restarts[holder] == earlier.restarts[holder])
+    }
+  }
+}
+
+// No message is lost or changed, and each new one is the frame's word for that position.
+pub spec fn Node.messages_follow(self, earlier: Node, heard: Frame?) -> Bool {
+  require @group == earlier.group
+
+  every peer, link in @links {
+    before = earlier.links[peer].received
+    before.is_prefix_of(link.received) and every at in before.size..link.received.size {
+      heard is some(frame)
+        and frame.from == peer
+        and frame.body is :messages(first, words, _)
+        and words.get(at - first) == link.received[at]
+    }
+  }
+}
+
+// Only a roll call changes the phase.
+pub spec fn Node.phase_follows(self, earlier: Node, heard: Frame?) -> Bool {
+  if earlier.phase is :pooling(_) {
+    @is_decided_by(@standings_since(earlier, heard))
+  } else {
+    @phase == earlier.phase
+  }
+}
+
+// Who has answered a controller that was pooling. News of a restart voids the answers so far.
+pub spec fn Node.standings_since(self, earlier: Node, heard: Frame?) -> [Standing] {
+  standings = match earlier.phase {
+    :pooling(roll_call) if @restarts == earlier.restarts => roll_call.standings
+    else => unanswered(@group.size, @id)
+  }
+
+  if heard is some(frame) and frame.body is :answer(is_intact, _, _) {
+    with_answer(standings, frame.from, is_intact)
+  } else {
+    standings
+  }
+}
+
+// Whether the phase is the one that these answers call for.
+pub spec fn Node.is_decided_by(self, standings: [Standing]) -> Bool {
+  match verdict_of(standings, @group.tolerance) {
+    :incomplete => @phase is :pooling(roll_call) and roll_call.standings == standings
+    :enough => @phase is :running
+    :too_many_failed => @phase is :halted
+  }
+}
+
+// A newly held action has the next number, and waits for every record that was known.
+pub spec fn Node.actions_follow(self, earlier: Node) -> Bool {
+  @action_count >= earlier.action_count and every held in @held.items() {
+    earlier.held.items().has(held)
+      or (held.action.number == earlier.action_count
+        and @action_count > earlier.action_count
+        and held.needs.size == earlier.histories.size
+        and every owner, history in earlier.histories { held.needs[owner] == history.records.size })
+  }
+}
