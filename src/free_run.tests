@@ -1,0 +1,32 @@
+// Has every controller that's up transmit, and delivers each new frame once.
+fn FreeRun.exchange(edit self) {
+  for _ in 0..3 {
+    first = @network.size
+    for id in 0..@group.size {
+      if @nodes[id] is not none { @transmit(id) }
+    }
+
+    for at in first..@network.size { @deliver(at) }
+  }
+}
+
+// Claims about a FreeRun would say nothing if it couldn't get anywhere.
+test "a free run can release an action, crash and replay" {
+  var run = FreeRun.new(Group { size: 2, tolerance: 1 })
+  for id in 0..2 { run.start(id) }
+  run.sense(0, 5)
+  expect run.next_input(0) == :reading(5)
+
+  run.send(0, to: 1, 7)
+  run.request(0, 6)
+  run.exchange()
+  expect run.release_action(0) == Action { number: 0, word: 6 }
+
+  run.crash(0)
+  run.start(0)
+  run.retry(0)
+  run.exchange()
+  for at in 0..run.network.size { run.deliver(at) }
+  expect run.next_input(0) == :reading(5)
+  expect [run.next_input(1), run.next_input(1)] == [:message(0, 7), none]
+}
