@@ -90,3 +90,105 @@ pub spec fn Timeline.author_of(self, frame: Frame) -> Int {
 
   @events.find_last_where(event => event.node.is_author_of(frame)) else -1
 }
+
+pub spec fn Timeline.has(self, at: Int) -> Bool { 0 <= at < @events.size }
+
+pub spec fn Timeline.node(self, at: Int) -> Node {
+  require @has(at)
+  claim result.group == @group
+
+  @events[at].node
+}
+
+pub spec fn Timeline.id(self, at: Int) -> Int {
+  require @has(at)
+
+  @node(at).id
+}
+
+pub spec fn Timeline.run(self, at: Int) -> Int {
+  require @has(at)
+
+  run_of(@node(at))
+}
+
+// The event before this one in the same run, if there is one.
+pub spec fn Timeline.previous(self, at: Int) -> Int? {
+  require @has(at)
+  claim if result is some(previous) {
+    0 <= previous < at
+      and @id(previous) == @id(at)
+      and @run(previous) == @run(at)
+      and @node(at).follows(@node(previous), @heard(at))
+  }
+
+  match @events[at].cause {
+    :started => none
+    :ran(previous) | :heard(previous, _, _) => previous
+  }
+}
+
+pub spec fn Timeline.heard(self, at: Int) -> Frame? {
+  require @has(at)
+
+  if @events[at].cause is :heard(_, _, frame) { frame } else { none }
+}
+
+// The event that wrote the messages or the records that this one received, if there is one.
+pub spec fn Timeline.source(self, at: Int) -> Int? {
+  require @has(at)
+  claim if result is some(source) { 0 <= source < at }
+
+  :heard(_, author, frame) = @events[at].cause else return none
+  if frame.body is :messages(_, _, _) | :records(_) | :answer(_, _, _) { author } else { none }
+}
+
+// Whether the event made a new choice. Replaying an old one doesn't count.
+pub spec fn Timeline.is_choice(self, at: Int) -> Bool {
+  @has(at) and @previous(at) is some(previous) and @node(at).has_chosen(@node(previous), @heard(at))
+}
+
+// Where a choice is in its controller's history.
+pub spec fn Timeline.position(self, choice: Int) -> Int {
+  require @has(choice)
+
+  @node(choice).histories[@id(choice)].records.size - 1
+}
+
+// Whether the event ended a roll call, so that its controller goes on to replay its records.
+pub spec fn Timeline.is_recovery(self, at: Int) -> Bool {
+  @has(at)
+    and @previous(at) is some(previous)
+    and @node(previous).phase is :pooling(_)
+    and @node(at).phase is :running
+}
+
+// Whether the record of a choice has been passed from hand to hand to the event's controller.
+pub spec fn Timeline.holds(self, at: Int, choice: Int) -> Bool {
+  require @has(at), @has(choice)
+  decreases at
+  claim if result { choice <= at }
+
+  @node(at).histories[@id(choice)].has(@position(choice))
+    and (at == choice
+      or (@previous(at) is some(previous) and @holds(previous, choice))
+      or (@source(at) is some(source) and @holds(source, choice)))
+}
+
+// Whether the choice has been held by one more controller than may fail together.
+pub spec fn Timeline.is_spread(self, choice: Int) -> Bool {
+  require @has(choice)
+
+  @holders(choice).count(is_holder => is_holder) > @group.tolerance
+}
+
+// By controller.
+pub spec fn Timeline.holders(self, choice: Int) -> [Bool] {
+  require @has(choice)
+
+  range_list(0, @group.size).map(id => @has_held(id, choice))
+}
+
+pub spec fn Timeline.has_held(self, id: Int, choice: Int) -> Bool {
+  @has(choice) and any at in 0..@events.size { @id(at) == id and @holds(at, choice) }
+}
