@@ -192,3 +192,24 @@ pub spec fn Timeline.holders(self, choice: Int) -> [Bool] {
 pub spec fn Timeline.has_held(self, id: Int, choice: Int) -> Bool {
   @has(choice) and any at in 0..@events.size { @id(at) == id and @holds(at, choice) }
 }
+
+// Whether the earlier event could have affected this one: it came before it in the same run, or
+// before a message or a record that led to it.
+pub spec fn Timeline.depends_on(self, at: Int, earlier: Int) -> Bool {
+  require @has(at)
+  decreases at
+  claim if result { 0 <= earlier <= at }
+
+  at == earlier
+    or (@previous(at) is some(previous) and @depends_on(previous, earlier))
+    or (@source(at) is some(source) and @depends_on(source, earlier))
+}
+
+// Whether the node's memory has the choice's record, in its place.
+pub spec fn Timeline.is_recorded_in(self, choice: Int, node: Node) -> Bool {
+  require @is_choice(choice), node.group == @group
+
+  owner = @id(choice)
+  node.histories[owner].records.get(@position(choice))
+    == @node(choice).histories[owner].records.last()
+}

@@ -1,0 +1,323 @@
+// Why what a controller believes about a record is true, though a position in a history can be
+// abandoned and then used again.
+import ./history { covers }
+import ./pooling_lemmas {
+  a_run_only_learns, is_outlived, recovery_before, runs_are_in_order, spread_records_are_pooled,
+  survivors_records_are_pooled,
+}
+import ./timeline { Timeline, can_follow }
+
+pub spec fn is_choice_at(line: Timeline, choice: Int, owner: Int, position: Int) -> Bool {
+  line.is_choice(choice) and line.id(choice) == owner and line.position(choice) == position
+}
+
+// Whether `late` knew of every restart that `early` did.
+pub spec fn knows_as_much(line: Timeline, late: Int, early: Int) -> Bool {
+  require line.has(late), line.has(early)
+
+  every id, count in line.node(early).restarts { count <= line.node(late).restarts[id] }
+}
+
+// Whoever holds a record has heard from the run that made it.
+pub proof fn holders_are_informed(line: Timeline, at: Int, choice: Int) {
+  require line.has(at), line.is_choice(choice), line.holds(at, choice)
+  decreases at
+  claim knows_as_much(line, at, choice) and line.depends_on(at, choice)
+
+  unfold can_follow(line.events, at, line.events[at])
+  if line.previous(at) is some(previous) and line.holds(previous, choice) {
+    holders_are_informed(line, previous, choice)
+  } else if line.source(at) is some(source) and line.holds(source, choice) {
+    holders_are_informed(line, source, choice)
+  }
+}
+
+// Nobody makes up a record.
+pub proof fn records_are_real(line: Timeline, at: Int, owner: Int, position: Int) {
+  require line.has(at), 0 <= owner < line.group.size
+  require line.node(at).histories[owner].has(position)
+  decreases at
+  claim any choice in 0..=at {
+    is_choice_at(line, choice, owner, position)
+      and line.holds(at, choice)
+      and line.is_recorded_in(choice, line.node(at))
+  }
+
+  unfold can_follow(line.events, at, line.events[at])
+  if line.previous(at) is some(previous) and line.node(previous).histories[owner].has(position) {
+    records_are_real(line, previous, owner, position)
+  } else if line.source(at) is some(source) {
+    prove line.node(source).histories[owner].records.get(position)
+      == line.node(at).histories[owner].records.get(position)
+    records_are_real(line, source, owner, position)
+  } else {
+    prove is_choice_at(line, at, owner, position)
+  }
+}
+
+// Whether no recovery that `at` knows of can have abandoned the choice.
+pub spec fn is_live(line: Timeline, choice: Int, at: Int) -> Bool {
+  require line.has(at), line.has(choice)
+
+  knows_as_much(line, at, choice)
+    and (line.is_spread(choice) or any held in 0..line.events.size {
+      line.holds(held, choice) and not is_outlived(line, held, at)
+    })
+}
+
+// A position is only used again after a recovery that abandoned it.
+proof fn live_choices_arent_replaced(line: Timeline, at: Int, choice: Int, later: Int) {
+  require line.has(at), line.is_choice(choice), line.is_choice(later)
+  require choice < later and line.id(choice) == line.id(later)
+  require is_live(line, choice, at), knows_as_much(line, at, later)
+  claim line.position(choice) < line.position(later)
+
+  runs_are_in_order(line, choice, later)
+  if line.previous(later) is some(previous) {
+    if line.run(choice) == line.run(later) {
+      a_run_only_learns(line, choice, later)
+      a_run_only_learns(line, choice, previous)
+      return
+    }
+
+    recovery = recovery_before(line, previous)
+    a_run_only_learns(line, recovery, previous)
+    prove knows_as_much(line, at, recovery)
+    if line.is_spread(choice) { spread_records_are_pooled(line, recovery, choice, choice) }
+    prove every held in 0..line.events.size {
+      if line.holds(held, choice) and not is_outlived(line, held, at) {
+        line.holds(recovery, choice)
+      }
+    } by {
+      survivors_records_are_pooled(line, recovery, held, choice, choice)
+    }
+
+    prove line.holds(recovery, choice)
+  }
+}
+
+pub proof fn live_choices_agree(line: Timeline, at: Int, one: Int, other: Int) {
+  require line.has(at),
+    line.is_choice(one),
+    is_choice_at(line, other, line.id(one), line.position(one))
+  require is_live(line, one, at), is_live(line, other, at)
+  claim one == other
+
+  if one < other { live_choices_arent_replaced(line, at, one, other) }
+  if other < one { live_choices_arent_replaced(line, at, other, one) }
+}
+
+// Whether `held` is a state of the holder's run, as `at` knows it, that had reached the position.
+spec fn is_receipt(
+  line: Timeline,
+  at: Int,
+  owner: Int,
+  position: Int,
+  holder: Int,
+  held: Int,
+) -> Bool {
+  require line.has(at), 0 <= owner < line.group.size, 0 <= holder < line.group.size
+
+  0 <= held <= at
+    and line.id(held) == holder
+    and line.run(held) == line.node(at).restarts[holder]
+    and knows_as_much(line, at, held)
+    and position < line.node(held).histories[owner].records.size
+}
+
+// Nobody is counted as a holder without having been one.
+proof fn holders_are_real(line: Timeline, at: Int, owner: Int, position: Int, holder: Int) {
+  require line.has(at), 0 <= owner < line.group.size, 0 <= holder < line.group.size
+  require 0 <= position < line.node(at).histories[owner].reach[holder]
+  decreases at
+  claim any held in 0..=at { is_receipt(line, at, owner, position, holder, held) }
+
+  unfold can_follow(line.events, at, line.events[at])
+  if is_receipt(line, at, owner, position, holder, at) { return }
+  if line.previous(at) is some(previous)
+      and position < line.node(previous).histories[owner].reach[holder]
+      and line.node(previous).restarts[holder] == line.node(at).restarts[holder] {
+    holders_are_real(line, previous, owner, position, holder)
+    prove every held in 0..=previous {
+      if is_receipt(line, previous, owner, position, holder, held) {
+        is_receipt(line, at, owner, position, holder, held)
+      }
+    }
+  } else if line.events[at].cause is :heard(_, author, frame) {
+    prove frame.vouches_for(owner, holder, position + 1)
+    if is_receipt(line, at, owner, position, holder, author) { return }
+    holders_are_real(line, author, owner, position, holder)
+    prove every held in 0..=author {
+      if is_receipt(line, author, owner, position, holder, held) {
+        is_receipt(line, at, owner, position, holder, held)
+      }
+    }
+  }
+}
+
+// Whether a choice that `at` may know of was made at that position, and has had enough holders.
+pub spec fn is_settled(line: Timeline, at: Int, owner: Int, position: Int) -> Bool {
+  require line.has(at)
+
+  any choice in 0..line.events.size {
+    is_choice_at(line, choice, owner, position)
+      and line.is_spread(choice)
+      and knows_as_much(line, at, choice)
+  }
+}
+
+// A state that has reached a live choice's position either holds that very choice, or needn't.
+proof fn same_position_same_choice(line: Timeline, at: Int, choice: Int, held: Int) {
+  require line.has(at), line.has(held), line.is_choice(choice), is_live(line, choice, at)
+  require knows_as_much(line, at, held), not is_outlived(line, held, at)
+  require line.node(held).histories[line.id(choice)].has(line.position(choice))
+    or is_settled(line, held, line.id(choice), line.position(choice))
+  claim line.holds(held, choice) or line.is_spread(choice)
+
+  (owner, position) = (line.id(choice), line.position(choice))
+  if line.node(held).histories[owner].has(position) {
+    records_are_real(line, held, owner, position)
+  }
+
+  prove every other in 0..line.events.size {
+    if is_choice_at(line, other, owner, position)
+        and (line.holds(held, other)
+          or (line.is_spread(other) and knows_as_much(line, held, other))) {
+      other == choice
+    }
+  } by {
+    if line.holds(held, other) { holders_are_informed(line, held, other) }
+    live_choices_agree(line, at, choice, other)
+  }
+}
+
+// A record that's taken to be safe has really had enough holders.
+pub proof fn safe_records_are_spread(line: Timeline, at: Int, owner: Int, position: Int) {
+  require line.has(at), 0 <= owner < line.group.size
+  require 0 <= position < line.node(at).histories[owner].safe
+  decreases at
+  claim is_settled(line, at, owner, position)
+
+  unfold can_follow(line.events, at, line.events[at])
+  history = line.node(at).histories[owner]
+  if line.previous(at) is some(previous) and position < line.node(previous).histories[owner].safe {
+    safe_records_are_spread(line, previous, owner, position)
+    return
+  }
+
+  if line.source(at) is some(source) and position < line.node(source).histories[owner].safe {
+    safe_records_are_spread(line, source, owner, position)
+    return
+  }
+
+  // This controller counted the holders itself.
+  prove history.has(position) and history.is_spread(history.safe)
+  records_are_real(line, at, owner, position)
+  prove every choice in 0..=at {
+    if is_choice_at(line, choice, owner, position) and line.holds(at, choice) {
+      line.is_spread(choice) and knows_as_much(line, at, choice)
+    }
+  } by {
+    holders_are_informed(line, at, choice)
+    prove every holder in 0..line.group.size {
+      if history.reach[holder] >= history.safe {
+        line.has_held(holder, choice) or line.is_spread(choice)
+      }
+    } by {
+      holders_are_real(line, at, owner, position, holder)
+      prove every held in 0..=at {
+        if is_receipt(line, at, owner, position, holder, held) {
+          line.holds(held, choice) or line.is_spread(choice)
+        }
+      } by {
+        if not line.node(held).histories[owner].has(position) {
+          safe_records_are_spread(line, held, owner, position)
+        }
+
+        same_position_same_choice(line, at, choice, held)
+      }
+    }
+
+    if not line.is_spread(choice) {
+      counts_at_most(history.reach, history.safe, line.holders(choice))
+    }
+  }
+}
+
+proof fn counts_at_most(reach: [Size], count: Int, holders: [Bool]) {
+  require reach.size == holders.size, every id, held in reach { held < count or holders[id] }
+  claim reach.count(held => held >= count) <= holders.count(is_holder => is_holder)
+}
+
+pub proof fn safe_choices_are_spread(line: Timeline, at: Int, choice: Int) {
+  require line.has(at), line.is_choice(choice), line.holds(at, choice)
+  require line.position(choice) < line.node(at).histories[line.id(choice)].safe
+  claim line.is_spread(choice)
+
+  holders_are_informed(line, at, choice)
+  safe_records_are_spread(line, at, line.id(choice), line.position(choice))
+  prove every other in 0..line.events.size {
+    if is_choice_at(line, other, line.id(choice), line.position(choice))
+        and line.is_spread(other)
+        and knows_as_much(line, at, other) {
+      other == choice
+    }
+  } by {
+    live_choices_agree(line, at, choice, other)
+  }
+}
+
+// A held record is a true copy.
+pub proof fn held_records_are_true(line: Timeline, at: Int, choice: Int) {
+  require line.has(at), line.is_choice(choice), line.holds(at, choice)
+  claim line.is_recorded_in(choice, line.node(at))
+
+  holders_are_informed(line, at, choice)
+  records_are_real(line, at, line.id(choice), line.position(choice))
+  prove every other in 0..=at {
+    if is_choice_at(line, other, line.id(choice), line.position(choice)) and line.holds(at, other) {
+      other == choice
+    }
+  } by {
+    holders_are_informed(line, at, other)
+    live_choices_agree(line, at, choice, other)
+  }
+}
+
+// Records travel with all that depends on them, until they've had enough holders.
+pub proof fn records_follow_their_effects(line: Timeline, at: Int, choice: Int) {
+  require line.has(at), line.is_choice(choice), line.depends_on(at, choice)
+  decreases at
+  claim line.holds(at, choice) or line.is_spread(choice)
+
+  unfold can_follow(line.events, at, line.events[at])
+  (owner, position) = (line.id(choice), line.position(choice))
+  if at == choice or line.is_spread(choice) { return }
+  if line.previous(at) is some(previous) and line.depends_on(previous, choice) {
+    records_follow_their_effects(line, previous, choice)
+    a_run_only_learns(line, previous, at)
+  } else if line.source(at) is some(source) {
+    records_follow_their_effects(line, source, choice)
+    history = line.node(source).histories[owner]
+    if position < history.safe {
+      safe_choices_are_spread(line, source, choice)
+    } else if position < history.reach[line.id(at)] {
+      // The frame may leave the record out, as this run had it already.
+      holders_are_informed(line, source, choice)
+      holders_are_real(line, source, owner, position, line.id(at))
+      prove every held in 0..=source {
+        if is_receipt(line, source, owner, position, line.id(at), held) { line.holds(at, choice) }
+      } by {
+        if not line.node(held).histories[owner].has(position) {
+          safe_records_are_spread(line, held, owner, position)
+        }
+
+        same_position_same_choice(line, source, choice, held)
+        a_run_only_learns(line, held, at)
+      }
+    } else {
+      prove line.heard(at) is some(frame) and covers(frame.excerpts(), owner, position)
+      prove line.node(at).histories[owner].has(position)
+    }
+  }
+}
