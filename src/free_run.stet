@@ -42,6 +42,12 @@ pub type FreeRun {
     }
   }
 
+  // The past is never rewritten.
+  claim every method {
+    @timeline.events.size >= (old @timeline).events.size
+      and every at, event in (old @timeline).events { identical(@timeline.events[at], event) }
+  }
+
 // Every controller is off at first.
 pub fn FreeRun.new(group: Group) -> FreeRun {
   FreeRun {
@@ -88,6 +94,11 @@ pub fn FreeRun.request(edit self, id: Id, word: Word) {
 }
 
 pub fn FreeRun.release_action(edit self, id: Id) -> Action? {
+  claim if result is some(action) {
+    release = (old @timeline).latest(id)
+    release >= 0 and @timeline.has(release) and @timeline.node(release).may_release(action)
+  }
+
   var node = @node(id)
   action = node.release_action()
   @note_call(node)
@@ -132,7 +143,6 @@ fn FreeRun.note_call(edit self, take node: Node) {
     and node.restarts == before.restarts
     and (node.replies == before.replies or node.replies.is_empty())
   claim @timeline.events.size == (old @timeline.events.size) + 1
-  claim every at, event in old @timeline.events { identical(@timeline.events[at], event) }
   claim identical(@timeline.events[old @timeline.events.size].node, node)
 
   @timeline =

@@ -215,12 +215,18 @@ pub fn Node.release_action(edit self) -> Action? {
     @held.items() == old @held.items()
   }
 
+  claim if result is some(action) { (old self).may_release(action) }
+
   oldest = try @held.first()
   for owner, count in oldest.needs {
     if @histories[owner].safe < count { return none }
   }
 
   @held.pop_front()?.action
+}
+
+pub spec fn Node.may_release(self, action: Action) -> Bool {
+  @held.items().first() is some(oldest) and oldest.action == action and @are_safe(oldest.needs)
 }
 
 spec fn Node.are_safe(self, needs: [Size]) -> Bool {

@@ -213,3 +213,19 @@ pub spec fn Timeline.is_recorded_in(self, choice: Int, node: Node) -> Bool {
   node.histories[owner].records.get(@position(choice))
     == @node(choice).histories[owner].records.last()
 }
+
+// Whether each recovery of its controller since the choice was made has got it back.
+pub spec fn Timeline.stands(self, choice: Int) -> Bool {
+  require @is_choice(choice)
+
+  every later in choice + 1..@events.size {
+    if @is_recovery(later) and @id(later) == @id(choice) { @is_recorded_in(choice, @node(later)) }
+  }
+}
+
+// Whether the event depends on nothing that has been abandoned.
+pub spec fn Timeline.is_sound(self, at: Int) -> Bool {
+  @has(at) and every choice in 0..@events.size {
+    if @is_choice(choice) and @depends_on(at, choice) { @stands(choice) }
+  }
+}

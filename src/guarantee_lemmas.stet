@@ -1,0 +1,200 @@
+// The last steps from the lemmas on records to the guarantees.
+part of guarantees
+
+// Whether the event's controller hasn't been heard to restart since.
+spec fn is_current(line: Timeline, at: Int) -> Bool {
+  line.has(at) and every other in 0..line.events.size { not is_outlived(line, at, other) }
+}
+
+proof fn a_recovery_outlives_earlier_choices(line: Timeline, choice: Int, recovery: Int) {
+  require line.is_choice(choice), line.is_recovery(recovery)
+  require choice < recovery and line.id(choice) == line.id(recovery)
+  claim is_outlived(line, choice, recovery)
+
+  runs_are_in_order(line, choice, recovery)
+  if line.run(choice) == line.run(recovery) and line.previous(recovery) is some(previous) {
+    a_run_only_learns(line, choice, recovery)
+    a_run_only_learns(line, choice, previous)
+  }
+}
+
+proof fn spread_choices_stand(line: Timeline, choice: Int) {
+  require line.is_choice(choice), line.is_spread(choice)
+  claim line.stands(choice)
+
+  prove every later in choice + 1..line.events.size {
+    if line.is_recovery(later) and line.id(later) == line.id(choice) {
+      line.is_recorded_in(choice, line.node(later))
+    }
+  } by {
+    a_recovery_outlives_earlier_choices(line, choice, later)
+    spread_records_are_pooled(line, later, choice, choice)
+    held_records_are_true(line, later, choice)
+  }
+}
+
+proof fn survivors_choices_stand(line: Timeline, at: Int, choice: Int) {
+  require is_current(line, at), line.is_choice(choice), line.holds(at, choice)
+  claim line.stands(choice)
+
+  prove every later in choice + 1..line.events.size {
+    if line.is_recovery(later) and line.id(later) == line.id(choice) {
+      line.is_recorded_in(choice, line.node(later))
+    }
+  } by {
+    a_recovery_outlives_earlier_choices(line, choice, later)
+    survivors_records_are_pooled(line, later, at, choice, choice)
+    held_records_are_true(line, later, choice)
+  }
+}
+
+proof fn survivors_are_sound(line: Timeline, at: Int) {
+  require is_current(line, at)
+  claim line.is_sound(at)
+
+  prove every choice in 0..line.events.size {
+    if line.is_choice(choice) and line.depends_on(at, choice) { line.stands(choice) }
+  } by {
+    records_follow_their_effects(line, at, choice)
+    if line.is_spread(choice) {
+      spread_choices_stand(line, choice)
+    } else {
+      survivors_choices_stand(line, at, choice)
+    }
+  }
+}
+
+proof fn dependence_carries_on(line: Timeline, at: Int, cause: Int, earlier: Int) {
+  require line.has(at), line.depends_on(at, cause), line.depends_on(cause, earlier)
+  decreases at
+  claim line.depends_on(at, earlier)
+
+  if line.previous(at) is some(previous) and line.depends_on(previous, cause) {
+    dependence_carries_on(line, previous, cause, earlier)
+  } else if line.source(at) is some(source) and line.depends_on(source, cause) {
+    dependence_carries_on(line, source, cause, earlier)
+  }
+}
+
+proof fn causes_are_sound(line: Timeline, at: Int, cause: Int) {
+  require line.is_sound(at), line.depends_on(at, cause)
+  claim line.is_sound(cause)
+
+  prove every choice in 0..line.events.size {
+    if line.depends_on(cause, choice) { line.depends_on(at, choice) }
+  } by {
+    dependence_carries_on(line, at, cause, choice)
+  }
+}
+
+proof fn holders_get_their_copies_back(line: Timeline, at: Int, choice: Int) {
+  require line.has(at), at == line.latest(line.id(at)), line.node(at).phase is :running
+  require line.has(choice), line.is_spread(choice), line.has_held(line.id(at), choice)
+  claim line.holds(at, choice)
+
+  prove every held in 0..=at {
+    if line.id(held) == line.id(at) and line.holds(held, choice) { line.holds(at, choice) }
+  } by {
+    runs_are_in_order(line, held, at)
+    if line.run(held) == line.run(at) {
+      a_run_only_learns(line, held, at)
+    } else {
+      recovery = recovery_before(line, at)
+      spread_records_are_pooled(line, recovery, choice, held)
+      a_run_only_learns(line, recovery, at)
+    }
+  }
+}
+
+proof fn own_history_has_no_gap(line: Timeline, at: Int, position: Int) {
+  require line.has(at), at == line.latest(line.id(at)), line.node(at).phase is :running
+  require 0 <= position < line.node(at).histories[line.id(at)].records.size
+  claim line.node(at).histories[line.id(at)].has(position)
+
+  if position < line.node(at).histories[line.id(at)].safe {
+    safe_records_are_spread(line, at, line.id(at), position)
+    prove every choice in 0..line.events.size {
+      if is_choice_at(line, choice, line.id(at), position) and line.is_spread(choice) {
+        line.holds(at, choice)
+      }
+    } by {
+      prove line.holds(choice, choice)
+      holders_get_their_copies_back(line, at, choice)
+    }
+  }
+}
+
+// A held action waits for all that its controller knew of before it was requested.
+proof fn actions_wait_for_their_past(line: Timeline, at: Int, held: HeldAction, asking: Int) {
+  require 0 <= asking <= at < line.events.size
+  require line.id(asking) == line.id(at) and line.run(asking) == line.run(at)
+  require line.node(at).held.items().has(held), line.node(asking).action_count <= held.action.number
+  decreases at
+  claim held.needs.size == line.group.size
+  claim every owner, history in line.node(asking).histories {
+    history.records.size <= held.needs[owner]
+  }
+
+  held_actions_were_requested(line, at, held)
+  a_run_only_learns(line, asking, at)
+  if line.previous(at) is some(previous) {
+    a_run_only_learns(line, asking, previous)
+    if line.node(previous).held.items().has(held) {
+      actions_wait_for_their_past(line, previous, held, asking)
+    }
+  }
+}
+
+proof fn held_actions_were_requested(line: Timeline, at: Int, held: HeldAction) {
+  require line.has(at), line.node(at).held.items().has(held)
+  decreases at
+  claim held.action.number < line.node(at).action_count
+
+  unfold can_follow(line.events, at, line.events[at])
+  if line.previous(at) is some(previous) and line.node(previous).held.items().has(held) {
+    held_actions_were_requested(line, previous, held)
+  }
+}
+
+proof fn released_choices_are_spread(
+  line: Timeline,
+  release: Int,
+  action: Action,
+  asking: Int,
+  choice: Int,
+) {
+  require 0 <= asking <= release < line.events.size, line.node(release).may_release(action)
+  require line.id(asking) == line.id(release) and line.run(asking) == line.run(release)
+  require line.node(asking).action_count <= action.number
+  require line.is_choice(choice), line.depends_on(asking, choice)
+  claim line.is_spread(choice)
+
+  records_follow_their_effects(line, asking, choice)
+  if line.holds(asking, choice) {
+    a_run_only_learns(line, asking, release)
+    actions_wait_for_their_past(line, release, line.node(release).held.items()[0], asking)
+    safe_choices_are_spread(line, release, choice)
+  }
+}
+
+proof fn messages_are_real(line: Timeline, at: Int, from: Int, position: Int) {
+  require line.has(at), 0 <= from < line.group.size
+  require 0 <= position < line.node(at).links[from].received.size
+  decreases at
+  claim any sending in 0..=at {
+    line.depends_on(at, sending)
+      and line.id(sending) == from
+      and line.node(sending).links[line.id(at)].sent.get(position)
+        == line.node(at).links[from].received[position]
+  }
+
+  unfold can_follow(line.events, at, line.events[at])
+  if line.previous(at) is some(previous)
+      and position < line.node(previous).links[from].received.size {
+    messages_are_real(line, previous, from, position)
+  } else if line.source(at) is some(source) {
+    prove line.depends_on(source, source) and line.depends_on(at, source)
+    prove line.node(source).links[line.id(at)].sent.get(position)
+      == line.node(at).links[from].received[position]
+  }
+}

@@ -1,0 +1,144 @@
+// The rules of SPEC.md, proved for a whole group of any size. Each is about every state that a
+// FreeRun can reach, so it holds for every order of calls, frames and crashes, even past the limit.
+part guarantee_lemmas
+
+import ./free_run { FreeRun }
+import ./group { Id }
+import ./node { Action, HeldAction }
+import ./pooling_lemmas {
+  a_run_only_learns, is_outlived, recovery_before, runs_are_in_order, spread_records_are_pooled,
+  survivors_records_are_pooled,
+}
+import ./record_lemmas {
+  held_records_are_true, holders_are_informed, is_choice_at, records_are_real,
+  records_follow_their_effects, safe_choices_are_spread, safe_records_are_spread,
+}
+import ./timeline { Timeline, can_follow }
+
+spec fn is_up(run: FreeRun, id: Int) -> Bool { run.nodes.get(id) is some(some(_)) }
+
+// Rule 1. Each recovery has got back every choice on which a survivor depends, in its old place.
+pub proof fn no_survivor_is_orphaned(run: FreeRun, survivor: Id) {
+  require is_up(run, survivor)
+  claim run.timeline.is_sound(run.timeline.latest(survivor))
+
+  survivors_are_sound(run.timeline, run.timeline.latest(survivor))
+}
+
+// And a running controller's own history has no gap, so its replay can reach each of them.
+pub proof fn a_replay_skips_nothing(run: FreeRun, id: Id) {
+  require is_up(run, id)
+  claim if run.nodes[id] is some(node) and node.phase is :running {
+    every record in node.histories[id].records { record is not none }
+  }
+
+  line = run.timeline
+  at = line.latest(id)
+  if line.node(at).phase is :running {
+    prove every position in 0..line.node(at).histories[id].records.size {
+      line.node(at).histories[id].has(position)
+    } by {
+      own_history_has_no_gap(line, at, position)
+    }
+  }
+}
+
+// Whether the choice would still be in some memory after as many more crashes as are allowed.
+spec fn can_survive(run: FreeRun, choice: Int) -> Bool {
+  require run.timeline.is_choice(choice)
+
+  range_list(0, run.group.size).count(id => has_copy_or_has_failed(run, id, choice))
+    > run.group.tolerance
+}
+
+spec fn has_copy_or_has_failed(run: FreeRun, id: Int, choice: Int) -> Bool {
+  require run.timeline.is_choice(choice)
+
+  if run.nodes.get(id) is some(some(node)) and node.phase is :running {
+    run.timeline.is_recorded_in(choice, node)
+  } else {
+    true
+  }
+}
+
+// Rule 2. From the moment that an action can be released, and for ever after, each choice behind it
+// can survive the stated number of crashes, and no recovery abandons it. `asking` is any state that
+// its controller was in before it requested the action.
+pub proof fn an_actions_history_survives(
+  run: FreeRun,
+  release: Int,
+  action: Action,
+  asking: Int,
+  choice: Int,
+) {
+  require 0 <= asking <= release < run.timeline.events.size
+  require run.timeline.node(release).may_release(action)
+  require run.timeline.id(asking) == run.timeline.id(release)
+    and run.timeline.run(asking) == run.timeline.run(release)
+  require run.timeline.node(asking).action_count <= action.number
+  require run.timeline.is_choice(choice) and run.timeline.depends_on(asking, choice)
+  claim can_survive(run, choice) and run.timeline.stands(choice)
+
+  line = run.timeline
+  released_choices_are_spread(line, release, action, asking, choice)
+  spread_choices_stand(line, choice)
+  prove every id in 0..run.group.size {
+    if line.has_held(id, choice) { has_copy_or_has_failed(run, id, choice) }
+  } by {
+    if is_up(run, id) and line.node(line.latest(id)).phase is :running {
+      holders_get_their_copies_back(line, line.latest(id), choice)
+      held_records_are_true(line, line.latest(id), choice)
+    }
+  }
+}
+
+// Rule 3. Each message that a controller has, to handle or to replay, was sent at that position and
+// with that word, by a run that had made or heard of no choice that has since been abandoned.
+pub proof fn no_message_is_from_an_abandoned_run(run: FreeRun, id: Id, from: Id, position: Size) {
+  require is_up(run, id), from < run.group.size
+  claim if run.nodes[id] is some(node) and node.links[from].received.get(position) is some(word) {
+    any sending in 0..run.timeline.events.size {
+      run.timeline.id(sending) == from
+        and run.timeline.node(sending).links[id].sent.get(position) == word
+        and run.timeline.depends_on(run.timeline.latest(id), sending)
+        and run.timeline.is_sound(sending)
+    }
+  }
+
+  line = run.timeline
+  at = line.latest(id)
+  survivors_are_sound(line, at)
+  if position < line.node(at).links[from].received.size {
+    messages_are_real(line, at, from, position)
+  }
+
+  prove every sending in 0..=at {
+    if line.depends_on(at, sending) { line.is_sound(sending) }
+  } by {
+    causes_are_sound(line, at, sending)
+  }
+}
+
+// And each record that it has, its own or a peer's, is of a real choice that rests on nothing
+// abandoned.
+pub proof fn no_record_is_from_an_abandoned_run(run: FreeRun, id: Id, owner: Id, position: Size) {
+  require is_up(run, id), owner < run.group.size
+  claim if run.nodes[id] is some(node) and node.histories[owner].has(position) {
+    any choice in 0..run.timeline.events.size {
+      is_choice_at(run.timeline, choice, owner, position)
+        and run.timeline.is_recorded_in(choice, node)
+        and run.timeline.is_sound(choice)
+    }
+  }
+
+  line = run.timeline
+  at = line.latest(id)
+  survivors_are_sound(line, at)
+  if line.node(at).histories[owner].has(position) { records_are_real(line, at, owner, position) }
+  prove every choice in 0..=at {
+    if line.is_choice(choice) and line.holds(at, choice) { line.is_sound(choice) }
+  } by {
+    holders_are_informed(line, at, choice)
+    causes_are_sound(line, at, choice)
+  }
+}
