@@ -5,7 +5,7 @@
 import ./frame { Frame }
 import ./group { Group, Id, Word }
 import ./node { Action, Input, Node }
-import ./timeline { Cause, Event, Timeline, can_follow, run_of }
+import ./timeline { Cause, Event, Timeline, can_follow, has_begun, run_of }
 
 pub type FreeRun {
   pub readonly group: Group,
@@ -32,6 +32,10 @@ pub type FreeRun {
   claim every event in @timeline.events {
     run_of(event.node) < @starts[event.node.id]
       and every id, count in event.node.restarts { count == 0 or count < @starts[id] }
+  }
+
+  claim every id, count in @starts {
+    count == 0 or has_begun(@timeline.events, @timeline.events.size, id, count - 1)
   }
 
   // No frame is forged.

@@ -198,3 +198,66 @@ proof fn messages_are_real(line: Timeline, at: Int, from: Int, position: Int) {
       == line.node(at).links[from].received[position]
   }
 }
+
+proof fn first_runs_never_pool(line: Timeline, at: Int) {
+  require line.has(at), line.run(at) == 0
+  decreases at
+  claim line.node(at).phase is :running
+
+  unfold can_follow(line.events, at, line.events[at])
+  if line.previous(at) is some(previous) { first_runs_never_pool(line, previous) }
+}
+
+// A run that's heard of at `moment`, and is still without its records afterward, was failed then.
+proof fn blank_peers_had_failed(line: Timeline, moment: Int, answer: Int) {
+  require 0 <= moment <= answer < line.events.size, line.node(answer).phase is not :running
+  require line.node(moment).restarts[line.id(answer)] == line.run(answer)
+  claim line.is_failed_at(moment, line.id(answer))
+
+  id = line.id(answer)
+  if line.run(answer) == 0 { first_runs_never_pool(line, answer) }
+  unfold can_follow(line.events, moment, line.events[moment])
+  prove any begun in 0..=moment { line.id(begun) == id and line.run(begun) >= line.run(answer) }
+  if line.events[..=moment].find_last_where(event => event.node.id == id) is some(last_event) {
+    prove every begun in 0..=last_event {
+      if line.id(begun) == id { line.run(begun) <= line.run(last_event) }
+    } by {
+      runs_are_in_order(line, begun, last_event)
+    }
+
+    runs_are_in_order(line, last_event, answer)
+    a_run_only_learns(line, last_event, answer)
+  }
+}
+
+// The blank answers all knew of the same restarts. So when anyone first knew of just those, all of
+// these peers had restarted, and none had recovered.
+proof fn halts_have_a_cause(line: Timeline, at: Int) {
+  require line.has(at), line.node(at).phase is :halted
+  decreases at
+  claim any moment in 0..=at { line.failed_count(moment) > line.group.tolerance }
+
+  unfold can_follow(line.events, at, line.events[at])
+  if line.previous(at) is some(previous) and line.node(previous).phase is :halted {
+    halts_have_a_cause(line, previous)
+    return
+  }
+
+  standings = standings_at(line, at)
+  prove is_in_roll_call(line, at) and standings.count_of(:blank) > line.group.tolerance
+  if line.events.find_where(event => event.node.restarts == line.node(at).restarts)
+      is some(moment) {
+    prove every peer in 0..line.group.size {
+      if standings[peer] is :blank { line.is_failed_at(moment, peer) }
+    } by {
+      answers_are_real(line, at, peer)
+      prove every answer in 0..=at {
+        if is_answer(line, at, peer, answer) { line.is_failed_at(moment, peer) }
+      } by {
+        blank_peers_had_failed(line, moment, answer)
+      }
+    }
+
+    prove line.failed_count(moment) >= standings.count_of(:blank)
+  }
+}

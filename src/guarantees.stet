@@ -6,8 +6,8 @@ import ./free_run { FreeRun }
 import ./group { Id }
 import ./node { Action, HeldAction }
 import ./pooling_lemmas {
-  a_run_only_learns, is_outlived, recovery_before, runs_are_in_order, spread_records_are_pooled,
-  survivors_records_are_pooled,
+  a_run_only_learns, answers_are_real, is_answer, is_in_roll_call, is_outlived, recovery_before,
+  runs_are_in_order, spread_records_are_pooled, standings_at, survivors_records_are_pooled,
 }
 import ./record_lemmas {
   held_records_are_true, holders_are_informed, is_choice_at, records_are_real,
@@ -141,4 +141,17 @@ pub proof fn no_record_is_from_an_abandoned_run(run: FreeRun, id: Id, owner: Id,
     holders_are_informed(line, at, choice)
     causes_are_sound(line, at, choice)
   }
+}
+
+// A controller only halts if there was a moment when more had failed than the group tolerates.
+pub proof fn nobody_halts_within_the_limit(run: FreeRun, id: Id) {
+  require is_up(run, id)
+  claim if run.nodes[id] is some(node) and node.phase is :halted {
+    any moment in 0..run.timeline.events.size {
+      run.timeline.failed_count(moment) > run.group.tolerance
+    }
+  }
+
+  line = run.timeline
+  if line.node(line.latest(id)).phase is :halted { halts_have_a_cause(line, line.latest(id)) }
 }

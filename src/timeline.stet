@@ -26,10 +26,13 @@ pub spec fn can_follow(events: [Event], count: Int, event: Event) -> Bool {
 
   node = event.node
 
-  // Nobody has heard of a later run of this controller.
+  // Nobody has heard of a later run of this controller, and it only knows of runs that have begun.
   (every at in 0..count {
     (events[at].node.restarts.get(node.id) else 0) <= run_of(node)
   })
+    and (every id, run in node.restarts {
+      run == 0 or id == node.id or has_begun(events, count, id, run)
+    })
     and match event.cause {
       :started => is_fresh(node) and every at in 0..count {
         events[at].node.id != node.id or run_of(events[at].node) < run_of(node)
@@ -42,6 +45,13 @@ pub spec fn can_follow(events: [Event], count: Int, event: Event) -> Bool {
         and 0 <= author < count
         and events[author].node.is_author_of(frame)
     }
+}
+
+// Whether a controller has come as far as that run, in the first `count` of the events.
+pub spec fn has_begun(events: [Event], count: Int, id: Int, run: Int) -> Bool {
+  require count <= events.size
+
+  any at in 0..count { events[at].node.id == id and run_of(events[at].node) >= run }
 }
 
 pub spec fn is_fresh(node: Node) -> Bool {
@@ -228,4 +238,17 @@ pub spec fn Timeline.is_sound(self, at: Int) -> Bool {
   @has(at) and every choice in 0..@events.size {
     if @is_choice(choice) and @depends_on(at, choice) { @stands(choice) }
   }
+}
+
+// Whether a controller had restarted by the event `at`, and hadn't got its records back since.
+pub spec fn Timeline.is_failed_at(self, at: Int, id: Int) -> Bool {
+  @has(at) and any last_event in 0..=at {
+    @id(last_event) == id
+      and @node(last_event).phase is not :running
+      and every later in last_event + 1..=at { @id(later) != id }
+  }
+}
+
+pub spec fn Timeline.failed_count(self, at: Int) -> Int {
+  range_list(0, @group.size).count(id => @is_failed_at(at, id))
 }
