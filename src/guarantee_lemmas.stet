@@ -261,3 +261,28 @@ proof fn halts_have_a_cause(line: Timeline, at: Int) {
     prove line.failed_count(moment) >= standings.count_of(:blank)
   }
 }
+
+proof fn copies_agree(line: Timeline, at: Int, other: Int, owner: Int, position: Int) {
+  require line.has(at), is_current(line, other), knows_as_much(line, at, other)
+  require 0 <= owner < line.group.size
+  require line.node(at).histories[owner].has(position),
+    line.node(other).histories[owner].has(position)
+  claim line.node(at).histories[owner].records[position]
+    == line.node(other).histories[owner].records[position]
+
+  records_are_real(line, at, owner, position)
+  records_are_real(line, other, owner, position)
+  prove every choice in 0..=other {
+    if is_choice_at(line, choice, owner, position) and line.holds(other, choice) {
+      line.is_recorded_in(choice, line.node(at))
+    }
+  } by {
+    holders_are_informed(line, other, choice)
+    prove every own in 0..=at {
+      if is_choice_at(line, own, owner, position) and line.holds(at, own) { own == choice }
+    } by {
+      holders_are_informed(line, at, own)
+      live_choices_agree(line, at, own, choice)
+    }
+  }
+}

@@ -3,15 +3,17 @@
 part guarantee_lemmas
 
 import ./free_run { FreeRun }
+import ./frame { Frame }
 import ./group { Id }
+import ./history { Excerpt }
 import ./node { Action, HeldAction }
 import ./pooling_lemmas {
   a_run_only_learns, answers_are_real, is_answer, is_in_roll_call, is_outlived, recovery_before,
   runs_are_in_order, spread_records_are_pooled, standings_at, survivors_records_are_pooled,
 }
 import ./record_lemmas {
-  held_records_are_true, holders_are_informed, is_choice_at, records_are_real,
-  records_follow_their_effects, safe_choices_are_spread, safe_records_are_spread,
+  held_records_are_true, holders_are_informed, is_choice_at, knows_as_much, live_choices_agree,
+  records_are_real, records_follow_their_effects, safe_choices_are_spread, safe_records_are_spread,
 }
 import ./timeline { Timeline, can_follow }
 
@@ -154,4 +156,29 @@ pub proof fn nobody_halts_within_the_limit(run: FreeRun, id: Id) {
 
   line = run.timeline
   if line.node(line.latest(id)).phase is :halted { halts_have_a_cause(line, line.latest(id)) }
+}
+
+// A frame that would be accepted never disagrees with a record that its receiver has. So the rules
+// above don't rest on the panic in `History.absorb`.
+pub proof fn a_history_has_one_version(run: FreeRun, frame: Frame, excerpt: Excerpt, offset: Size) {
+  require run.network.has(frame), is_up(run, frame.to)
+  require frame.excerpts().has(excerpt), offset < excerpt.choices.size
+  claim if run.nodes[frame.to] is some(node) and not node.is_stale(frame) {
+    excerpt.owner < run.group.size
+      and if node.histories[excerpt.owner].records.get(excerpt.first + offset)
+          is some(some(choice)) {
+            choice == excerpt.choices[offset]
+          }
+  }
+
+  line = run.timeline
+  (author, receiver) = (line.author_of(frame), line.latest(frame.to))
+  position = excerpt.first + offset
+  prove excerpt.owner < run.group.size
+    and line.node(author).histories[excerpt.owner].records.get(position)
+      == some(some(excerpt.choices[offset]))
+  if not line.node(receiver).is_stale(frame)
+      and line.node(receiver).histories[excerpt.owner].has(position) {
+    copies_agree(line, author, receiver, excerpt.owner, position)
+  }
 }
