@@ -76,6 +76,13 @@ pub fn Cluster.crash(edit self, id: Id) {
 pub fn Cluster.restart(edit self, id: Id) {
   require @is_down(id)
 
+  // Each run has its own number, which the proofs about the group rely on.
+  claim before Node.restarted(_, started, count) {
+    started == id and count == (old @hardware)[id].restarts + 1
+  }
+
+  claim if succeeds { @hardware[id].restarts == (old @hardware)[id].restarts + 1 }
+
   @hardware[id].restarts += 1
   @nodes[id] = Node.restarted(@group, id, @hardware[id].restarts)
   @notify(id, :restarted)
@@ -148,6 +155,20 @@ fn Cluster.run(edit self, id: Id) {
 }
 
 fn Cluster.carry_out(edit self, id: Id, action: Action) {
+  require id < @hardware.size
+
+  // A device acts exactly when it's given the next number, and only after the referee has checked
+  // it.
+  claim if succeeds and action.number == (old @hardware)[id].actions_done {
+    @notices == old @notices + [Notice { id, news: :acted(action.word) }]
+      and @hardware[id].actions_done == action.number + 1
+  } else {
+    @notices == old @notices and @hardware == old @hardware
+  }
+
+  claim if succeeds { action.number <= (old @hardware)[id].actions_done }
+  claim before Cluster.notify(_, _, _) { Audit.note_action(id: id, action: action) returned _ }
+
   @audit.note_action(id, action, @nodes)
   done = @hardware[id].actions_done
   if action.number > done { fail Violation.action_skipped }

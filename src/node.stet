@@ -60,6 +60,15 @@ pub type Node {
     @follows(old self, none) and @restarts == old @restarts
   }
 
+  // Only the program adds a message or an action, and only `release_action` gives one up.
+  claim every method except [send] {
+    every peer, link in @links { link.sent == (old @links)[peer].sent }
+  }
+
+  claim every method except [request, release_action] {
+    @held.items() == old @held.items() and @action_count == old @action_count
+  }
+
   // Only `next_input` uses up a record or a message.
   claim every method except [next_input] {
     @handled == old @handled
@@ -186,6 +195,7 @@ spec fn is_record_of(record: Choice?, input: Input) -> Bool {
 pub fn Node.send(edit self, to: Id, word: Word) {
   require to < @group.size and to != @id
   claim @links[to].sent == (old @links)[to].sent + [word] and @due.has(to)
+  claim every peer, link in @links { peer == to or link.sent == (old @links)[peer].sent }
 
   @links[to].send(word)
   @due.add(to)
@@ -195,6 +205,7 @@ pub fn Node.send(edit self, to: Id, word: Word) {
 pub fn Node.request(edit self, word: Word) {
   claim (old @held.items()).is_prefix_of(@held.items()) and @held.size == old @held.size + 1
   claim @held[old @held.size].action == Action { number: old @action_count, word }
+  claim @action_count == old @action_count + 1
   claim @held[old @held.size].needs.size == @histories.size
   claim every owner, history in @histories {
     @held[old @held.size].needs[owner] == history.records.size
@@ -216,6 +227,7 @@ pub fn Node.release_action(edit self) -> Action? {
   }
 
   claim if result is some(action) { (old self).may_release(action) }
+  claim @action_count == old @action_count
 
   oldest = try @held.first()
   for owner, count in oldest.needs {
@@ -281,6 +293,13 @@ pub fn Node.receive(edit self, frame: Frame) {
       and @replies.last() is some(reply)
       and reply.to == frame.from
       and reply.body is :answer(_, _, _)
+  }
+
+  // If a question brings news of a restart, that peer is owed all of its messages again.
+  claim every peer, link in @links {
+    if frame.body is :question and @restarts[peer] > (old @restarts)[peer] {
+      link.acknowledged == 0 and (link.sent.is_empty() or @due.has(peer))
+    }
   }
 
   // It learns nothing that the frame doesn't say, forgets that a restarted peer was a holder, and
