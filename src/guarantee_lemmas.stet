@@ -11,9 +11,7 @@ proof fn a_recovery_outlives_earlier_choices(line: Timeline, choice: Int, recove
   require choice < recovery and line.id(choice) == line.id(recovery)
   claim is_outlived(line, choice, recovery)
 
-  runs_are_in_order(line, choice, recovery)
   if line.run(choice) == line.run(recovery) and line.previous(recovery) is some(previous) {
-    a_run_only_learns(line, choice, recovery)
     a_run_only_learns(line, choice, previous)
   }
 }
@@ -136,7 +134,6 @@ proof fn actions_wait_for_their_past(line: Timeline, at: Int, held: HeldAction, 
   }
 
   held_actions_were_requested(line, at, held)
-  a_run_only_learns(line, asking, at)
   if line.previous(at) is some(previous) {
     a_run_only_learns(line, asking, previous)
     if line.node(previous).held.items().has(held) {
@@ -150,7 +147,6 @@ proof fn held_actions_were_requested(line: Timeline, at: Int, held: HeldAction) 
   decreases at
   claim held.action.number < line.node(at).action_count
 
-  unfold can_follow(line.events, at, line.events[at])
   if line.previous(at) is some(previous) and line.node(previous).held.items().has(held) {
     held_actions_were_requested(line, previous, held)
   }
@@ -188,12 +184,11 @@ proof fn messages_are_real(line: Timeline, at: Int, from: Int, position: Int) {
         == line.node(at).links[from].received[position]
   }
 
-  unfold can_follow(line.events, at, line.events[at])
   if line.previous(at) is some(previous)
       and position < line.node(previous).links[from].received.size {
     messages_are_real(line, previous, from, position)
   } else if line.source(at) is some(source) {
-    prove line.depends_on(source, source) and line.depends_on(at, source)
+    // The message is new, so the frame's author is its sender.
     prove line.node(source).links[line.id(at)].sent.get(position)
       == line.node(at).links[from].received[position]
   }
@@ -204,7 +199,6 @@ proof fn first_runs_never_pool(line: Timeline, at: Int) {
   decreases at
   claim line.node(at).phase is :running
 
-  unfold can_follow(line.events, at, line.events[at])
   if line.previous(at) is some(previous) { first_runs_never_pool(line, previous) }
 }
 
@@ -216,16 +210,8 @@ proof fn blank_peers_had_failed(line: Timeline, moment: Int, answer: Int) {
 
   id = line.id(answer)
   if line.run(answer) == 0 { first_runs_never_pool(line, answer) }
-  unfold can_follow(line.events, moment, line.events[moment])
   prove any begun in 0..=moment { line.id(begun) == id and line.run(begun) >= line.run(answer) }
   if line.events[..=moment].find_last_where(event => event.node.id == id) is some(last_event) {
-    prove every begun in 0..=last_event {
-      if line.id(begun) == id { line.run(begun) <= line.run(last_event) }
-    } by {
-      runs_are_in_order(line, begun, last_event)
-    }
-
-    runs_are_in_order(line, last_event, answer)
     a_run_only_learns(line, last_event, answer)
   }
 }
@@ -237,7 +223,6 @@ proof fn halts_have_a_cause(line: Timeline, at: Int) {
   decreases at
   claim any moment in 0..=at { line.failed_count(moment) > line.group.tolerance }
 
-  unfold can_follow(line.events, at, line.events[at])
   if line.previous(at) is some(previous) and line.node(previous).phase is :halted {
     halts_have_a_cause(line, previous)
     return
@@ -257,8 +242,6 @@ proof fn halts_have_a_cause(line: Timeline, at: Int) {
         blank_peers_had_failed(line, moment, answer)
       }
     }
-
-    prove line.failed_count(moment) >= standings.count_of(:blank)
   }
 }
 

@@ -1,13 +1,11 @@
 // Why a recovery gets back every record that it has to.
 import ./roll_call { Standing, reaches_a_holder, unanswered, verdict_of }
-import ./timeline { Timeline, can_follow, is_fresh }
+import ./timeline { Timeline, can_follow }
 
 // Nobody hears of a run before it has started.
 pub proof fn runs_are_in_order(line: Timeline, early: Int, late: Int) {
   require 0 <= early <= late < line.events.size
   claim line.node(early).restarts[line.id(late)] <= line.run(late)
-
-  unfold can_follow(line.events, late, line.events[late])
 }
 
 // Within a run, nothing is forgotten.
@@ -143,16 +141,10 @@ proof fn answers_come_later(line: Timeline, recovery: Int, at: Int, outlived: In
   require is_outlived(line, outlived, recovery)
   claim every id, count in line.node(at).restarts { count <= line.node(recovery).restarts[id] } by {
     answer = answer_to(line, recovery, id)
-    if answer <= outlived {
-      runs_are_in_order(line, answer, outlived)
-    } else {
-      runs_are_in_order(line, at, answer)
-    }
+    if answer <= outlived { runs_are_in_order(line, answer, outlived) }
   }
 
   claim line.node(at).restarts != line.node(recovery).restarts
-
-  runs_are_in_order(line, at, outlived)
 }
 
 // A recovery gets every old record that a surviving run ever holds, even one that reaches that run

@@ -24,7 +24,6 @@ pub proof fn holders_are_informed(line: Timeline, at: Int, choice: Int) {
   decreases at
   claim knows_as_much(line, at, choice) and line.depends_on(at, choice)
 
-  unfold can_follow(line.events, at, line.events[at])
   if line.previous(at) is some(previous) and line.holds(previous, choice) {
     holders_are_informed(line, previous, choice)
   } else if line.source(at) is some(source) and line.holds(source, choice) {
@@ -43,7 +42,6 @@ pub proof fn records_are_real(line: Timeline, at: Int, owner: Int, position: Int
       and line.is_recorded_in(choice, line.node(at))
   }
 
-  unfold can_follow(line.events, at, line.events[at])
   if line.previous(at) is some(previous) and line.node(previous).histories[owner].has(position) {
     records_are_real(line, previous, owner, position)
   } else if line.source(at) is some(source) {
@@ -75,7 +73,6 @@ proof fn live_choices_arent_replaced(line: Timeline, at: Int, choice: Int, later
   runs_are_in_order(line, choice, later)
   if line.previous(later) is some(previous) {
     if line.run(choice) == line.run(later) {
-      a_run_only_learns(line, choice, later)
       a_run_only_learns(line, choice, previous)
       return
     }
@@ -92,6 +89,7 @@ proof fn live_choices_arent_replaced(line: Timeline, at: Int, choice: Int, later
       survivors_records_are_pooled(line, recovery, held, choice, choice)
     }
 
+    // Either way it was recovered, so the new run's choices go after it.
     prove line.holds(recovery, choice)
   }
 }
@@ -138,20 +136,10 @@ proof fn holders_are_real(line: Timeline, at: Int, owner: Int, position: Int, ho
       and position < line.node(previous).histories[owner].reach[holder]
       and line.node(previous).restarts[holder] == line.node(at).restarts[holder] {
     holders_are_real(line, previous, owner, position, holder)
-    prove every held in 0..=previous {
-      if is_receipt(line, previous, owner, position, holder, held) {
-        is_receipt(line, at, owner, position, holder, held)
-      }
-    }
   } else if line.events[at].cause is :heard(_, author, frame) {
     prove frame.vouches_for(owner, holder, position + 1)
     if is_receipt(line, at, owner, position, holder, author) { return }
     holders_are_real(line, author, owner, position, holder)
-    prove every held in 0..=author {
-      if is_receipt(line, author, owner, position, holder, held) {
-        is_receipt(line, at, owner, position, holder, held)
-      }
-    }
   }
 }
 
@@ -279,7 +267,6 @@ pub proof fn held_records_are_true(line: Timeline, at: Int, choice: Int) {
       other == choice
     }
   } by {
-    holders_are_informed(line, at, other)
     live_choices_agree(line, at, choice, other)
   }
 }
