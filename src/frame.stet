@@ -47,3 +47,11 @@ pub spec fn Frame.vouches_for(self, owner: Int, holder: Int, count: Int) -> Bool
   says_held(@excerpts(), owner, holder, count)
     or (holder == @from and says_holding(@holdings(), owner, count))
 }
+
+// Whether the frame says that its sender has exactly `count` of its receiver's messages.
+pub spec fn Frame.acknowledges(self, count: Int) -> Bool {
+  match @body {
+    :message_receipt(received, _) | :answer(_, received, _) => received == count
+    :messages(_, _, _) | :records(_) | :record_receipt(_) | :question => false
+  }
+}

@@ -1,7 +1,6 @@
 // A group of real controllers, whose caller may do anything to them in any order: make any call on
 // one, crash it, restart it, or deliver any frame that was ever sent, again and again or never.
-// Nothing limits the crashes. So what's proved of every FreeRun is true of every way to run a
-// group.
+// Nothing limits the crashes. The command doesn't use this: it's what guarantees.stet is about.
 import ./frame { Frame }
 import ./group { Group, Id, Word }
 import ./node { Action, Input, Node }

@@ -266,6 +266,14 @@ pub spec fn Node.has_stored(self, excerpt: Excerpt) -> Bool {
   }
 }
 
+spec fn Node.counts_on(self, holder: Int, holdings: [Holding]) -> Bool {
+  every holding in holdings {
+    @histories.get(holding.owner) is some(history)
+      and history.reach.get(holder) is some(held)
+      and held >= holding.count
+  }
+}
+
 pub fn Node.receive(edit self, frame: Frame) {
   require frame.to == @id
 
@@ -293,6 +301,17 @@ pub fn Node.receive(edit self, frame: Frame) {
       and @replies.last() is some(reply)
       and reply.to == frame.from
       and reply.body is :answer(_, _, _)
+  }
+
+  // A receipt's sender is counted as a holder.
+  claim if not (old self).is_stale(frame) { @counts_on(frame.from, frame.holdings()) }
+
+  // A message is only taken to have arrived when its receiver says so.
+  claim every peer, link in @links {
+    link.acknowledged <= (old @links)[peer].acknowledged
+      or (not (old self).is_stale(frame)
+        and peer == frame.from
+        and frame.acknowledges(link.acknowledged))
   }
 
   // If a question brings news of a restart, that peer is owed all of its messages again.
@@ -429,6 +448,7 @@ fn Node.absorb(edit self, excerpts: [Excerpt]) -> List<Holding> {
 }
 
 fn Node.note_holdings(edit self, holder: Id, holdings: [Holding]) {
+  claim @counts_on(holder, holdings)
   claim every owner, history in @histories {
     history.records == (old @histories)[owner].records
       and history.trusts_only((old @histories)[owner], [])
