@@ -53,25 +53,71 @@ They're in src/node.stet, and know nothing of elevators. F is the number given t
   restart. Then replay your own, and keep the rest. If more than F have lost theirs, halt.
 
 ## What's proved
-These are about one controller's steps, for every state and input on which the step doesn't panic:
-- A controller takes a record to be safe only when it knows of F + 1 different holders, or when a
-  peer says that it's safe.
-- A message leaves with every record that isn't safe and that its receiver isn't known to hold. The
-  receiver stores those records with it, unless the frame is stale.
-- A requested action notes every record that's known at the time. The oldest action is released
-  exactly when those that it noted are safe.
-- A program's inputs follow its records in order, and it makes no new choice while one is left.
+**For the whole group** (src/guarantees.stet), of any size and any F. The proofs are about the real
+controllers' code, under every order of calls, crashes and restarts, even past the limit. Any frame
+may be lost, or arrive at any later time and any number of times (src/free_run.stet).
+- Each recovery gets back every choice on which a survivor depends, in its old place. A running
+  controller's own history has no gaps.
+- From the moment that an action can be released, every choice behind it, whoever made it, is in
+  more memories than there are crashes still allowed. No recovery ever abandons one of them.
+- Each message that a controller has was sent, with that word and in that place, by a run that
+  depended on no abandoned choice. Each record that it has is of a real choice that depends on none.
+- A controller only halts if more than F had failed at the same time.
+- A frame that's accepted never disagrees with a record that its receiver has.
+
+**For one controller's steps** (src/node.stet):
+- A program's inputs follow its records in order, and it makes no new choice while one is left. A
+  message's word is the next one stored from that sender. A running controller gives an input
+  exactly when it has the one that's needed.
+- Every frame has the restart counts that its sender knew when it wrote it, and true copies of
+  records. A message comes with every record that isn't safe and that its receiver isn't known to
+  hold. Messages and questions that are due do get sent.
+- Every question is answered, with every record that the controller has. The answer says that it's
+  intact exactly when it's running. The asker leaves pooling exactly when everyone has answered
+  since it last heard of a restart, and then halts exactly if more than F had lost their records.
+- A peer that has restarted stops counting as a holder. A receipt makes its sender count as one.
 - A stale frame adds no message and no record, and makes nothing safe. A repeated frame adds no
   message twice.
-- A roll call succeeds exactly when everyone has answered and at most F have lost their records. Any
-  F + 1 holders then include one that hasn't.
+- A requested action notes every record that's known at the time. The oldest action is released
+  exactly when those that it noted are safe.
+
+**For the simulator** (src/cluster.stet): a restart adds one to the count in flash, and a released
+action makes its device act exactly when it has the next number and the referee has passed it.
+
+### Where the proofs stop
+- They cover calls that return. That a controller never panics is only tested, though one that did
+  would just be another crash to the proofs about the group.
+- They say what never goes wrong, and not that a recovery finishes or that an action gets out.
+- They stop at the program. That a replay gets the same words and asks for the same actions also
+  needs each program to repeat itself when its inputs do, and is only checked as it runs.
+- They assume that no frame is forged or damaged, and that flash keeps its count. That the simulator
+  drives the controllers in this way, through the wire format, is only tested.
 
 ## What's tested, or checked as it runs
-That those steps add up to the rules in NOTES.md, across all of the controllers, isn't proved.
 - **On every run,** a referee (src/audit.stet) keeps its own account of what caused what. It checks
   each replay, each message and each released action, and looks in the controllers' memories for the
   copies. The building refuses an unsafe or repeated command, and the run has to end with everyone
   picked up, unless it halts.
-- **The tests** run the referee over 10,500 storms of crashes and arbitrarily late frames, within the
-  limit and past it, and over 1,600 elevator runs. They also act out the known races by hand.
+- **The referee** isn't proved. Tests tell it of runs that break each rule, and sabotage a cluster
+  to see that it's asked.
+- **Every order** of frames, crashes and restarts is tried in the smallest groups, with the referee
+  watching (src/every_order.tests). From each state, the group also has to come to rest once the
+  network is calm, unless it went past the limit and halted.
+
+  | Controllers | F | Readings | Crashes | Retry timers |
+  |-|-|-|-|-|
+  | 2 | 1 | 1 | up to 2 | at any time |
+  | 2 | 1 | 2 | up to 1 | at any time |
+  | 3 | 1 | 1 | up to 2 | only once it's calm |
+  | 3 | 2 | 1 | up to 1 | only once it's calm |
+
+- **Larger groups** get 10,500 random storms of crashes and arbitrarily late frames, within the
+  limit and past it, and 1,600 elevator runs. Tests also act out the known races by hand.
 - The wire format, the byte counts and the elevator's own programs are only tested.
+
+## Finding your way around the proofs
+Each method of a controller is proved to keep to the steps in src/node_steps.stet, and to write only
+frames that src/node_frames.stet allows. A free run notes each step in a timeline
+(src/timeline.stet), which says what depends on what, and which choices still stand. The three files
+of lemmas reason about that timeline alone. A new public method that edits a `Node` needs a caller
+in src/free_run.stet too.
