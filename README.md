@@ -82,7 +82,7 @@ may be lost, or arrive at any later time and any number of times (src/free_run.s
   exactly when those that it noted are safe.
 
 **For the simulator** (src/cluster.stet): a restart adds one to the count in flash, and a released
-action makes its device act exactly when it has the next number and the referee has passed it.
+action makes its device act only when it has the next number and the referee has passed it.
 
 ### Where the proofs stop
 - They cover calls that return. That a controller never panics is only tested, though one that did
@@ -106,8 +106,8 @@ action makes its device act exactly when it has the next number and the referee 
 
   | Controllers | F | Readings | Crashes | Retry timers |
   |-|-|-|-|-|
-  | 2 | 1 | 1 | up to 2 | at any time |
-  | 2 | 1 | 2 | up to 1 | at any time |
+  | 2 | 1 | 1 | up to 2 | whenever one is set |
+  | 2 | 1 | 2 | up to 1 | whenever one is set |
   | 3 | 1 | 1 | up to 2 | only once it's calm |
   | 3 | 2 | 1 | up to 1 | only once it's calm |
 
