@@ -82,6 +82,21 @@ test "a retry sends a lost message again, and turns to other helpers" {
   expect nodes[0].take_frames().map(sent => sent.to) == [4, 3]
 }
 
+test "an action doesn't wait for a message's receiver that's down" {
+  var nodes = nodes_of(3, tolerance: 1)
+  nodes[0].press(5)
+  nodes[0].request(6)
+  nodes[0].send(1, 7)
+  expect nodes[0].only_frame().to == 1
+
+  nodes[0].retry()
+  for sent in nodes[0].take_frames() {
+    if sent.to != 1 { exchange(edit nodes, sent) }
+  }
+
+  expect nodes[0].release_action() == Action { number: 0, word: 6 }
+}
+
 fn Node.crash(edit self) { self = Node.restarted(@group, @id, @restarts[@id] + 1) }
 
 // Delivers frames until nobody has more to say.
