@@ -68,13 +68,17 @@ fn Storm.move_a_frame(edit self) {
 
 // Restarts everyone, and delivers everything until there's nothing left to say.
 fn Storm.calm_down(edit self) {
-  size = @cluster.nodes.size
-  for id in 0..size {
+  for id in 0..@cluster.nodes.size {
     if @cluster.is_down(id) { @cluster.restart(id) }
   }
 
+  @keep_retrying()
+}
+
+// Delivers everything, but leaves any controller that's down as it is.
+fn Storm.keep_retrying(edit self) {
   for _ in 0..10 {
-    for id in 0..size { @cluster.retry(id) }
+    for id in 0..@cluster.nodes.size { @cluster.retry(id) }
     loop {
       @in_flight.append(@cluster.take_frames())
       if @in_flight.is_empty() { break }
@@ -132,6 +136,65 @@ test "a replay doesn't make a device act again" {
   storm.calm_down()
   expect storm.cluster.take_notices().map(notice => notice.news)
     is [:crashed, :restarted, :pooled(_, 0), :replayed(_, true)]
+}
+
+test "after any storm, those that stay down hold up no action, while enough others are running" {
+  set_time_limit(120s)
+  (size, tolerance) = each((3, 1), (4, 1), (4, 2), (5, 2), (6, 2), (6, 3))
+  var actions = 0
+  for seed in 0..200 {
+    var storm = Storm.new(size, tolerance, seed)
+    storm.rage(steps: 200, overlap: tolerance)
+    storm.calm_down()
+    _ = storm.cluster.take_notices()
+
+    down_count = storm.rng.between(1, size - tolerance - 1)
+    for id in storm.rng.sample(List.filled_by(size, id => id), down_count) {
+      storm.cluster.crash(id)
+    }
+
+    for id in 0..size { storm.cluster.sense(id, Word(storm.rng.below(64))) }
+    storm.keep_retrying()
+    expect storm.cluster.nodes.all(node => node is not some(up) or up.held.is_empty())
+    actions += storm.cluster.take_notices().count(notice => notice.news is :acted(_))
+  }
+
+  expect actions > 0
+}
+
+// A program that acts on each reading, and tells some of its peers of it.
+data Herald { peers: List<Id> }
+
+Herald is Program {
+  fn react(edit self, input: Input) -> List<Effect> {
+    :reading(word) = input else return []
+    @peers.map(peer => Effect.send(peer, word)) + [:act(word)]
+  }
+}
+
+// Returns each subset of the controllers 1 to `size - 1`.
+fn peer_sets(size: Size) -> List<List<Id>> {
+  peers = List.filled_by(size - 1, at => Id(at + 1))
+  List.filled_by(1 << peers.size, bits => peers.filter(peer => (bits >> (peer - 1)) & 1 == 1))
+}
+
+test "an action gets out exactly when enough are running, whoever is down or is sent a message" {
+  size = each(2..=6)
+  tolerance = each(0..size)
+  for peers in peer_sets(size) {
+    for down in peer_sets(size) {
+      var cluster = Cluster.new(List.filled(size, Herald { peers }), tolerance)
+      for id in down { cluster.crash(id) }
+      cluster.sense(0, 5)
+      for _ in 0..size {
+        cluster.retry(0)
+        cluster.deliver_all()
+      }
+
+      has_acted = cluster.take_notices().has(Notice { id: 0, news: :acted(5) })
+      expect has_acted == (size - down.size > tolerance)
+    }
+  }
 }
 
 // The tests below sabotage a cluster, to show that it really asks the referee.
