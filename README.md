@@ -46,7 +46,8 @@ They're in src/node.stet, and know nothing of elevators. F is the number given t
 - **Pass records along,** yours and other people's, with each message. Stop once they're *safe*,
   which means that F + 1 controllers hold them.
 - **Hold each outside action** until all the records that you had at the time are safe. Send them to
-  F peers at once, rather than wait for a message to carry them.
+  F peers at once, rather than wait for a message to carry them. If that isn't enough, try the next
+  F, since some may be down.
 - **Put the restart counts on each frame,** and drop a frame whose sender hadn't heard of a restart
   that you know of. Stop counting the restarted peer as a holder, and resend its messages.
 - **After a crash, ask everyone for all their records,** and ask again if you hear of another
@@ -113,6 +114,8 @@ action makes its device act only when it has the next number and the referee has
 
 - **Larger groups** get 10,500 random storms of crashes and arbitrarily late frames, within the
   limit and past it, and 1,600 elevator runs. Tests also act out the known races by hand.
+- **An action gets out** while some controllers stay down, as long as F + 1 are running and know of
+  the same restarts. That's tried with every set of controllers down, in groups of up to 6.
 - The wire format, the byte counts and the elevator's own programs are only tested.
 
 ## Finding your way around the proofs

@@ -37,7 +37,7 @@ pub type Node {
   pub readonly action_count: Size = 0,
   pub readonly replies: List<Frame> = [],
   due: Set<Id> = Set(),         // The peers that are owed traffic.
-  is_spread_due: Bool = false,  // Whether to send records out on behalf of a held action.
+  is_spread_due: Bool = false,  // Whether to send records out on behalf of a new action.
   first_helper: Size,           // The first peer to be asked to hold such records.
 }
   claim @id < @group.size
@@ -480,9 +480,10 @@ pub fn Node.retry(edit self) {
     if link.has_unacknowledged() or @awaits_answer_from(peer) { @due.add(peer) }
   }
 
-  // The last helpers may be down, so the next ones get a turn.
-  @is_spread_due = true
+  // The last helpers may be down, so the next ones get a turn. A peer that's still owed a message
+  // may be down too, so it doesn't take the place of one.
   @first_helper = (@first_helper + @group.tolerance) % @group.size
+  if not @held.is_empty() { @enlist_helpers(Set()) }
 }
 
 fn Node.awaits_answer_from(self, peer: Id) -> Bool {
@@ -509,7 +510,8 @@ pub fn Node.take_frames(edit self) -> List<Frame> {
     }
   }
 
-  if @is_spread_due and not @held.is_empty() { @enlist_helpers() }
+  // Peers that are getting a message anyway are the cheapest helpers, so they're tried first.
+  if @is_spread_due and not @held.is_empty() { @enlist_helpers(@due) }
   @is_spread_due = false
 
   var frames = replace(edit @replies, [])
@@ -520,15 +522,16 @@ pub fn Node.take_frames(edit self) -> List<Frame> {
   frames
 }
 
-// Makes sure that enough peers are due to be sent the records. Those that are getting a message
-// anyway are the cheapest, so they count first.
-fn Node.enlist_helpers(edit self) {
+// Adds peers to `helpers`, in turn, until there are enough. All of them are then due the records.
+fn Node.enlist_helpers(edit self, take helpers: Set<Id>) {
   var turn = @first_helper
-  while @due.size < @group.tolerance {
+  while helpers.size < @group.tolerance {
     peer = turn % @group.size
-    if peer != @id { @due.add(peer) }
+    if peer != @id { helpers.add(peer) }
     turn += 1
   }
+
+  @due.add_all(helpers)
 }
 
 fn Node.traffic_for(self, peer: Id) -> Body? {
