@@ -74,6 +74,19 @@ test "failures past the limit end the run with 1" with scenarios {
   })
 }
 
+test "a replay that's under way at a halt is printed as far as it got" with scenarios {
+  with_tool(() => {
+    options = "--floors 2 --passengers 2 --tolerate 1 --overlap 2 --crashes 6 --loss 30 --seed 5595"
+    lines = run_command(options).stdout.lines()
+    halt = lines.find_where(line => line.contains(" halts: ")) else panic("nobody halted")
+    expect lines[halt + 1..halt + 4] == [
+      "   4.672s  landing 2 is cut short after replaying 1 choice",
+      "             1. sensed: button pressed at floor 2",
+      "",
+    ]
+  })
+}
+
 test "settings that can't work are refused with 2" with scenarios {
   (options, message) = each(
     ("--tolerate 6", "--tolerate must be less than the 6 controllers"),
