@@ -11,7 +11,27 @@ const usual = Settings {
 fn notices_of(settings: Settings) -> (List<Notice>, Outcome) {
   var notices = List<Notice>()
   outcome = run(settings, (_, notice) => notices.push(notice))
+  expect_each_replay_once(notices)
   (notices, outcome)
+}
+
+// However the run ends, each controller that gets its choices back is then said to have replayed
+// them, or to have been cut short.
+fn expect_each_replay_once(notices: [Notice]) {
+  var under_way = Map<Id, Size>()
+  for notice in notices {
+    if notice.news is :pooled(kept, _) {
+      expect not under_way.has(notice.id)
+      under_way[notice.id] = kept
+    }
+
+    if notice.news is :replayed(inputs, is_complete) {
+      kept = under_way.swap_remove(notice.id) else panic("a replay never began")
+      expect if is_complete { inputs.size == kept } else { inputs.size < kept }
+    }
+  }
+
+  expect under_way.is_empty()
 }
 
 // Counts from the notices alone.
@@ -57,6 +77,19 @@ test "past the limit, a run halts or finishes, and breaks no rule" {
   }
 
   expect 0 < halts < 100
+}
+
+test "each replay is told of, whenever a halt comes" {
+  set_time_limit(120s)
+  harsh = Settings { ..usual, floors: 2, passengers: 2, tolerance: 1, loss: 30 }
+  var cut_short = 0
+  for seed in 0..5000 {
+    (notices, _) = notices_of(Settings { ..harsh, seed })
+    cut_short += Int(notices.last()?.news is some(:replayed(_, false)))
+  }
+
+  // Only about one halt in a thousand finds a replay under way.
+  expect cut_short > 0
 }
 
 test "crashes happen even in an empty building" {
