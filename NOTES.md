@@ -36,4 +36,5 @@
   100 to 300 ms.
 - Bytes are counted as they're sent, even if they're lost. A message that's sent again, after a loss
   or for a replay, counts under messages and not as extra.
-- A replay that a crash cuts short is printed as far as it got, and its choices count as replayed.
+- A replay that a crash or a halt cuts short is printed as far as it got, and its choices count as
+  replayed.

@@ -113,7 +113,7 @@ action makes its device act only when it has the next number and the referee has
   | 3 | 2 | 1 | up to 1 | only once it's calm |
 
 - **Larger groups** get 10,500 random storms of crashes and arbitrarily late frames, within the
-  limit and past it, and 1,600 elevator runs. Tests also act out the known races by hand.
+  limit and past it, and 6,600 elevator runs. Tests also act out the known races by hand.
 - **An action gets out** while some controllers stay down, as long as F + 1 are running and know of
   the same restarts. That's tried with every set of controllers down, in groups of up to 6.
 - The wire format, the byte counts and the elevator's own programs are only tested.

@@ -12,7 +12,7 @@ pub type News =
   | crashed
   | restarted
   | pooled(kept: Size, abandoned: Size)
-  | replayed(inputs: List<Input>, is_complete: Bool)  // Another crash can cut a replay short.
+  | replayed(inputs: List<Input>, is_complete: Bool)  // A crash or a halt can cut it short.
   | halted
   | acted(Word)
 
@@ -118,6 +118,11 @@ pub fn Cluster.deliver(edit self, frame: Frame) {
   }
 
   @run(id)
+}
+
+// Tells of each replay that's still under way, as far as it got.
+pub fn Cluster.end_run(edit self) {
+  for id in 0..@group.size { @end_replay(id, is_complete: false) }
 }
 
 fn Cluster.begin_replay(edit self, id: Id, kept: Size) {

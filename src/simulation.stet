@@ -78,14 +78,18 @@ type Simulation {
 
 // Passes each notice to `observe`, with its time. Fails if the referee or the building objects.
 pub fn run<E>(settings: Settings, observe: fn(Duration, Notice) fails E) -> Outcome {
-  var simulation = Simulation.new(settings)
-  while simulation.advance() {
+  var simulation = Simulation.new(settings), has_halted = false
+  while not has_halted and simulation.advance() {
     for notice in simulation.cluster.take_notices() {
       observe(simulation.now, notice)
-      if notice.news is :halted { return simulation.outcome(:halted) }
+      if notice.news is :halted { has_halted = true }
       simulation.follow_up(notice)
     }
   }
+
+  simulation.cluster.end_run()
+  for notice in simulation.cluster.take_notices() { observe(simulation.now, notice) }
+  if has_halted { return simulation.outcome(:halted) }
 
   is_finished = simulation.cluster.is_settled() and simulation.building.is_at_rest()
   simulation.outcome(if is_finished { :finished } else { :stuck })
