@@ -61,8 +61,8 @@ may be lost, or arrive at any later time and any number of times (src/free_run.s
   controller's own history has no gaps.
 - From the moment that an action can be released, every choice behind it, whoever made it, is in
   more memories than there are crashes still allowed. No recovery ever abandons one of them.
-- Each message that a controller has was sent, with that word and in that place, by a run that
-  depended on no abandoned choice. Each record that it has is of a real choice that depends on none.
+- Each message that a controller has was really sent, with that word and in that place, and depends
+  on no abandoned choice. Each record that it has is of a real choice that depends on none.
 - A controller only halts if more than F had failed at the same time.
 - A frame that's accepted never disagrees with a record that its receiver has.
 
@@ -72,7 +72,7 @@ may be lost, or arrive at any later time and any number of times (src/free_run.s
   exactly when it has the one that's needed.
 - Every frame has the restart counts that its sender knew when it wrote it, and true copies of
   records. A message comes with every record that isn't safe and that its receiver isn't known to
-  hold. Messages and questions that are due do get sent.
+  hold.
 - Every question is answered, with every record that the controller has. The answer says that it's
   intact exactly when it's running. The asker leaves pooling exactly when everyone has answered
   since it last heard of a restart, and then halts exactly if more than F had lost their records.
@@ -88,11 +88,14 @@ action makes its device act only when it has the next number and the referee has
 ### Where the proofs stop
 - They cover calls that return. That a controller never panics is only tested, though one that did
   would just be another crash to the proofs about the group.
-- They say what never goes wrong, and not that a recovery finishes or that an action gets out.
+- They say what never goes wrong. That a lost frame is sent again, that a recovery finishes and that
+  an action gets out are only tested.
 - They stop at the program. That a replay gets the same words and asks for the same actions also
-  needs each program to repeat itself when its inputs do, and is only checked as it runs.
-- They assume that no frame is forged or damaged, and that flash keeps its count. That the simulator
-  drives the controllers in this way, through the wire format, is only tested.
+  needs each program to repeat itself when its inputs do. Only the simulator's referee checks that,
+  and a controller wouldn't notice.
+- They assume that no frame is forged or damaged, and that flash and the devices keep their counts
+  through a crash. That the simulator drives the controllers in this way, through the wire format,
+  is only tested.
 
 ## What's tested, or checked as it runs
 - **On every run,** a referee (src/audit.stet) keeps its own account of what caused what. It checks
@@ -112,7 +115,7 @@ action makes its device act only when it has the next number and the referee has
   | 3 | 1 | 1 | up to 2 | only once it's calm |
   | 3 | 2 | 1 | up to 1 | only once it's calm |
 
-- **Larger groups** get 10,500 random storms of crashes and arbitrarily late frames, within the
+- **Larger groups** get 11,700 random storms of crashes and arbitrarily late frames, within the
   limit and past it, and 6,600 elevator runs. Tests also act out the known races by hand.
 - **An action gets out** while some controllers stay down, as long as F + 1 are running and know of
   the same restarts. That's tried with every set of controllers down, in groups of up to 6.
