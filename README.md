@@ -53,6 +53,18 @@ They're in src/node.stet, and know nothing of elevators. F is the number given t
 - **After a crash, ask everyone for all their records,** and ask again if you hear of another
   restart. Then replay your own, and keep the rest. If more than F have lost theirs, halt.
 
+## Limits to know before you use real boards
+- **A board that stays down stops every other board from recovering.** A restarted controller waits
+  for an answer from all of the others, however long that takes, and none is ever declared dead. So
+  while one board is dead, any other that crashes stays out of service too.
+- **You can't swap in a new board while the group is running.** With blank flash, it doesn't know
+  how often the old one restarted, and takes itself for the original at first power-on. Nothing
+  detects that. The others may silently drop its messages as repeats, or panic on records that
+  differ from the old ones.
+- **Your link has to detect damaged frames, and drop them.** Frames have no checksum, so a damaged
+  one may be believed, or make its receiver panic. A dropped one is just sent again. The byte counts
+  include no checksum, so add your link's to each frame.
+
 ## What's proved
 **For the whole group** (src/guarantees.stet), of any size and any F. The proofs are about the real
 controllers' code, under every order of calls, crashes and restarts, even past the limit. Any frame
