@@ -109,3 +109,232 @@ test "the settings at the edges work" with scenarios {
     expect run_command(options).stdout.ends_with("no rule was broken.\n")
   })
 }
+
+const no_crashes_run = """
+  A car, a door and 3 landings, built to survive 2 failures at once. Seed 1.
+
+     0.012s  landing 1 acts: lamp on at floor 1
+     0.076s  door acts: open the door at floor 1
+     1.091s  door acts: close the door at floor 1
+     1.125s  landing 1 acts: lamp off at floor 1
+     3.302s  landing 3 acts: lamp on at floor 3
+     3.316s  car acts: drive to floor 3
+     5.338s  door acts: open the door at floor 3
+     6.387s  landing 3 acts: lamp off at floor 3
+     6.413s  door acts: close the door at floor 3
+
+  Passengers                                2
+    picked up                               2
+  Outside actions                           9
+  Choices made                             15
+    replayed                                0
+    abandoned                               0
+  Crashes                                   0
+    most failed at once                     0
+    replays completed                       0
+  Writes to flash                           0
+  Frames sent                              66
+    lost                                    9
+  Bytes of messages and their receipts     98
+  Extra bytes carried                   1,043
+    records attached to messages          139
+    records sent ahead of actions         574
+    restart counts                        330
+    pooling after crashes                   0
+
+  Every controller is running, and no rule was broken.
+
+  """
+
+const heavy_loss_run = """
+  A car, a door and 6 landings, built to survive 3 failures at once. Seed 1.
+
+  Passengers                                40
+    picked up                               40
+  Outside actions                           95
+  Choices made                             152
+    replayed                                 0
+    abandoned                                0
+  Crashes                                    0
+    most failed at once                      0
+    replays completed                        0
+  Writes to flash                            0
+  Frames sent                            3,219
+    lost                                 1,965
+  Bytes of messages and their receipts   3,866
+  Extra bytes carried                   75,177
+    records attached to messages         6,461
+    records sent ahead of actions       42,964
+    restart counts                      25,752
+    pooling after crashes                    0
+
+  Every controller is running, and no rule was broken.
+
+  """
+
+const one_crash_run = """
+  A car, a door and 2 landings, built to survive 2 failures at once. Seed 5.
+
+     0.016s  landing 1 acts: lamp on at floor 1
+     0.022s  door acts: open the door at floor 1
+     1.038s  door acts: close the door at floor 1
+     1.043s  landing 1 acts: lamp off at floor 1
+     3.225s  landing 2 acts: lamp on at floor 2
+     3.255s  car acts: drive to floor 2
+     4.267s  door acts: open the door at floor 2
+     5.300s  door acts: close the door at floor 2
+     5.310s  landing 2 acts: lamp off at floor 2
+     7.300s  door crashes
+     7.463s  door restarts, and asks for everyone's records
+     7.500s  door gets back 5 choices, and abandons 1 that no survivor knew of
+     7.500s  door has replayed 5 choices
+               1. from car: let passengers in at floor 1
+               2. sensed: door open at floor 1
+               3. sensed: door shut at floor 1
+               4. from car: let passengers in at floor 2
+               5. sensed: door open at floor 2
+
+  Passengers                                2
+    picked up                               2
+  Outside actions                           9
+  Choices made                             16
+    replayed                                5
+    abandoned                               1
+  Crashes                                   1
+    most failed at once                     1
+    replays completed                       1
+  Writes to flash                           1
+  Frames sent                              65
+    lost                                    3
+  Bytes of messages and their receipts    101
+  Extra bytes carried                   1,055
+    records attached to messages          140
+    records sent ahead of actions         431
+    restart counts                        260
+    pooling after crashes                 224
+
+  Every controller is running, and no rule was broken.
+
+  """
+
+const repeated_crashes_run = """
+  A car, a door and 2 landings, built to survive 1 failure at once. Seed 211.
+
+     0.014s  landing 2 acts: lamp on at floor 2
+     0.019s  car acts: drive to floor 2
+     1.019s  car crashes
+     1.043s  door acts: open the door at floor 2
+     1.120s  car restarts, and asks for everyone's records
+     1.135s  car gets back 2 choices
+     1.136s  car has replayed 2 choices
+               1. from landing 2: call to floor 2
+               2. sensed: car stopped at floor 2
+     1.136s  car crashes
+     1.406s  car restarts, and asks for everyone's records
+     1.418s  car gets back 2 choices, and abandons 1 that no survivor knew of
+     1.418s  car has replayed 2 choices
+               1. from landing 2: call to floor 2
+               2. sensed: car stopped at floor 2
+     1.418s  car crashes
+     1.585s  car restarts, and asks for everyone's records
+     1.601s  car gets back 2 choices, and abandons 1 that no survivor knew of
+     1.602s  car has replayed 2 choices
+               1. from landing 2: call to floor 2
+               2. sensed: car stopped at floor 2
+     2.053s  door acts: close the door at floor 2
+     2.064s  landing 2 acts: lamp off at floor 2
+     2.722s  landing 1 acts: lamp on at floor 1
+     4.070s  car acts: drive to floor 1
+     4.695s  landing 2 acts: lamp on at floor 2
+     5.087s  door acts: open the door at floor 1
+     6.099s  door acts: close the door at floor 1
+     6.104s  landing 1 acts: lamp off at floor 1
+     8.111s  car acts: drive to floor 2
+     9.128s  door acts: open the door at floor 2
+    10.139s  door acts: close the door at floor 2
+    10.148s  landing 2 acts: lamp off at floor 2
+
+  Passengers                              3
+    picked up                             3
+  Outside actions                        15
+  Choices made                           27
+    replayed                              6
+    abandoned                             2
+  Crashes                                 3
+    most failed at once                   1
+    replays completed                     3
+  Writes to flash                         3
+  Frames sent                            66
+    lost                                  0
+  Bytes of messages and their receipts  150
+  Extra bytes carried                   714
+    records attached to messages        139
+    records sent ahead of actions       155
+    restart counts                      264
+    pooling after crashes               156
+
+  Every controller is running, and no rule was broken.
+
+  """
+
+const one_crash_too_many_run = """
+  A car, a door and 1 landing, built to survive 0 failures at once. Seed 1.
+
+     0.000s  landing 1 acts: lamp on at floor 1
+     0.016s  door acts: open the door at floor 1
+     1.016s  door acts: close the door at floor 1
+     1.047s  landing 1 acts: lamp off at floor 1
+     3.016s  door crashes
+     3.261s  door restarts, and asks for everyone's records
+     3.305s  door halts: too many controllers have lost their records at once
+
+  Passengers                             1
+    picked up                            1
+  Outside actions                        4
+  Choices made                           6
+    replayed                             0
+    abandoned                            0
+  Crashes                                1
+    most failed at once                  1
+    replays completed                    0
+  Writes to flash                        1
+  Frames sent                           15
+    lost                                 2
+  Bytes of messages and their receipts  52
+  Extra bytes carried                   89
+    records attached to messages        10
+    records sent ahead of actions        0
+    restart counts                      45
+    pooling after crashes               34
+
+  The failures went past the limit, so a controller halted rather than guess.
+
+  """
+
+// No frame in these runs is stale when it arrives, so what a controller does about stale frames
+// mustn't change them.
+test "runs without a stale frame print exactly this" with scenarios {
+  (options, exit_code, stdout) = each(
+    ("--floors 3 --passengers 2 --crashes 0 --seed 1 --show actions", 0, no_crashes_run),
+    (
+      "--floors 6 --passengers 40 --crashes 0 --tolerate 3 --loss 60 --seed 1 --show summary",
+      0,
+      heavy_loss_run,
+    ),
+    ("--floors 2 --passengers 2 --crashes 1 --seed 5 --show actions", 0, one_crash_run),
+    (
+      "--floors 2 --passengers 3 --crashes 3 --tolerate 1 --loss 0 --seed 211 --show actions",
+      0,
+      repeated_crashes_run,
+    ),
+    (
+      "--floors 1 --passengers 1 --crashes 1 --tolerate 0 --overlap 1 --seed 1 --show actions",
+      1,
+      one_crash_too_many_run,
+    ),
+  )
+
+  with_tool(() => {
+    expect run_command(options) == CommandResult { exit_code, stdout }
+  })
+}
