@@ -197,6 +197,31 @@ test "an action gets out exactly when enough are running, whoever is down or is 
   }
 }
 
+// A failing board restarts, gets its question through to `hearers` alone, and dies for good.
+fn Cluster.die_while_restarting(edit self, id: Id, hearers: [Id]) {
+  @crash(id)
+  @restart(id)
+  for question in @take_frames() {
+    if hearers.has(question.to) { @deliver(question) }
+  }
+
+  @crash(id)
+  @deliver_all()
+}
+
+test "an action gets out though its controller missed the restart of one that then died" {
+  var cluster = Cluster.new(List.filled(6, Herald { peers: [] }), tolerance: 2)
+  cluster.die_while_restarting(5, hearers: [1, 2, 3, 4])
+  cluster.sense(0, 5)
+  for _ in 0..1000 {
+    cluster.deliver_all()
+    cluster.retry(0)
+  }
+
+  expect cluster.take_notices().has(Notice { id: 0, news: :acted(5) })
+  expect not cluster.is_waiting(0) and cluster.take_frames().is_empty()
+}
+
 // The tests below sabotage a cluster, to show that it really asks the referee.
 
 // A program that acts on each reading.
