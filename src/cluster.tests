@@ -2,6 +2,7 @@
 // any later time, and crashes are frequent. The referee fails a test as soon as a rule is broken.
 import random
 import ./program { Effect }
+import ./progress { expect_progress }
 
 // A program whose every effect depends on the order of all that it has been given.
 data Gossip { id: Id, size: Size, digest: u64 = 0 }
@@ -220,6 +221,51 @@ test "an action gets out though its controller missed the restart of one that th
 
   expect cluster.take_notices().has(Notice { id: 0, news: :acted(5) })
   expect not cluster.is_waiting(0) and cluster.take_frames().is_empty()
+}
+
+test "actions and messages get through, whoever has heard of which of two restarts" {
+  set_time_limit(120s)
+  size = each(3..=6)
+  tolerance = each(0..size)
+  running = size - 2
+  audiences = peer_sets(running).flat_map(peers => [peers, peers + [0]])
+  for peers in peer_sets(running) {
+    for first_hearers in audiences {
+      for second_hearers in audiences {
+        var cluster = Cluster.new(List.filled(size, Herald { peers }), tolerance)
+        cluster.die_while_restarting(running, first_hearers)
+        cluster.die_while_restarting(running + 1, second_hearers)
+        cluster.sense(0, 5)
+        expect_progress(edit cluster, rounds: 2 * size)
+
+        has_acted = cluster.take_notices().has(Notice { id: 0, news: :acted(5) })
+        expect has_acted == (running > tolerance)
+      }
+    }
+  }
+}
+
+test "when a storm ends with some down for good, the rest finish their work and fall silent" {
+  set_time_limit(120s)
+  (size, tolerance) = each((3, 1), (4, 1), (4, 2), (5, 2), (6, 2), (6, 3))
+  var disagreements = 0, actions = 0
+  for seed in 0..500 {
+    var storm = Storm.new(size, tolerance, seed)
+    storm.rage(steps: 150, overlap: tolerance)
+
+    // Those that were recovering die, with their last frames lost.
+    for id in 0..size {
+      if storm.cluster.nodes[id]?.phase is some(:pooling(_)) { storm.cluster.crash(id) }
+    }
+
+    views = Set.of(storm.cluster.nodes.filter_map(node => node?.restarts))
+    disagreements += Int(views.size > 1)
+    _ = storm.cluster.take_notices()
+    expect_progress(edit storm.cluster, rounds: 2 * size)
+    actions += storm.cluster.take_notices().count(notice => notice.news is :acted(_))
+  }
+
+  expect disagreements > 0 and actions > 0
 }
 
 // The tests below sabotage a cluster, to show that it really asks the referee.

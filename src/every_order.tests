@@ -7,6 +7,7 @@ import ./group { Id, Word }
 import ./history { History }
 import ./node { Input, Phase }
 import ./program { Effect, Program }
+import ./progress { expect_progress }
 
 // Passes each reading around the group. The last controller to get it acts on it.
 data Relay { id: Id, size: Size }
@@ -173,6 +174,7 @@ fn Search.visit(edit self, state: State) -> Bool {
 
   bucket.push(Visit { world: state.world, networks: [state.network] })
   expect_recovery(state.world, @tolerance)
+  expect_progress_while_down(state.world)
   true
 }
 
@@ -204,6 +206,13 @@ fn expect_recovery(take world: World, tolerance: Size) {
 
   expect world.most_failed > tolerance
   expect cluster.nodes.any(node => node?.phase is some(:halted))
+}
+
+// And those that are running have to get on without those that are down.
+fn expect_progress_while_down(world: World) {
+  if world.cluster.nodes.all(node => node is not none) { return }
+  var cluster = copy world.cluster
+  expect_progress(edit cluster, rounds: 4)
 }
 
 test "two controllers, one reading and two crashes, which may go past the limit" {

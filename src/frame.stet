@@ -24,6 +24,11 @@ pub type Body =
 // Says that the sender has the first `count` records of `owner`, apart from safe ones.
 pub data Holding { owner: Id, count: Size }
 
+// Whether the sender will keep trying until it hears back.
+pub spec fn Frame.awaits_reply(self) -> Bool {
+  @body is :messages(_, _, _) | :records(_) | :question
+}
+
 pub spec fn Frame.excerpts(self) -> [Excerpt] {
   match @body {
     :messages(_, _, excerpts) | :records(excerpts) | :answer(_, _, excerpts) => excerpts

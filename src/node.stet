@@ -303,6 +303,18 @@ pub fn Node.receive(edit self, frame: Frame) {
       and reply.body is :answer(_, _, _)
   }
 
+  // Nobody is left to retry in vain: even a stale frame's sender is told of every restart that's
+  // known here. A reply gets no reply, so the talk comes to an end.
+  claim if frame.awaits_reply() {
+    @replies.size == (old @replies).size + 1
+      and @replies.last() is some(reply)
+      and reply.to == frame.from
+      and reply.restarts == @restarts
+      and not reply.awaits_reply()
+  } else {
+    @replies.size == (old @replies).size
+  }
+
   // A receipt's sender is counted as a holder.
   claim if not (old self).is_stale(frame) { @counts_on(frame.from, frame.holdings()) }
 

@@ -1,0 +1,45 @@
+// What has to happen from any state once no more frames are lost, even if nobody ever restarts.
+import ./cluster { Cluster }
+import ./frame { Frame }
+import ./node { Node }
+import ./program { Program }
+
+// Only the retry timers set things going, and only `rounds` times.
+pub fn expect_progress<P: Program + Copy>(edit cluster: Cluster<P>, rounds: Size) {
+  for _ in 0..rounds { _ = retry_and_deliver(edit cluster) }
+
+  running =
+    cluster.nodes.filter_map(slot => if slot?.phase is some(:running) { slot } else { none })
+  for sender in running {
+    for receiver in running { expect has_all_messages(receiver, sender) }
+  }
+
+  for node in running {
+    if running.size > node.group.tolerance { expect node.held.is_empty() }
+  }
+
+  // With no action left to get out, there's nothing to say to anyone who's up.
+  if running.all(node => node.held.is_empty()) {
+    for sent in retry_and_deliver(edit cluster) { expect cluster.is_down(sent.to) }
+  }
+}
+
+fn has_all_messages(receiver: Node, sender: Node) -> Bool {
+  sent = sender.links[receiver.id].sent
+  receiver.links[sender.id].received.first_items(sent.size) == sent
+}
+
+// Fires each timer that's set, and delivers frames until there are no more. Returns all of them.
+fn retry_and_deliver<P: Program + Copy>(edit cluster: Cluster<P>) -> List<Frame> {
+  for id in 0..cluster.nodes.size {
+    if cluster.is_waiting(id) { cluster.retry(id) }
+  }
+
+  var delivered = List<Frame>()
+  loop {
+    frames = cluster.take_frames()
+    if frames.is_empty() { return delivered }
+    for sent in frames { cluster.deliver(sent) }
+    delivered.append(frames)
+  }
+}
