@@ -7,6 +7,11 @@
 4. A crash never makes a device act twice, skip an action, or act on a history that's then changed.
 5. While failures stay within the limit, every controller recovers and every passenger is picked up.
 6. Past the limit, controllers stop rather than guess, so rules 1 to 4 still hold.
+7. Controllers that are down hold up no running controller's action, as long as F + 1 are running,
+   counting itself, and their frames can get through. F is the stated number of crashes.
+8. A message from one running controller reaches another that's running. This and rule 7 hold
+   whichever restarts each has heard of, and need no new reading to set things going.
+9. When nothing is left to do, the controllers fall silent.
 
 ## Other rules
 - Controllers fail only by crashing. In the command they always restart, and a frame may be any
@@ -34,6 +39,7 @@
 - A frame takes 1 to 10 ms, but 3% take up to 500 ms and 2% arrive twice. A controller is down for
   100 to 300 ms.
 - Bytes are counted as they're sent, even if they're lost.
+- A frame that only tells a peer of restarts that it missed is all extra, under restart counts.
 - A message that's resent, for a replay or after a loss, counts under messages, and not as extra.
 - A replay that a crash or a halt cuts short is printed as far as it got, and its choices count as
   replayed.

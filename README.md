@@ -49,7 +49,8 @@ They're in src/node.stet, and know nothing of elevators. F is the number given t
   F peers at once, rather than wait for a message to carry them. If that isn't enough, try the next
   F, since some may be down.
 - **Put the restart counts on each frame,** and drop a frame whose sender hadn't heard of a restart
-  that you know of. Stop counting the restarted peer as a holder, and resend its messages.
+  that you know of. If it had messages or records, reply with your counts, so that the sender's
+  next try gets through. Stop counting a restarted peer as a holder, and resend its messages.
 - **After a crash, ask everyone for all their records,** and ask again if you hear of another
   restart. Then replay your own, and keep the rest. If more than F have lost theirs, halt.
 
@@ -91,6 +92,9 @@ may be lost, or arrive at any later time and any number of times (src/free_run.s
 - A peer that has restarted stops counting as a holder. A receipt makes its sender count as one.
 - A stale frame adds no message and no record, and makes nothing safe. A repeated frame adds no
   message twice.
+- A frame with messages, records or a question gets exactly one reply, even if it's stale, and the
+  reply has the receiver's restart counts. No reply gets a reply. A controller learns of every
+  restart that a frame tells of.
 - A requested action notes every record that's known at the time. The oldest action is released
   exactly when those that it noted are safe.
 
@@ -100,8 +104,8 @@ action makes its device act only when it has the next number and the referee has
 ### Where the proofs stop
 - They cover calls that return. That a controller never panics is only tested, though one that did
   would just be another crash to the proofs about the group.
-- They say what never goes wrong. That a lost frame is sent again, that a recovery finishes and that
-  an action gets out are only tested.
+- They say what never goes wrong. That a lost frame is sent again, that a message arrives, that a
+  recovery finishes, that an action gets out and that the retries then stop are only tested.
 - They stop at the program. That a replay gets the same words and asks for the same actions also
   needs each program to repeat itself when its inputs do. Only the simulator's referee checks that,
   and a controller wouldn't notice.
@@ -127,10 +131,14 @@ action makes its device act only when it has the next number and the referee has
   | 3 | 1 | 1 | up to 2 | only once it's calm |
   | 3 | 2 | 1 | up to 1 | only once it's calm |
 
-- **Larger groups** get 11,700 random storms of crashes and arbitrarily late frames, within the
+- **Larger groups** get 14,700 random storms of crashes and arbitrarily late frames, within the
   limit and past it, and 6,600 elevator runs. Tests also act out the known races by hand.
-- **An action gets out** while some controllers stay down, as long as F + 1 are running and know of
-  the same restarts. That's tried with every set of controllers down, in groups of up to 6.
+- **An action gets out** while some controllers stay down, as long as F + 1 are running. That's
+  tried with every set of controllers down, in groups of up to 6.
+- **It doesn't matter who has heard of which restart.** With retries alone, actions get out,
+  messages between running controllers arrive, and then they only call on those that are down
+  (src/progress.tests). That's tried with every way of hearing of two restarts in groups of up to 6,
+  after 3,000 of the storms, and from each state in the table that has a controller down.
 - The wire format, the byte counts and the elevator's own programs are only tested.
 
 ## Finding your way around the proofs

@@ -20,6 +20,8 @@ pub type Body =
   | question
   // `count` is how many of the asker's messages the peer has, which needn't be sent again.
   | answer(is_intact: Bool, count: Size, excerpts: List<Excerpt>)
+  // Takes the place of a receipt, if the sender had missed a restart. The frame's counts say which.
+  | restart_news
 
 // Says that the sender has the first `count` records of `owner`, apart from safe ones.
 pub data Holding { owner: Id, count: Size }
@@ -32,14 +34,14 @@ pub spec fn Frame.awaits_reply(self) -> Bool {
 pub spec fn Frame.excerpts(self) -> [Excerpt] {
   match @body {
     :messages(_, _, excerpts) | :records(excerpts) | :answer(_, _, excerpts) => excerpts
-    :message_receipt(_, _) | :record_receipt(_) | :question => []
+    :message_receipt(_, _) | :record_receipt(_) | :question | :restart_news => []
   }
 }
 
 pub spec fn Frame.holdings(self) -> [Holding] {
   match @body {
     :message_receipt(_, holdings) | :record_receipt(holdings) => holdings
-    :messages(_, _, _) | :records(_) | :question | :answer(_, _, _) => []
+    :messages(_, _, _) | :records(_) | :question | :answer(_, _, _) | :restart_news => []
   }
 }
 
@@ -57,6 +59,6 @@ pub spec fn Frame.vouches_for(self, owner: Int, holder: Int, count: Int) -> Bool
 pub spec fn Frame.acknowledges(self, count: Int) -> Bool {
   match @body {
     :message_receipt(received, _) | :answer(_, received, _) => received == count
-    :messages(_, _, _) | :records(_) | :record_receipt(_) | :question => false
+    :messages(_, _, _) | :records(_) | :record_receipt(_) | :question | :restart_news => false
   }
 }

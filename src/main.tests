@@ -80,7 +80,7 @@ test "a replay that's under way at a halt is printed as far as it got" with scen
     lines = run_command(options).stdout.lines()
     halt = lines.find_where(line => line.contains(" halts: ")) else panic("nobody halted")
     expect lines[halt + 1..halt + 4] == [
-      "   4.672s  landing 2 is cut short after replaying 1 choice",
+      "   4.669s  landing 2 is cut short after replaying 1 choice",
       "             1. sensed: button pressed at floor 2",
       "",
     ]

@@ -17,8 +17,8 @@ pub data Usage {
   lost_frames: Size = 0,
   messages: Size = 0,  // What a reliable link would send anyway: headers, messages and receipts.
   attached_records: Size = 0,
-  early_records: Size = 0,  // Whole frames that only carry records, or their receipts.
-  restart_counts: Size = 0,
+  early_records: Size = 0,   // Whole frames that only carry records, or their receipts.
+  restart_counts: Size = 0,  // Those on each frame, and whole frames that only carry them.
   pooling: Size = 0,
 }
 
@@ -40,6 +40,7 @@ fn Usage.count(edit self, frame: Frame, encoded: wire.Encoded) {
     }
     :records(_) | :record_receipt(_) => @early_records += rest
     :question | :answer(_, _, _) => @pooling += rest
+    :restart_news => @restart_counts += rest
   }
 }
 

@@ -18,6 +18,12 @@ test "each part of a frame is counted under its purpose" {
   }
 }
 
+test "all of a frame that only tells of restarts is extra" {
+  var network = Network.new(0, random.new(1))
+  _ = network.transmit(frame_of(:restart_news))
+  expect network.usage == Usage { frames: 1, restart_counts: 6 }
+}
+
 test "frames are lost, repeated and delayed, and the lost ones are counted too" {
   var network = Network.new(20, random.new(1)), repeats = 0, late = 0
   for _ in 0..10_000 {

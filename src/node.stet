@@ -341,7 +341,12 @@ pub fn Node.receive(edit self, frame: Frame) {
   // on records from one, or count on a holder that has since forgotten. So it's dropped, and its
   // sender tries again. A question carries none of those, and its sender needs the news.
   @learn_of_restarts(frame.restarts)
-  if frame.restarts != @restarts and frame.body is not :question { return }
+  if frame.restarts != @restarts and frame.body is not :question {
+    // The restarted controller may have died again, so the sender can't wait to hear it from there.
+    // A stale reply needs none, since the next try is this controller's, and will carry the news.
+    if frame.body is :messages(_, _, _) | :records(_) { @reply(frame.from, :restart_news) }
+    return
+  }
 
   match frame.body {
     :messages(first, words, excerpts) => {
@@ -369,6 +374,7 @@ pub fn Node.receive(edit self, frame: Frame) {
       @links[frame.from].acknowledge(count)
       @note_answer(frame.from, is_intact)
     }
+    :restart_news => {}  // It has been learned, and the next retry won't be stale.
   }
 }
 

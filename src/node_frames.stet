@@ -16,7 +16,7 @@ pub spec fn Node.may_say(self, to: Int, body: Body) -> Bool {
     :message_receipt(count, holdings) =>
       @has_holdings(holdings) and @links.get(to)?.received.size == count
     :record_receipt(holdings) => @has_holdings(holdings)
-    :question => true
+    :question | :restart_news => true
     :answer(is_intact, count, excerpts) => is_intact == (@phase is :running)
       and @links.get(to)?.received.size == count
       and @is_source_of(excerpts)

@@ -17,7 +17,7 @@ pub data Encoded {
 
 pub type Malformed {}
 
-type Kind = messages | message_receipt | records | record_receipt | question | answer
+type Kind = messages | message_receipt | records | record_receipt | question | answer | restart_news
 
 pub fn encode(frame: Frame) -> Encoded {
   var bytes: List<u8> = [u8(frame.from), u8(frame.to)]
@@ -53,6 +53,7 @@ pub fn encode(frame: Frame) -> Encoded {
       put(edit bytes, count)
       put_excerpts(edit records, excerpts)
     }
+    :restart_news => put_kind(edit bytes, :restart_news)
   }
 
   bytes.extend(records)
@@ -117,6 +118,7 @@ fn Reader.body(edit self) -> Body {
     :record_receipt => :record_receipt(@holdings())
     :question => :question
     :answer => :answer(@input.u8() != 0, @number(), @excerpts())
+    :restart_news => :restart_news
   }
 }
 
