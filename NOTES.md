@@ -1,5 +1,13 @@
 # Notes
 
+## Open questions
+- **May a replay wait for a sender that's down?** Here it does. Only its sender keeps a message, so
+  if that one answers a restarted controller and dies before its resent messages arrive, the replay
+  stops there until it's back. The controller has pooled the records, so it counts as running, but
+  its program can't ask for its next action. So rule 7 covers the actions that a program has asked
+  for since its last restart. Ending this wait would take the messages' words in the records or the
+  answers, which would change the byte counts of runs that have no stale frame.
+
 ## Rules that must always hold
 1. A recovered controller repeats, in the same order, every choice on which a survivor depends.
 2. No outside action is released until its whole history can survive the stated number of crashes.

@@ -57,7 +57,8 @@ They're in src/node.stet, and know nothing of elevators. F is the number given t
 ## Limits to know before you use real boards
 - **A board that stays down stops every other board from recovering.** A restarted controller waits
   for an answer from all of the others, however long that takes, and none is ever declared dead. So
-  while one board is dead, any other that crashes stays out of service too.
+  while one board is dead, any other that crashes stays out of service too. So does one that's
+  replaying, if it still needs a message from the dead board, since only the sender keeps a copy.
 - **You can't swap in a new board while the group is running.** With blank flash, it doesn't know
   how often the old one restarted, and takes itself for the original at first power-on. Nothing
   detects that. The others may silently drop its messages as repeats, or panic on records that

@@ -268,6 +268,36 @@ test "when a storm ends with some down for good, the rest finish their work and 
   expect disagreements > 0 and actions > 0
 }
 
+test "a replay can't pass a message whose sender died before resending it, until that one is back" {
+  var programs = List.filled(4, Herald { peers: [] })
+  programs[3] = Herald { peers: [0] }
+  var cluster = Cluster.new(programs, tolerance: 2)
+  cluster.sense(3, 7)
+  cluster.deliver_all()
+
+  // Controller 0 crashes with an action held, and its records with just one peer.
+  cluster.sense(0, 5)
+  cluster.deliver(cluster.take_frames()[0])
+  cluster.crash(0)
+  cluster.restart(0)
+
+  // Everyone answers, but the message that 3 resends is lost, and then 3 dies.
+  for _ in 0..2 {
+    for sent in cluster.take_frames() {
+      if sent.body is :question | :answer(_, _, _) { cluster.deliver(sent) }
+    }
+  }
+
+  cluster.crash(3)
+  expect_progress(edit cluster, rounds: 8)
+  expect cluster.take_notices().filter(notice => notice.id == 0).map(notice => notice.news)
+    is [:crashed, :restarted, :pooled(2, 0)]
+
+  cluster.restart(3)
+  expect_progress(edit cluster, rounds: 8)
+  expect cluster.take_notices().has(Notice { id: 0, news: :acted(5) })
+}
+
 // The tests below sabotage a cluster, to show that it really asks the referee.
 
 // A program that acts on each reading.
