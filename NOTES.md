@@ -1,12 +1,7 @@
 # Notes
 
 ## Open questions
-- **May a replay wait for a sender that's down?** Here it does. Only its sender keeps a message, so
-  if that one answers a restarted controller and dies before its resent messages arrive, the replay
-  stops there until it's back. The controller has pooled the records, so it counts as running, but
-  its program can't ask for its next action. So rule 7 covers the actions that a program has asked
-  for since its last restart. Ending this wait would take the messages' words in the records or the
-  answers, which would change the byte counts of runs that have no stale frame.
+None.
 
 ## Rules that must always hold
 1. A recovered controller repeats, in the same order, every choice on which a survivor depends.
@@ -16,18 +11,42 @@
 5. While failures stay within the limit, every controller recovers and every passenger is picked up.
 6. Past the limit, controllers stop rather than guess, so rules 1 to 4 still hold.
 7. Controllers that are down hold up no running controller's action, as long as F + 1 are running,
-   counting itself, and their frames can get through. F is the stated number of crashes.
+   counting itself, and their frames can get through. F is the stated number of crashes. This covers
+   the actions that a program has asked for since its last restart, and its checkpoints too.
 8. A message from one running controller reaches another that's running. This and rule 7 hold
    whichever restarts each has heard of, and need no new reading to set things going.
 9. When nothing is left to do, the controllers fall silent.
+10. A controller that's rebuilt from a checkpoint is in the state that a replay of its whole history
+    would give, and still owes each action and message that was outstanding.
+11. No written checkpoint rests on a choice that's later abandoned.
+12. Nothing is forgotten that a recovery within the limit could still need.
+13. With checkpoints, nothing in a controller's memory or flash grows with the length of the run,
+    apart from counters, as long as crashed controllers come back.
+14. Each checkpoint is written once, in order, as soon as every choice behind it is safe. That needs
+    no further input, and holds up no input or action. A finished run has written them all.
 
 ## Other rules
 - Controllers fail only by crashing. In the command they always restart, and a frame may be any
   size.
 - A failure lasts from the crash until the controller has pooled the records. A crash during the
   replay is a new failure.
-- Flash may hold a restart count. It never holds a write for each event. So a replay starts from
-  power-on, and memory and the time that a recovery takes grow with the history.
+- A replay may wait for a sender that's down, since only its sender keeps a message. The controller
+  has pooled the records, so it counts as running.
+- Flash may hold a restart count and one checkpoint. It never holds a write for each event. Without
+  checkpoints, a replay starts from power-on, and memory and the time that a recovery takes grow
+  with the history.
+- A write to flash is instant and whole, and a checkpoint replaces the last one. A crash loses any
+  that's unwritten, and the controller takes it again when it reaches that choice.
+- Like an action, a checkpoint waits for every record that its controller had when it took it. In a
+  replay, that's all that it pooled.
+- A restart from a checkpoint is a failure like any other, and pools and halts in the same way.
+- No frame is sent just to tell of a checkpoint. The news rides on records, on receipts for messages
+  and on answers, so a peer keeps what's needless until it next gets one of those.
+- After a restart from a checkpoint, the choices that are got back or replayed count only the later
+  ones. A replay's lines keep their numbers in the whole history.
+- The "Most" rows look at a controller's memory after each frame or reading that it handles, and
+  before it writes a checkpoint. They don't count what's in flash.
+- Records that are sent ahead of a checkpoint count as sent ahead of actions.
 - Devices skip an action number that they've already carried out.
 - A recovery waits for every controller's answer. No controller is ever declared dead.
 - A controller with blank flash can't take another's place in a running group.
