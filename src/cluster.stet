@@ -50,6 +50,7 @@ pub fn Cluster.take_frames(edit self) -> List<Frame> { replace(edit @frames, [])
 pub fn Cluster.take_notices(edit self) -> List<Notice> { replace(edit @notices, []) }
 
 pub fn Cluster.choice_count(self) -> Size { @audit.choice_count() }
+pub fn Cluster.history_size(self, id: Id) -> Size { @audit.step_count(id) }
 pub fn Cluster.failed_count(self) -> Size { @nodes.count(node => has_failed(node)) }
 pub fn Cluster.is_down(self, id: Id) -> Bool { @nodes[id] is none }
 pub fn Cluster.is_waiting(self, id: Id) -> Bool { @nodes[id] is some(node) and node.is_waiting() }

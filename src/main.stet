@@ -55,14 +55,20 @@ fn print_run(settings: Settings, detail: Detail) -> u8 {
   Console.print(report.heading(settings))
   var totals = Totals {}, has_timeline = false
   outcome = simulation.run(settings, (at, notice) => {
-    totals.add(notice.news)
+    totals.add(notice)
     for line in report.lines_for(at, notice, detail) {
       if not replace(edit has_timeline, true) { Console.print("") }
       Console.print(line)
     }
   })
 
-  Console.print("\n{report.summary(settings, totals, outcome)}")
+  figures = if detail is :flash {
+    report.flash_table(totals, outcome)
+  } else {
+    report.summary(settings, totals, outcome)
+  }
+
+  Console.print("\n{figures}")
   match outcome.ending {
     :finished => {
       Console.print("Every controller is running, and no rule was broken.")

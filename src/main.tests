@@ -338,3 +338,26 @@ test "runs without a stale frame print exactly this" with scenarios {
     expect run_command(options) == CommandResult { exit_code, stdout }
   })
 }
+
+const flash_without_checkpoints = """
+  A car, a door and 3 landings, built to survive 2 failures at once. Seed 2.
+
+  Controller  Choices  Checkpoints  Restarts  Longest replay
+  car             935            0         2             926
+  door            943            0         2             362
+  landing 1       222            0         2             167
+  landing 2       210            0         2             142
+  landing 3       196            0         1             154
+
+  Every controller is running, and no rule was broken.
+
+  """
+
+test "--show flash prints a row for each controller, and nothing else" with scenarios {
+  with_tool(() => {
+    expect run_command("--floors 3 --passengers 700 --crashes 9 --seed 2 --show flash")
+      == CommandResult { stdout: flash_without_checkpoints }
+    expect run_command("--floors 1 --passengers 2000 --crashes 0 --show flash").stdout.lines()[4]
+      == "door          3,756            0         0               0"
+  })
+}

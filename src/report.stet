@@ -2,6 +2,7 @@
 import unicode
 import ./cluster { News, Notice }
 import ./elevator { Signal, name_of }
+import ./group { Id }
 import ./network { Usage }
 import ./node { Input }
 import ./simulation { Outcome, Settings }
@@ -10,6 +11,7 @@ pub type Detail =
   | summary  // only the totals
   | replays  // crashes and replays too
   | actions  // outside actions too
+  | flash    // only each controller's use of flash
 
 pub fn heading(settings: Settings) -> Text {
   landings = settings.floors.with_noun("landing", "landings")
@@ -19,7 +21,7 @@ pub fn heading(settings: Settings) -> Text {
 
 // Returns the lines that tell of a notice, which at some levels of detail are none.
 pub fn lines_for(at: Duration, notice: Notice, detail: Detail) -> List<Text> {
-  if detail is :summary or (detail is :replays and notice.news is :acted(_)) { return [] }
+  if detail is :summary | :flash or (detail is :replays and notice.news is :acted(_)) { return [] }
 
   time = "{at.seconds()}.{(at.ms() % 1000).zero_pad(3)}s"
   var lines: List<Text> = ["{time.pad_start(9)}  {name_of(notice.id)} {story(notice.news)}"]
@@ -60,28 +62,47 @@ fn describe(input: Input) -> Text {
 // Counts of what the notices told.
 pub data Totals {
   crashes: Size = 0,
-  restarts: Size = 0,
   replays: Size = 0,
   replayed: Size = 0,
   abandoned: Size = 0,
   actions: Size = 0,
+  boards: Map<Id, Board> = Map(),
 }
 
-pub fn Totals.add(edit self, news: News) {
-  match news {
+// The counts for one controller.
+pub data Board { checkpoints: Size = 0, restarts: Size = 0, longest_replay: Size = 0 }
+
+pub fn Totals.add(edit self, notice: Notice) {
+  edit board = @boards.get_or_insert(notice.id, Board {})
+  match notice.news {
     :crashed => @crashes += 1
-    :restarted => @restarts += 1
+    :restarted => board.restarts += 1
     :pooled(_, abandoned) => @abandoned += abandoned
     :replayed(inputs, is_complete) => {
       @replays += Int(is_complete)
       @replayed += inputs.size
+      board.longest_replay = max(board.longest_replay, inputs.size)
     }
     :halted => {}
     :acted(_) => @actions += 1
   }
 }
 
+pub fn flash_table(totals: Totals, outcome: Outcome) -> Text {
+  var rows: List<List<Text>> = [
+    ["Controller", "Choices", "Checkpoints", "Restarts", "Longest replay"],
+  ]
+  for id, history_size in outcome.history_sizes {
+    board = totals.boards.get(id) else Board {}
+    counts = [history_size, board.checkpoints, board.restarts, board.longest_replay]
+    rows.push([name_of(id)] + counts.map(count => count.with_commas()))
+  }
+
+  unicode.format_table(rows, [:left, :right, :right, :right, :right])
+}
+
 pub fn summary(settings: Settings, totals: Totals, outcome: Outcome) -> Text {
+  restarts = totals.boards.values().sum(board => board.restarts)
   rows = [
     row("Passengers", Int(settings.passengers)),
     row("  picked up", outcome.picked_up),
@@ -92,7 +113,7 @@ pub fn summary(settings: Settings, totals: Totals, outcome: Outcome) -> Text {
     row("Crashes", totals.crashes),
     row("  most failed at once", outcome.most_failed),
     row("  replays completed", totals.replays),
-    row("Writes to flash", totals.restarts),
+    row("Writes to flash", restarts),
     row("Frames sent", outcome.usage.frames),
     row("  lost", outcome.usage.lost_frames),
   ]

@@ -37,7 +37,8 @@ pub type Ending =
 pub data Outcome {
   ending: Ending,
   picked_up: Size,
-  choices: Size,  // How many were made, including abandoned ones.
+  choices: Size,              // How many were made, including abandoned ones.
+  history_sizes: List<Size>,  // How many each controller has made and hasn't abandoned.
   most_failed: Size,
   usage: Usage,
 }
@@ -116,6 +117,7 @@ fn Simulation.outcome(self, ending: Ending) -> Outcome {
     ending,
     picked_up: @building.picked_up,
     choices: @cluster.choice_count(),
+    history_sizes: List.filled_by(@size(), id => @cluster.history_size(id)),
     most_failed: @most_failed,
     usage: @network.usage,
   }
