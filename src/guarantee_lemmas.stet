@@ -181,7 +181,7 @@ proof fn messages_are_real(line: Timeline, at: Int, from: Int, position: Int) {
     line.depends_on(at, sending)
       and line.id(sending) == from
       and line.node(sending).links[line.id(at)].sent.get(position)
-        == line.node(at).links[from].received[position]
+        == line.node(at).links[from].received.get(position)
   }
 
   if line.previous(at) is some(previous)
@@ -190,7 +190,7 @@ proof fn messages_are_real(line: Timeline, at: Int, from: Int, position: Int) {
   } else if line.source(at) is some(source) {
     // The message is new, so the frame's author is its sender.
     prove line.node(source).links[line.id(at)].sent.get(position)
-      == line.node(at).links[from].received[position]
+      == line.node(at).links[from].received.get(position)
   }
 }
 
@@ -250,8 +250,8 @@ proof fn copies_agree(line: Timeline, at: Int, other: Int, owner: Int, position:
   require 0 <= owner < line.group.size
   require line.node(at).histories[owner].has(position),
     line.node(other).histories[owner].has(position)
-  claim line.node(at).histories[owner].records[position]
-    == line.node(other).histories[owner].records[position]
+  claim line.node(at).histories[owner].records.get(position)
+    == line.node(other).histories[owner].records.get(position)
 
   records_are_real(line, at, owner, position)
   records_are_real(line, other, owner, position)

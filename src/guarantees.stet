@@ -31,7 +31,7 @@ pub proof fn no_survivor_is_orphaned(run: FreeRun, survivor: Id) {
 pub proof fn a_replay_skips_nothing(run: FreeRun, id: Id) {
   require is_up(run, id)
   claim if run.nodes[id] is some(node) and node.phase is :running {
-    every record in node.histories[id].records { record is not none }
+    every record in node.histories[id].records.kept { record is not none }
   }
 
   line = run.timeline

@@ -3,6 +3,7 @@
 // A record is *safe* once more controllers hold it than may fail together. Until then, everyone who
 // has it passes it along. Records become safe in order, so one count says which of them are.
 import ./group { Choice, Group, Id }
+import ./tail { Tail }
 
 // Consecutive records of one history, as they travel to a peer.
 pub data Excerpt {
@@ -42,7 +43,7 @@ pub type History {
   pub readonly tolerance: Size,
 
   // There's a gap wherever a record became safe without passing through here.
-  pub readonly records: List<Choice?> = [],
+  pub readonly records: Tail<Choice?> = Tail.new(),
   pub readonly safe: Size = 0,
 
   // Controller c is known to hold each record before `reach[c]`, unless that record is safe.
@@ -50,11 +51,12 @@ pub type History {
 }
   claim @keeper < @reach.size <= 256
   // Every record that still has to be passed along is here.
-  claim @safe <= @records.size and every at in @safe..@records.size { @records[at] is not none }
+  claim @records.forgotten <= @safe <= @records.size
+  claim every at in @safe..@records.size { @has(at) }
 
 pub fn History.new(group: Group, owner: Id, keeper: Id) -> History {
   require keeper < group.size
-  claim result.tolerance == group.tolerance and result.safe == 0 and result.records.is_empty()
+  claim result.tolerance == group.tolerance and result.safe == 0 and result.records.size == 0
   claim result.reach.size == group.size and every held in result.reach { held == 0 }
 
   History { owner, keeper, tolerance: group.tolerance, reach: List.filled(group.size, 0) }
@@ -66,8 +68,9 @@ pub spec fn History.is_spread(self, count: Int) -> Bool {
 }
 
 pub spec fn History.keeps_records_of(self, earlier: History) -> Bool {
-  @records.size >= earlier.records.size
-    and every at, record in earlier.records { record is none or @records[at] == record }
+  @records.size >= earlier.records.size and every at in 0..earlier.records.size {
+    if earlier.has(at) { @records.get(at) == earlier.records.get(at) }
+  }
 }
 
 pub spec fn History.has(self, at: Int) -> Bool { @records.get(at) is some(some(_)) }
@@ -75,8 +78,8 @@ pub spec fn History.has(self, at: Int) -> Bool { @records.get(at) is some(some(_
 // Whether all that has become safe since `earlier` has enough holders, or the excerpts say so.
 pub spec fn History.trusts_only(self, earlier: History, excerpts: [Excerpt]) -> Bool {
   (@safe == earlier.safe or says_safe(excerpts, @owner, @safe) or @is_spread(@safe))
-    and every at, record in @records {
-      record is not none or at < earlier.safe or says_safe(excerpts, @owner, at + 1)
+    and every at in 0..@records.size {
+      @has(at) or at < earlier.safe or says_safe(excerpts, @owner, at + 1)
     }
 }
 
@@ -106,7 +109,8 @@ pub fn History.forget_holder(edit self, holder: Id) {
 
 // Adds a choice that the keeper has just made.
 pub fn History.append(edit self, choice: Choice) {
-  claim @records == old @records + [some(choice)]
+  claim @records.kept == old @records.kept + [some(choice)]
+  claim @records.forgotten == old @records.forgotten
   claim @safe == old @safe or @is_spread(@safe)
 
   @records.push(choice)
@@ -139,12 +143,15 @@ pub fn History.absorb(edit self, excerpt: Excerpt) {
     @records.get(excerpt.first + at) == some(some(choice))
   }
 
-  @records.grow_to(max(excerpt.safe, excerpt.end()), none)
+  while @records.size < max(excerpt.safe, excerpt.end()) { @records.push(none) }
   @safe = max(@safe, excerpt.safe)
   for at, choice in excerpt.choices {
-    edit record = @records[excerpt.first + at]
-    if record is some(held) and held != choice { panic("a history has two versions") }
-    record = choice
+    position = excerpt.first + at
+    if @records.get(position) is some(some(held)) and held != choice {
+      panic("a history has two versions")
+    }
+
+    @records.set(position, choice)
   }
 
   @note_holder(@keeper, @records.size)
@@ -170,11 +177,13 @@ pub fn History.news_for(self, peer: Id) -> Excerpt? {
 // Returns every record that's here, for a peer that has lost its own.
 pub fn History.all_excerpts(self) -> List<Excerpt> {
   claim every excerpt in result { @is_source_of(excerpt) }
-  claim every at, record in @records { record is none or covers(result, @owner, at) }
+  claim every at in 0..@records.size {
+    if @has(at) { covers(result, @owner, at) }
+  }
 
-  var excerpts = List<Excerpt>(), first: Size = 0
-  for at, record in @records {
-    if record is none {
+  var excerpts = List<Excerpt>(), first = @records.forgotten
+  for at in @records.forgotten..@records.size {
+    if @records.get(at) is some(none) {
       if first < at { excerpts.push(@excerpt(first, at)) }
       first = at + 1
     }
@@ -191,15 +200,21 @@ pub spec fn History.is_source_of(self, excerpt: Excerpt) -> Bool {
     and excerpt.safe == @safe
     and end <= @records.size
     and (every holder in excerpt.holders { holder < @reach.size and @reach[holder] >= end })
-    and every at, choice in excerpt.choices { @records[excerpt.first + at] == some(choice) }
+    and every at, choice in excerpt.choices {
+      @records.get(excerpt.first + at) == some(some(choice))
+    }
 }
 
 fn History.excerpt(self, first: Size, end: Size) -> Excerpt {
-  require first <= end <= @records.size
+  require @records.forgotten <= first <= end <= @records.size
   claim result.first == first and result.choices.size == end - first and @is_source_of(result)
 
   var choices = List<Choice>(), holders = List<Id>()
-  for record in @records[first..end] { choices.push(record else panic("an excerpt has no gaps")) }
+  for at in first..end {
+    some(some(choice)) = @records.get(at) else panic("an excerpt has no gaps")
+    choices.push(choice)
+  }
+
   if end > @safe {
     for holder, held in @reach {
       if held >= end { holders.push(holder) }

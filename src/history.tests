@@ -60,7 +60,7 @@ test "records are passed along until they're safe, and no further" {
 test "records that became safe elsewhere leave a gap" {
   var history = History.new(four, owner: 0, keeper: 3)
   history.absorb(Excerpt { owner: 0, safe: 2, first: 2, choices: [:reading(9)], holders: [0] })
-  expect history.records == [none, none, :reading(9)] and history.safe == 2
+  expect history.records.kept == [none, none, :reading(9)] and history.safe == 2
 }
 
 test "a restarted peer is given every record, on both sides of a gap" {
@@ -70,5 +70,5 @@ test "a restarted peer is given every record, on both sides of a gap" {
 
   var restarted = History.new(four, owner: 0, keeper: 1)
   for excerpt in history.all_excerpts() { restarted.absorb(excerpt) }
-  expect restarted.records == [:reading(8), none, :reading(9)]
+  expect restarted.records.kept == [:reading(8), none, :reading(9)]
 }

@@ -1,15 +1,24 @@
 // One controller's end of an ordered, reliable stream of messages to and from one peer.
 import ./group { Word }
+import ./tail { Tail }
 
 pub type Link {
   // Every message is kept, since a peer that crashes needs them all again.
-  pub readonly sent: List<Word> = [],
+  pub readonly sent: Tail<Word> = Tail.new(),
   pub readonly acknowledged: Size = 0,
 
-  pub readonly received: List<Word> = [],
+  pub readonly received: Tail<Word> = Tail.new(),
   pub readonly taken: Size = 0,
 }
-  claim @taken <= @received.size
+  claim @received.forgotten <= @taken <= @received.size
+  claim @sent.forgotten <= @acknowledged
+
+// Whether `later` has each of the earlier words in its place, unless it has forgotten it.
+pub spec fn extends(later: Tail<Word>, earlier: Tail<Word>) -> Bool {
+  later.size >= earlier.size
+    and later.forgotten >= earlier.forgotten
+    and every at in later.forgotten..earlier.size { later.get(at) == earlier.get(at) }
+}
 
 pub fn Link.new() -> Link { Link {} }
 
@@ -21,13 +30,13 @@ pub fn Link.has_unacknowledged(self) -> Bool { @acknowledged < @sent.size }
 pub fn Link.unacknowledged(self) -> [Word] {
   require @has_unacknowledged()
 
-  @sent[@acknowledged..]
+  @sent.items_from(@acknowledged)
 }
 
 pub fn Link.acknowledge(edit self, count: Size) { @acknowledged = max(@acknowledged, count) }
 
 // The peer has lost its memory, so every message has to be sent again.
-pub fn Link.rewind(edit self) { @acknowledged = 0 }
+pub fn Link.rewind(edit self) { @acknowledged = @sent.forgotten }
 
 // Stores the peer's messages from position `first` on. A sender always starts from the first one
 // that wasn't acknowledged, so frames may overlap but can't leave a gap.
@@ -35,12 +44,13 @@ pub fn Link.store(edit self, first: Size, words: [Word]) {
   require first <= @received.size
 
   // A frame that's repeated or late changes no message, and adds none twice.
-  claim (old @received).is_prefix_of(@received) and @taken == old @taken
+  claim extends(@received, old @received) and @received.forgotten == old @received.forgotten
+  claim @taken == old @taken
   claim @received.size == max(old @received.size, first + words.size)
-  claim every at in old @received.size..@received.size { @received[at] == words[at - first] }
+  claim every at in old @received.size..@received.size { @received.get(at) == words[at - first] }
 
   known = @received.size - first
-  if known < words.size { @received.extend(words[known..]) }
+  for at in known..words.size { @received.push(words[at]) }
 }
 
 pub fn Link.has_message(self) -> Bool { @taken < @received.size }

@@ -9,7 +9,7 @@ part node_frames, node_steps
 import ./frame { Body, Frame, Holding, says_holding }
 import ./group { Choice, Group, Id, Word }
 import ./history { Excerpt, History, covers, says_held, says_safe }
-import ./link { Link }
+import ./link { Link, extends }
 import ./roll_call { RollCall, Standing, Verdict, unanswered, verdict_of, with_answer }
 
 pub type Input = message(from: Id, word: Word) | reading(Word)
@@ -110,9 +110,9 @@ pub spec fn Node.is_blank(self, group: Group, id: Int, restart_count: Int) -> Bo
       count == if peer == id { restart_count } else { 0 }
     })
     and (every history in @histories {
-      history.records.is_empty() and every held in history.reach { held == 0 }
+      history.records.size == 0 and every held in history.reach { held == 0 }
     })
-    and (every link in @links { link.received.is_empty() and link.sent.is_empty() })
+    and (every link in @links { link.received.size == 0 and link.sent.size == 0 })
     and @handled == 0
     and @held.is_empty()
     and @action_count == 0
@@ -127,7 +127,8 @@ pub fn Node.is_caught_up(self) -> Bool {
 // Records a reading from outside, which will be the next input.
 pub fn Node.sense(edit self, word: Word) {
   require @is_caught_up()
-  claim @histories[@id].records == (old @histories)[@id].records + [some(:reading(word))]
+  claim @histories[@id].records.kept == (old @histories)[@id].records.kept + [some(:reading(word))]
+  claim @histories[@id].records.forgotten == (old @histories)[@id].records.forgotten
 
   @histories[@id].append(:reading(word))
 }
@@ -140,7 +141,8 @@ pub fn Node.next_input(edit self) -> Input? {
   claim if result is some(input) {
     @phase is :running
       and @handled == old @handled + 1
-      and is_record_of(@histories[@id].records[old @handled], input)
+      and @histories[@id].records.get(old @handled) is some(record)
+      and is_record_of(record, input)
   }
 
   // A message's word is the first of its sender's that the program hasn't been given.
@@ -167,7 +169,9 @@ pub fn Node.next_input(edit self) -> Input? {
     own.append(:message(try @links.find_where(link => link.has_message())))
   }
 
-  input: Input = match own.records[@handled] else panic("a controller's own history has no gaps") {
+  some(some(choice)) =
+    own.records.get(@handled) else panic("a controller's own history has no gaps")
+  input: Input = match choice {
     :message(from) => :message(from, try @links[from].take_message())
     :reading(word) => :reading(word)
   }
@@ -194,7 +198,8 @@ spec fn is_record_of(record: Choice?, input: Input) -> Bool {
 
 pub fn Node.send(edit self, to: Id, word: Word) {
   require to < @group.size and to != @id
-  claim @links[to].sent == (old @links)[to].sent + [word] and @due.has(to)
+  claim @links[to].sent.kept == (old @links)[to].sent.kept + [word] and @due.has(to)
+  claim @links[to].sent.forgotten == (old @links)[to].sent.forgotten
   claim every peer, link in @links { peer == to or link.sent == (old @links)[peer].sent }
 
   @links[to].send(word)
@@ -329,7 +334,7 @@ pub fn Node.receive(edit self, frame: Frame) {
   // If a question brings news of a restart, that peer is owed all of its messages again.
   claim every peer, link in @links {
     if frame.body is :question and @restarts[peer] > (old @restarts)[peer] {
-      link.acknowledged == 0 and (link.sent.is_empty() or @due.has(peer))
+      link.acknowledged == link.sent.forgotten and (link.sent.kept.is_empty() or @due.has(peer))
     }
   }
 

@@ -29,7 +29,7 @@ test "messages are recorded in the order in which they were handled" {
   }
 
   expect nodes[0].next_input() is none
-  expect nodes[0].histories[0].records == [:message(2), :message(1)]
+  expect nodes[0].histories[0].records.kept == [:message(2), :message(1)]
 }
 
 test "a message carries the choices behind it, and those of others, until they're safe" {
@@ -151,7 +151,7 @@ test "a message from an abandoned run is dropped when it turns up" {
   expect nodes[0].is_caught_up() and nodes[0].handled == 0
 
   nodes[1].receive(late)
-  expect nodes[1].next_input() is none and nodes[1].histories[0].records.is_empty()
+  expect nodes[1].next_input() is none and nodes[1].histories[0].records.size == 0
 }
 
 test "an abandoned choice can't come back through a second controller that crashes" {

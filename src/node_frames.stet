@@ -10,8 +10,8 @@ pub spec fn Node.is_author_of(self, frame: Frame) -> Bool {
 pub spec fn Node.may_say(self, to: Int, body: Body) -> Bool {
   match body {
     :messages(first, words, excerpts) => @passes_on(to, excerpts)
-      and first <= @links[to].sent.size
-      and words == @links[to].sent[first..]
+      and @links[to].sent.forgotten <= first <= @links[to].sent.size
+      and words == @links[to].sent.items_from(first)
     :records(excerpts) => @passes_on(to, excerpts)
     :message_receipt(count, holdings) =>
       @has_holdings(holdings) and @links.get(to)?.received.size == count
@@ -21,7 +21,9 @@ pub spec fn Node.may_say(self, to: Int, body: Body) -> Bool {
       and @links.get(to)?.received.size == count
       and @is_source_of(excerpts)
       and every owner, history in @histories {
-        every at, record in history.records { record is none or covers(excerpts, owner, at) }
+        every at in 0..history.records.size {
+          if history.has(at) { covers(excerpts, owner, at) }
+        }
       }
   }
 }

@@ -88,11 +88,11 @@ pub spec fn Node.messages_follow(self, earlier: Node, heard: Frame?) -> Bool {
 
   every peer, link in @links {
     before = earlier.links[peer].received
-    before.is_prefix_of(link.received) and every at in before.size..link.received.size {
+    extends(link.received, before) and every at in before.size..link.received.size {
       heard is some(frame)
         and frame.from == peer
         and frame.body is :messages(first, words, _)
-        and words.get(at - first) == link.received[at]
+        and words.get(at - first) == link.received.get(at)
     }
   }
 }

@@ -26,7 +26,7 @@ pub fn expect_progress<P: Program + Copy>(edit cluster: Cluster<P>, rounds: Size
 
 fn has_all_messages(receiver: Node, sender: Node) -> Bool {
   sent = sender.links[receiver.id].sent
-  receiver.links[sender.id].received.first_items(sent.size) == sent
+  receiver.links[sender.id].received.kept.first_items(sent.size) == sent.kept
 }
 
 // Fires each timer that's set, and delivers frames until there are no more. Returns all of them.

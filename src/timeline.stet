@@ -221,7 +221,7 @@ pub spec fn Timeline.is_recorded_in(self, choice: Int, node: Node) -> Bool {
 
   owner = @id(choice)
   node.histories[owner].records.get(@position(choice))
-    == @node(choice).histories[owner].records.last()
+    == @node(choice).histories[owner].records.get(@position(choice))
 }
 
 // Whether each recovery of its controller since the choice was made has got it back.
