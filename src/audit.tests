@@ -1,6 +1,7 @@
 // These tests tell the referee of runs that break each rule.
 // A test that expects an objection should give only one reason for it, or that check could go
 // blind.
+import ./checkpoint { Checkpoint }
 import ./frame { Frame }
 import ./group { Group }
 import ./history { Excerpt }
@@ -101,7 +102,7 @@ test "a record of some other choice isn't a copy" {
 
 test "a controller that has failed uses up a crash, and its copy doesn't count" {
   var audit = after_one_step(), nodes = three_nodes()
-  nodes[2] = each(none, some(Node.restarted(three, 2, 1)))
+  nodes[2] = each(none, some(Node.restarted(three, 2, 1, Checkpoint.at_power_on(3))))
   if nodes[2] is not none { give_copies(edit nodes, [2], owner: 0, :reading(5)) }
   expect audit.note_action(0, first_action, nodes) fails :action_at_risk
 

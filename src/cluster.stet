@@ -1,6 +1,7 @@
 // The controllers, each with its program, its flash and its devices, under the referee's eye.
 // The caller plays the network, the timers and the crashes, and may order them as it likes.
 import ./audit { Audit, Violation, has_failed }
+import ./checkpoint { Checkpoint }
 import ./frame { Frame }
 import ./group { Group, Id, Word }
 import ./node { Action, Input, Node }
@@ -78,14 +79,15 @@ pub fn Cluster.restart(edit self, id: Id) {
   require @is_down(id)
 
   // Each run has its own number, which the proofs about the group rely on.
-  claim before Node.restarted(_, started, count) {
+  claim before Node.restarted(_, started, count, _) {
     started == id and count == (old @hardware)[id].restarts + 1
   }
 
   claim if succeeds { @hardware[id].restarts == (old @hardware)[id].restarts + 1 }
 
   @hardware[id].restarts += 1
-  @nodes[id] = Node.restarted(@group, id, @hardware[id].restarts)
+  @nodes[id] =
+    Node.restarted(@group, id, @hardware[id].restarts, Checkpoint.at_power_on(@group.size))
   @notify(id, :restarted)
   @run(id)
 }

@@ -13,7 +13,7 @@ pub type Body =
   // The messages from position `first` on, with the records that they may depend on.
   | messages(first: Size, words: List<Word>, excerpts: List<Excerpt>)
   | message_receipt(count: Size, holdings: List<Holding>)
-  // Records that can't wait for a message, since an outside action is waiting for them.
+  // Records that can't wait for a message, since an action or a checkpoint is waiting for them.
   | records(excerpts: List<Excerpt>)
   | record_receipt(holdings: List<Holding>)
   // A restarted controller asks for every record that a peer has.

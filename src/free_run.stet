@@ -1,6 +1,7 @@
 // A group of real controllers, whose caller may do anything to them in any order: make any call on
 // one, crash it, restart it, or deliver any frame that was ever sent, again and again or never.
 // Nothing limits the crashes. The command doesn't use this: it's what guarantees.stet is about.
+import ./checkpoint { Checkpoint }
 import ./frame { Frame }
 import ./group { Group, Id, Word }
 import ./node { Action, Input, Node }
@@ -65,7 +66,12 @@ pub fn FreeRun.crash(edit self, id: Id) { @nodes[id] = none }
 
 pub fn FreeRun.start(edit self, id: Id) {
   count = @starts[id]
-  node = if count == 0 { Node.new(@group, id) } else { Node.restarted(@group, id, count) }
+  node = if count == 0 {
+    Node.new(@group, id)
+  } else {
+    Node.restarted(@group, id, count, Checkpoint.at_power_on(@group.size))
+  }
+
   @starts[id] += 1
   @timeline = proof_only(@timeline.with_event(Event { node, cause: :started }))
   @nodes[id] = node

@@ -67,10 +67,13 @@ pub spec fn History.is_spread(self, count: Int) -> Bool {
   @reach.count(held => held >= count) >= @tolerance + 1
 }
 
+// Whether it has each of the earlier records, apart from those behind a checkpoint.
 pub spec fn History.keeps_records_of(self, earlier: History) -> Bool {
-  @records.size >= earlier.records.size and every at in 0..earlier.records.size {
-    if earlier.has(at) { @records.get(at) == earlier.records.get(at) }
-  }
+  @records.size >= earlier.records.size
+    and @records.forgotten >= earlier.records.forgotten
+    and every at in @records.forgotten..earlier.records.size {
+      if earlier.has(at) { @records.get(at) == earlier.records.get(at) }
+    }
 }
 
 pub spec fn History.has(self, at: Int) -> Bool { @records.get(at) is some(some(_)) }
@@ -105,6 +108,16 @@ pub fn History.forget_holder(edit self, holder: Id) {
   claim @records == old @records and @safe == old @safe
 
   @reach[holder] = 0
+}
+
+// Forgets the first `count` records, since the owner's flash has a checkpoint after them.
+pub fn History.forget(edit self, count: Size) {
+  claim @records.forgotten == max(old @records.forgotten, count)
+  claim @records.size == max(old @records.size, count) and @safe == max(old @safe, count)
+  claim @keeps_records_of(old self) and @reach == old @reach
+
+  @records.forget(count)
+  @safe = max(@safe, count)
 }
 
 // Adds a choice that the keeper has just made.
@@ -147,6 +160,7 @@ pub fn History.absorb(edit self, excerpt: Excerpt) {
   @safe = max(@safe, excerpt.safe)
   for at, choice in excerpt.choices {
     position = excerpt.first + at
+    if position < @records.forgotten { continue }
     if @records.get(position) is some(some(held)) and held != choice {
       panic("a history has two versions")
     }

@@ -64,6 +64,31 @@ pub fn Link.take_message(edit self) -> Word? {
   word
 }
 
+// How many messages the program had sent and had taken, at a checkpoint.
+pub data Mark { sent: Size, taken: Size }
+
+pub fn Link.mark(self) -> Mark { Mark { sent: @sent.size, taken: @taken } }
+
+// Returns the link for a controller that restarts from the mark. The peer will resend the messages
+// that hadn't been taken.
+pub fn Link.as_of(self, mark: Mark) -> Link {
+  claim @is_saved_in(result, mark)
+
+  sent = @sent.up_to(mark.sent)
+  var received = Tail.new<Word>()
+  received.forget(mark.taken)
+  Link { sent, acknowledged: sent.forgotten, received, taken: mark.taken }
+}
+
+// Whether `saved` stands at the mark, and owes each message from before it that's still kept here.
+pub spec fn Link.is_saved_in(self, saved: Link, mark: Mark) -> Bool {
+  saved.mark() == mark
+    and saved.received.forgotten == saved.received.size
+    and saved.sent.forgotten == min(@sent.forgotten, mark.sent)
+    and saved.acknowledged == saved.sent.forgotten
+    and every at in saved.sent.forgotten..mark.sent { saved.sent.get(at) == @sent.get(at) }
+}
+
 test "overlapping and repeated frames give each message once, in order" {
   var link = Link.new()
   link.store(0, [10, 11])

@@ -2,10 +2,12 @@
 //
 // The controller's main loop passes in what happens (`receive`, `sense`, `retry`), gives each
 // `next_input` to its program, and passes on what the program does (`send`, `request`). Then it
-// carries out each `release_action`, and transmits `take_frames`. After a crash, the same loop
-// starts a fresh program beside `Node.restarted`, whose inputs begin with the old ones.
-part node_frames, node_steps
+// carries out each `release_action`, saves each `checkpoint_to_write`, and transmits `take_frames`.
+// It may `take_checkpoint` between two inputs. After a crash, the same loop starts the saved
+// program beside `Node.restarted`, whose inputs begin with the old ones from there on.
+part node_checkpoints, node_frames, node_steps
 
+import ./checkpoint { Checkpoint, HeldCheckpoint }
 import ./frame { Body, Frame, Holding, says_holding }
 import ./group { Choice, Group, Id, Word }
 import ./history { Excerpt, History, covers, says_held, says_safe }
@@ -35,9 +37,10 @@ pub type Node {
   pub readonly links: List<Link>,         // By peer.
   pub readonly held: Deque<HeldAction> = Deque(),
   pub readonly action_count: Size = 0,
+  pub readonly unwritten: Deque<HeldCheckpoint> = Deque(),
   pub readonly replies: List<Frame> = [],
   due: Set<Id> = Set(),         // The peers that are owed traffic.
-  is_spread_due: Bool = false,  // Whether to send records out on behalf of a new action.
+  is_spread_due: Bool = false,  // Whether to send records out for a new action or checkpoint.
   first_helper: Size,           // The first peer to be asked to hold such records.
 }
   claim @id < @group.size
@@ -69,6 +72,10 @@ pub type Node {
     @held.items() == old @held.items() and @action_count == old @action_count
   }
 
+  claim every method except [take_checkpoint, note_written] {
+    @unwritten.items() == old @unwritten.items()
+  }
+
   // Only `next_input` uses up a record or a message.
   claim every method except [next_input] {
     @handled == old @handled
@@ -89,14 +96,20 @@ pub fn Node.new(group: Group, id: Id) -> Node {
   }
 }
 
-// `count` comes from flash, and has to be larger after each crash.
-pub fn Node.restarted(group: Group, id: Id, count: Size) -> Node {
-  require id < group.size, count > 0
-  claim result.is_blank(group, id, count)
+// `count` and `checkpoint` come from flash, and the count has to be larger after each crash.
+pub fn Node.restarted(group: Group, id: Id, count: Size, checkpoint: Checkpoint) -> Node {
+  require id < group.size, count > 0, checkpoint.links.size == group.size
+  claim result.group == group and result.id == id and result.restarts[id] == count
+  claim result.is_rebuilt_from(checkpoint)
   claim result.phase is :pooling(roll_call) and roll_call.standings == unanswered(group.size, id)
 
   var node = Node.new(group, id)
+  node.restarts = checkpoint.restarts
   node.restarts[id] = count
+  node.histories[id].forget(checkpoint.choices)
+  node.handled = checkpoint.choices
+  node.links = checkpoint.links
+  node.action_count = checkpoint.action_count
   node.phase = :pooling(RollCall.new(group, caller: id))
   node.retry()
   node
@@ -216,11 +229,13 @@ pub fn Node.request(edit self, word: Word) {
     @held[old @held.size].needs[owner] == history.records.size
   }
 
-  needs = @histories.map(history => Size(history.records.size))
+  needs = @record_counts()
   @held.push_back(HeldAction { action: Action { number: @action_count, word }, needs })
   @action_count += 1
   @is_spread_due = true
 }
+
+fn Node.record_counts(self) -> List<Size> { @histories.map(history => history.records.size) }
 
 pub fn Node.release_action(edit self) -> Action? {
   // The oldest action is released exactly when all that it waits for is safe.
@@ -235,11 +250,18 @@ pub fn Node.release_action(edit self) -> Action? {
   claim @action_count == old @action_count
 
   oldest = try @held.first()
-  for owner, count in oldest.needs {
-    if @histories[owner].safe < count { return none }
+  if not @has_made_safe(oldest.needs) { return none }
+  @held.pop_front()?.action
+}
+
+fn Node.has_made_safe(self, needs: [Size]) -> Bool {
+  claim result == @are_safe(needs)
+
+  for owner, count in needs {
+    if @histories[owner].safe < count { return false }
   }
 
-  @held.pop_front()?.action
+  true
 }
 
 pub spec fn Node.may_release(self, action: Action) -> Bool {
@@ -495,8 +517,15 @@ fn Node.frame_to(self, to: Id, take body: Body) -> Frame {
 
 // Whether an answer is outstanding, so that `retry` has to be called if none comes.
 pub fn Node.is_waiting(self) -> Bool {
-  @phase is :pooling(_) or not @held.is_empty() or @links.any(link => link.has_unacknowledged())
+  match @phase {
+    :pooling(_) => true
+    :running => @needs_helpers() or @links.any(link => link.has_unacknowledged())
+    :halted => false  // It may owe messages from its checkpoint, but will never send them.
+  }
 }
+
+// Whether an action or a checkpoint is waiting for records to become safe.
+fn Node.needs_helpers(self) -> Bool { not @held.is_empty() or not @unwritten.is_empty() }
 
 pub fn Node.retry(edit self) {
   for peer, link in @links {
@@ -506,7 +535,7 @@ pub fn Node.retry(edit self) {
   // The last helpers may be down, so the next ones get a turn. A peer that's still owed a message
   // may be down too, so it doesn't take the place of one.
   @first_helper = (@first_helper + @group.tolerance) % @group.size
-  if not @held.is_empty() { @enlist_helpers(Set()) }
+  if @needs_helpers() { @enlist_helpers(Set()) }
 }
 
 fn Node.awaits_answer_from(self, peer: Id) -> Bool {
@@ -534,7 +563,7 @@ pub fn Node.take_frames(edit self) -> List<Frame> {
   }
 
   // Peers that are getting a message anyway are the cheapest helpers, so they're tried first.
-  if @is_spread_due and not @held.is_empty() { @enlist_helpers(@due) }
+  if @is_spread_due and @needs_helpers() { @enlist_helpers(@due) }
   @is_spread_due = false
 
   var frames = replace(edit @replies, [])

@@ -97,7 +97,11 @@ test "an action doesn't wait for a message's receiver that's down" {
   expect nodes[0].release_action() == Action { number: 0, word: 6 }
 }
 
-fn Node.crash(edit self) { self = Node.restarted(@group, @id, @restarts[@id] + 1) }
+fn Node.crash(edit self) { @crash_back_to(Checkpoint.at_power_on(@group.size)) }
+
+fn Node.crash_back_to(edit self, checkpoint: Checkpoint) {
+  self = Node.restarted(@group, @id, @restarts[@id] + 1, checkpoint)
+}
 
 // Delivers frames until nobody has more to say.
 fn settle(edit nodes: [Node]) {
@@ -213,4 +217,76 @@ test "after more crashes than it can survive, a controller halts" {
   recover(edit nodes)
   expect nodes.map(node => node.phase is :halted) == [true, true, false]
   expect nodes[0].next_input() is none and not nodes[0].is_waiting()
+}
+
+fn Node.write(edit self) -> Checkpoint {
+  checkpoint = @checkpoint_to_write() else panic("no checkpoint is ready")
+  @note_written()
+  checkpoint
+}
+
+test "a checkpoint sends its own records ahead, and waits for the last receipt that it needs" {
+  var nodes = nodes_of(4, tolerance: 2)
+  nodes[0].press(5)
+  nodes[0].take_checkpoint()
+  expect nodes[0].take_frames().map(sent => sent.to) == [1, 2]
+
+  // Those frames are lost.
+  expect nodes[0].is_waiting()
+  nodes[0].retry()
+  for sent in nodes[0].take_frames() {
+    expect nodes[0].checkpoint_to_write() is none
+    exchange(edit nodes, sent)
+  }
+
+  expect nodes[0].write().choices == 1
+  expect nodes[0].checkpoint_to_write() is none and not nodes[0].is_waiting()
+}
+
+test "checkpoints hold up no input or action, and each is written after the actions before it" {
+  var nodes = nodes_of(2, tolerance: 1)
+  for word in 5..7 {
+    nodes[0].press(Word(word))
+    nodes[0].request(Word(word))
+    nodes[0].take_checkpoint()
+  }
+
+  settle(edit nodes)
+  expect nodes[0].checkpoint_to_write() is none
+  expect [nodes[0].release_action()?.word, nodes[0].release_action()?.word] == [5, 6]
+  expect [nodes[0].write().choices, nodes[0].write().choices] == [1, 2]
+}
+
+test "a restart from a checkpoint replays only the later choices, and still owes its messages" {
+  var nodes = nodes_of(3, tolerance: 1)
+  for word in 10..12 { nodes[1].send(0, Word(word)) }
+  settle(edit nodes)
+  expect nodes[0].next_input() == :message(1, 10)
+  nodes[0].send(2, 7)
+  nodes[0].take_checkpoint()
+  expect nodes[0].next_input() == :message(1, 11)
+  nodes[0].send(2, 8)
+
+  // Controller 2 never gets its messages.
+  _ = nodes[0].take_frames()
+  nodes[0].retry()
+  nodes[0].retry()
+  for sent in nodes[0].take_frames() {
+    if sent.to == 1 { exchange(edit nodes, sent) }
+  }
+
+  nodes[0].crash_back_to(nodes[0].write())
+  recover(edit nodes)
+  expect [nodes[0].next_input(), nodes[0].next_input()] == [:message(1, 11), none]
+  expect [nodes[2].next_input(), nodes[2].next_input()] == [:message(0, 7), none]
+}
+
+test "a controller that halts falls silent, though its checkpoint owes a message" {
+  var nodes = nodes_of(2, tolerance: 0)
+  nodes[0].press(5)
+  nodes[0].send(1, 7)
+  nodes[0].take_checkpoint()
+  nodes[0].crash_back_to(nodes[0].write())
+  recover(edit nodes)
+  expect nodes[0].phase is :halted and not nodes[0].is_waiting() and nodes[1].next_input() is none
 }

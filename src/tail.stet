@@ -31,6 +31,14 @@ pub fn Tail.set<T>(edit self, at: Size, take item: T) {
   @kept[at - @forgotten] = item
 }
 
+// Returns a copy of the tail without the items from position `count` on.
+pub fn Tail.up_to<T: Copy>(self, count: Size) -> Tail<T> {
+  require count <= @size
+
+  forgotten = min(@forgotten, count)
+  Tail { size: count, forgotten, kept: copy @kept[..count - forgotten] }
+}
+
 // Forgets every item before position `count`, even those that never came.
 pub fn Tail.forget<T>(edit self, count: Size) {
   claim @forgotten == max(old @forgotten, count) and @size == max(old @size, count)
@@ -48,6 +56,7 @@ test "items keep their positions when earlier ones are forgotten" {
   tail.forget(1)
   expect [tail.get(1), tail.get(2), tail.get(4)] == [none, 12, none]
   expect tail.size == 4 and tail.items_from(3) == [13]
+  expect tail.up_to(3).kept == [12] and tail.up_to(1).size == 1
 
   tail.forget(6)
   tail.push(16)
