@@ -2,15 +2,17 @@
 // program did and what caused it, and takes no controller's word for what's safe.
 import ./group { Choice, Id, Word }
 import ./node { Action, Input, Node }
-import ./program { Effect }
+import ./program { Effect, Program }
 
-pub table Violation | message: LogLine {
-  survivor_orphaned | "a survivor depends on a choice that wasn't recovered"
-  replay_differs    | "a replay differs from the run that it repeats"
-  action_at_risk    | "a released action's history wouldn't survive the stated number of crashes"
-  action_unfounded  | "an action was released that no surviving history asks for"
-  action_skipped    | "an action was released before an earlier one"
-  abandoned_message | "a history has a message that no surviving run sent"
+pub table Violation  | message: LogLine {
+  survivor_orphaned  | "a survivor depends on a choice that wasn't recovered"
+  replay_differs     | "a replay differs from the run that it repeats"
+  action_at_risk     | "a released action's history wouldn't survive the stated number of crashes"
+  action_unfounded   | "an action was released that no surviving history asks for"
+  action_skipped     | "an action was released before an earlier one"
+  abandoned_message  | "a history has a message that no surviving run sent"
+  checkpoint_at_risk | "a written checkpoint's history wouldn't survive the stated number of crashes"
+  checkpoint_differs | "a controller that's rebuilt from a checkpoint differs from its history"
 }
 
 // `serial` tells a step from an abandoned one that had the same position.
@@ -25,11 +27,26 @@ data Account {
   steps: List<Step> = [],
   messages: Map<Id, List<Output>> = Map(),  // By receiver.
   actions: List<Output> = [],
-  exposed: Size = 0,  // How many of the steps some released action depends on.
+  exposed: Size = 0,  // How many of the steps some released action or written checkpoint rests on.
+  saved: Size = 0,    // How many of them are behind the checkpoint in flash.
 
   // How far the present run has come.
   handled: Size = 0,
   taken: Map<Id, Int> = Map(),  // By sender.
+}
+
+// How many messages the saved steps took, by sender.
+fn Account.saved_taken(self) -> Map<Id, Int> {
+  var taken = Map<Id, Int>()
+  for step in @steps[..@saved] {
+    if step.input is :message(from, _) { taken.increment(from) }
+  }
+
+  taken
+}
+
+fn Account.saved_words(self, outputs: [Output]) -> List<Word> {
+  outputs.filter(output => output.cause.at < @saved).map(output => output.word)
 }
 
 pub type Audit { tolerance: Size, accounts: List<Account>, serial: Size = 0 }
@@ -79,8 +96,41 @@ fn Audit.take_message(edit self, from: Id, to: Id, word: Word) -> StepId {
 pub fn Audit.note_action(edit self, id: Id, action: Action, nodes: [Node?]) {
   asked = @accounts[id].actions.get(action.number) else fail Violation.action_unfounded
   if asked.word != action.word { fail Violation.action_unfounded }
+  @expose(asked.cause, nodes)
+}
 
-  var causes: List<StepId> = [asked.cause]
+// Notes that a checkpoint after `count` choices is being written.
+pub fn Audit.note_checkpoint(edit self, id: Id, count: Size, nodes: [Node?]) {
+  step = @accounts[id].steps.get(count - 1)?.id else fail Violation.checkpoint_differs
+  @expose(step, nodes) catch _ { fail Violation.checkpoint_at_risk }
+  @accounts[id].saved = count
+}
+
+// Checks a controller that has just restarted, and its program, against a replay from power-on of
+// the steps behind its last checkpoint.
+pub fn Audit.check_restart<P: Program + Equal>(self, node: Node, program: P, take fresh: P) {
+  account = @accounts[node.id]
+  for step in account.steps[..account.saved] { _ = fresh.react(step.input) }
+  if program != fresh
+      or node.handled != account.saved
+      or node.action_count != account.saved_words(account.actions).size {
+    fail Violation.checkpoint_differs
+  }
+
+  taken = account.saved_taken()
+  for peer, link in node.links {
+    sent = account.saved_words(account.messages.get(peer) else [])
+    if link.taken != (taken.get(peer) else 0)
+        or link.sent.size != sent.size
+        or link.sent.kept != sent[link.sent.forgotten..] {
+      fail Violation.checkpoint_differs
+    }
+  }
+}
+
+// Notes that nothing behind the step can be taken back, so all of it has to be able to survive.
+fn Audit.expose(edit self, latest: StepId, nodes: [Node?]) {
+  var causes: List<StepId> = [latest]
   while causes.pop() is some(cause) {
     if not @stands(cause) { fail Violation.action_unfounded }
     edit account = @accounts[cause.owner]
@@ -93,7 +143,7 @@ pub fn Audit.note_action(edit self, id: Id, action: Action, nodes: [Node?]) {
   }
 }
 
-// Notes that a restarted controller will replay `count` choices, and abandon the rest.
+// Notes that a restarted controller will keep `count` choices in all, and abandon the rest.
 pub fn Audit.note_recovery(edit self, id: Id, count: Size, nodes: [Node?]) {
   edit account = @accounts[id]
   if count > account.steps.size { fail Violation.replay_differs }
@@ -101,12 +151,12 @@ pub fn Audit.note_recovery(edit self, id: Id, count: Size, nodes: [Node?]) {
   account.steps.truncate(count)
   for _, edit messages in account.messages { messages.retain(message => message.cause.at < count) }
   account.actions.retain(action => action.cause.at < count)
-  account.handled = 0
-  account.taken.clear()
+  account.handled = account.saved
+  account.taken = account.saved_taken()
 
   for owner, other in @accounts {
     // This controller no longer counts as failed, so it has to hold its share again.
-    for step in other.steps[..other.exposed] {
+    for step in other.steps[other.saved..other.exposed] {
       if not can_survive(step, @tolerance, nodes) { fail Violation.action_at_risk }
     }
 

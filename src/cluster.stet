@@ -11,37 +11,60 @@ pub data Notice { id: Id, news: News }
 
 pub type News =
   | crashed
-  | restarted
-  | pooled(kept: Size, abandoned: Size)
-  | replayed(inputs: List<Input>, is_complete: Bool)  // A crash or a halt can cut it short.
+  | restarted(from: Size)  // How many choices are behind its checkpoint, or 0 if it has none.
+  | pooled(kept: Size, abandoned: Size)  // These are choices after the checkpoint.
+  | replayed(replay: Replay, is_complete: Bool)  // A crash or a halt can cut it short.
   | halted
   | acted(Word)
+  | wrote_checkpoint(choices: Size)
+
+// `first` is the position of `inputs[0]` in the whole history.
+pub data Replay { first: Size, inputs: List<Input> = [] }
+
+// How many choices there are from one checkpoint to the next.
+pub type Interval = Size where it > 0
 
 // What outlives a controller's crash.
 data Hardware {
-  restarts: Size = 0,      // This is all that's in flash.
+  restarts: Size = 0,      // This is in flash.
   actions_done: Size = 0,  // The devices count these, so that they can skip a repeat.
 }
 
-pub type Cluster<P: Program + Copy> {
+// The rest of what's in flash.
+data Saved<P> { checkpoint: Checkpoint, program: P }
+
+pub type Cluster<P: Program + Copy + Equal> {
   group: Group,
+  interval: Interval?,              // With none, there are no checkpoints.
   pub readonly nodes: List<Node?>,  // A controller that's down has none.
   programs: List<P>,
+  snapshots: List<Deque<P>>,  // Each program as it was at its unwritten checkpoints.
   fresh_programs: List<P>,
+  saved: List<Saved<P>>,
   hardware: List<Hardware>,
-  replays: Map<Id, List<Input>> = Map(),  // The inputs so far of each replay that's under way.
+  replays: Map<Id, Replay> = Map(),  // Those that are under way.
   audit: Audit,
   frames: List<Frame> = [],
   notices: List<Notice> = [],
 }
 
-pub fn Cluster.new<P: Program + Copy>(programs: [P], tolerance: Size) -> Cluster<P> {
+pub fn Cluster.new<P: Program + Copy + Equal>(
+  programs: [P],
+  tolerance: Size,
+  interval: Interval? = none,
+) -> Cluster<P> {
   group = Group { size: programs.size, tolerance }
   Cluster {
     group,
+    interval,
     nodes: List.filled_by(group.size, id => some(Node.new(group, id))),
     programs: copy programs,
+    snapshots: List.filled(group.size, Deque()),
     fresh_programs: copy programs,
+    saved: programs.map(program => Saved {
+      checkpoint: Checkpoint.at_power_on(group.size),
+      program,
+    }),
     hardware: List.filled(group.size, Hardware {}),
     audit: Audit.new(group.size, tolerance),
   }
@@ -61,8 +84,15 @@ pub fn Cluster.can_crash(self, id: Id, limit: Size) -> Bool {
   not @is_down(id) and (has_failed(@nodes[id]) or @failed_count() < limit)
 }
 
-// Whether everyone has recovered, and nothing that a program asked for is still to be done.
+// Whether everyone has recovered, has done all that its program asked for, and has written every
+// checkpoint.
 pub fn Cluster.is_settled(self) -> Bool {
+  if @interval is some(interval) {
+    for id, saved in @saved {
+      if @history_size(id) - saved.checkpoint.choices >= interval { return false }
+    }
+  }
+
   @failed_count() == 0 and @audit.is_settled(@hardware.map(hardware => hardware.actions_done))
 }
 
@@ -71,24 +101,27 @@ pub fn Cluster.crash(edit self, id: Id) {
 
   @end_replay(id, is_complete: false)
   @nodes[id] = none
-  @programs[id] = @fresh_programs[id]
+  @programs[id] = @saved[id].program
+  @snapshots[id].clear()
   @notify(id, :crashed)
 }
 
 pub fn Cluster.restart(edit self, id: Id) {
   require @is_down(id)
 
-  // Each run has its own number, which the proofs about the group rely on.
-  claim before Node.restarted(_, started, count, _) {
-    started == id and count == (old @hardware)[id].restarts + 1
+  // Each run has its own number and starts from flash, which the proofs about the group rely on.
+  claim before Node.restarted(_, started, count, checkpoint) {
+    started == id
+      and count == (old @hardware)[id].restarts + 1
+      and checkpoint == (old @saved)[id].checkpoint
   }
 
   claim if succeeds { @hardware[id].restarts == (old @hardware)[id].restarts + 1 }
 
   @hardware[id].restarts += 1
-  @nodes[id] =
-    Node.restarted(@group, id, @hardware[id].restarts, Checkpoint.at_power_on(@group.size))
-  @notify(id, :restarted)
+  @nodes[id] = Node.restarted(@group, id, @hardware[id].restarts, @saved[id].checkpoint)
+  @audit.check_restart(@node(id), @saved[id].program, @fresh_programs[id])
+  @notify(id, :restarted(@saved[id].checkpoint.choices))
   @run(id)
 }
 
@@ -131,12 +164,13 @@ pub fn Cluster.end_run(edit self) {
 fn Cluster.begin_replay(edit self, id: Id, kept: Size) {
   made = @audit.step_count(id)
   @audit.note_recovery(id, kept, @nodes)
-  @notify(id, :pooled(kept, abandoned: made - kept))
-  @replays[id] = []
+  first = @node(id).handled
+  @notify(id, :pooled(kept - first, abandoned: made - kept))
+  @replays[id] = Replay { first }
 }
 
 fn Cluster.end_replay(edit self, id: Id, is_complete: Bool) {
-  if @replays.swap_remove(id) is some(inputs) { @notify(id, :replayed(inputs, is_complete)) }
+  if @replays.swap_remove(id) is some(replay) { @notify(id, :replayed(replay, is_complete)) }
 }
 
 fn Cluster.node(self, id: Id) -> edit Node { @nodes[id] else panic("the controller is down") }
@@ -146,7 +180,7 @@ fn Cluster.run(edit self, id: Id) {
   loop {
     if @node(id).is_caught_up() { @end_replay(id, is_complete: true) }
     input = @node(id).next_input() else break
-    if edit @replays.get(id) is some(inputs) { inputs.push(input) }
+    if edit @replays.get(id) is some(replay) { replay.inputs.push(input) }
 
     effects = @programs[id].react(input)
     @audit.note_step(id, input, effects)
@@ -156,10 +190,27 @@ fn Cluster.run(edit self, id: Id) {
         :act(word) => @node(id).request(word)
       }
     }
+
+    if @interval is some(interval) and @node(id).handled % interval == 0 {
+      @node(id).take_checkpoint()
+      @snapshots[id].push_back(@programs[id])
+    }
   }
 
   while @node(id).release_action() is some(action) { @carry_out(id, action) }
+  while @node(id).checkpoint_to_write() is some(checkpoint) { @write(id, checkpoint) }
   @frames.append(@node(id).take_frames())
+}
+
+fn Cluster.write(edit self, id: Id, checkpoint: Checkpoint) {
+  require id < @saved.size
+  claim if succeeds { @saved[id].checkpoint == checkpoint }
+
+  @audit.note_checkpoint(id, checkpoint.choices, @nodes)
+  program = @snapshots[id].pop_front() else panic("each checkpoint has a snapshot")
+  @saved[id] = Saved { checkpoint, program }
+  @node(id).note_written()
+  @notify(id, :wrote_checkpoint(checkpoint.choices))
 }
 
 fn Cluster.carry_out(edit self, id: Id, action: Action) {

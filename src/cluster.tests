@@ -1,6 +1,7 @@
 // These tests are harsher than any elevator: everyone talks to everyone, any frame may turn up at
 // any later time, and crashes are frequent. The referee fails a test as soon as a rule is broken.
 import random
+import ./link { Mark }
 import ./program { Effect }
 import ./progress { expect_progress }
 
@@ -33,9 +34,9 @@ Gossip is Program {
 
 type Storm { cluster: Cluster<Gossip>, rng: random.Rng, in_flight: List<Frame> = [] }
 
-fn Storm.new(size: Size, tolerance: Size, seed: Int) -> Storm {
+fn Storm.new(size: Size, tolerance: Size, seed: Int, interval: Interval? = none) -> Storm {
   programs = List.filled_by(size, id => Gossip { id, size })
-  Storm { cluster: Cluster.new(programs, tolerance), rng: random.new(seed) }
+  Storm { cluster: Cluster.new(programs, tolerance, interval), rng: random.new(seed) }
 }
 
 // Does random things, with no more than `overlap` controllers failed at once.
@@ -88,18 +89,42 @@ fn Storm.keep_retrying(edit self) {
   }
 }
 
+// With checkpoints far apart, some controllers restart from much older ones than others.
+const intervals: List<Interval?> = [none, 2, 7]
+
+// Each controller writes each of its checkpoints once and in order, and restarts from the latest.
+fn Storm.expect_each_checkpoint_once(self, notices: [Notice]) {
+  var written = List.filled(@cluster.nodes.size, 0)
+  for notice in notices {
+    if notice.news is :restarted(from) { expect from == written[notice.id] }
+    if notice.news is :wrote_checkpoint(choices) {
+      expect @cluster.interval == choices - written[notice.id]
+      written[notice.id] = choices
+    }
+  }
+
+  interval = @cluster.interval else return
+  for id, choices in written {
+    expect choices / interval == @cluster.history_size(id) / interval
+  }
+}
+
 test "within the limit, the rules hold and everyone recovers" {
   set_time_limit(120s)
+  interval = each(intervals)
   (size, tolerance) = each((2, 1), (3, 1), (3, 2), (4, 1), (4, 2), (4, 3), (5, 2), (6, 3))
-  var abandoned = 0, cut_short = 0, actions = 0
+  var abandoned = 0, cut_short = 0, actions = 0, from_checkpoints = 0
   for seed in 0..1000 {
-    var storm = Storm.new(size, tolerance, seed)
+    var storm = Storm.new(size, tolerance, seed, interval)
     storm.rage(steps: 600, overlap: tolerance)
     storm.calm_down()
     expect storm.cluster.is_settled()
     for id in 0..size { expect not storm.cluster.is_waiting(id) }
 
-    for notice in storm.cluster.take_notices() {
+    notices = storm.cluster.take_notices()
+    storm.expect_each_checkpoint_once(notices)
+    for notice in notices {
+      if notice.news is :restarted(1..) { from_checkpoints += 1 }
       if notice.news is :pooled(_, count) { abandoned += count }
       if notice.news is :replayed(_, false) { cut_short += 1 }
       if notice.news is :acted(_) { actions += 1 }
@@ -108,14 +133,16 @@ test "within the limit, the rules hold and everyone recovers" {
 
   // The storms have to reach the cases that they're here for.
   expect abandoned > 0 and cut_short > 0 and actions > 0
+  expect (from_checkpoints > 0) == (interval is not none)
 }
 
 test "past the limit, the rules still hold, and the run either settles or halts" {
   set_time_limit(120s)
   (size, tolerance) = each((3, 0), (3, 1), (4, 1), (4, 2), (5, 2))
+  interval = each(intervals)
   var halts = 0
   for seed in 0..500 {
-    var storm = Storm.new(size, tolerance, seed)
+    var storm = Storm.new(size, tolerance, seed, interval)
     storm.rage(steps: 200, overlap: tolerance)
     storm.rage(steps: 200, overlap: size)
     storm.calm_down()
@@ -136,7 +163,7 @@ test "a replay doesn't make a device act again" {
   storm.cluster.crash(0)
   storm.calm_down()
   expect storm.cluster.take_notices().map(notice => notice.news)
-    is [:crashed, :restarted, :pooled(_, 0), :replayed(_, true)]
+    is [:crashed, :restarted(0), :pooled(_, 0), :replayed(_, true)]
 }
 
 test "after any storm, those that stay down hold up no action, while enough others are running" {
@@ -248,9 +275,10 @@ test "actions and messages get through, whoever has heard of which of two restar
 test "when a storm ends with some down for good, the rest finish their work and fall silent" {
   set_time_limit(120s)
   (size, tolerance) = each((3, 1), (4, 1), (4, 2), (5, 2), (6, 2), (6, 3))
+  interval = each(intervals)
   var disagreements = 0, actions = 0
   for seed in 0..500 {
-    var storm = Storm.new(size, tolerance, seed)
+    var storm = Storm.new(size, tolerance, seed, interval)
     storm.rage(steps: 150, overlap: tolerance)
 
     // Those that were recovering die, with their last frames lost.
@@ -291,7 +319,7 @@ test "a replay can't pass a message whose sender died before resending it, until
   cluster.crash(3)
   expect_progress(edit cluster, rounds: 8)
   expect cluster.take_notices().filter(notice => notice.id == 0).map(notice => notice.news)
-    is [:crashed, :restarted, :pooled(2, 0)]
+    is [:crashed, :restarted(0), :pooled(2, 0)]
 
   cluster.restart(3)
   expect_progress(edit cluster, rounds: 8)
@@ -354,4 +382,29 @@ test "an action that would reach its device out of turn is caught" {
   cluster.hardware[0].actions_done = 0
   cluster.sense(0, 6)
   expect cluster.deliver_all() fails :action_skipped
+}
+
+test "a checkpoint that's written too soon is caught, before it reaches flash" {
+  var cluster = Cluster.new(List.filled(2, Gossip { id: 0, size: 2 }), tolerance: 0, interval: 1)
+  cluster.audit = Audit.new(2, tolerance: 1)
+  expect cluster.sense(0, 0) fails :checkpoint_at_risk
+  expect cluster.saved[0].checkpoint.choices == 0
+}
+
+test "a checkpoint that differs from its history is caught" {
+  var storm = Storm.new(2, tolerance: 1, seed: 0, interval: 2)
+  for word in 0..20 { storm.cluster.sense(word % 2, Word(word)) }
+  storm.calm_down()
+  edit saved = storm.cluster.saved[0]
+  match each(0..5) {
+    0 => saved.program.digest = 0
+    1 => saved.checkpoint.choices -= 1
+    2 => saved.checkpoint.action_count += 1
+    3 => saved.checkpoint.links[1].send(7)
+    else => saved.checkpoint.links[1] =
+      saved.checkpoint.links[1].as_of(Mark { ..saved.checkpoint.links[1].mark(), taken: 0 })
+  }
+
+  storm.cluster.crash(0)
+  expect storm.cluster.restart(0) fails :checkpoint_differs
 }

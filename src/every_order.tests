@@ -182,7 +182,7 @@ fn Search.count_notices(edit self, edit world: World) {
   for notice in world.cluster.take_notices() {
     if notice.news is :acted(_) { @tally.actions += 1 }
     if notice.news is :halted { @tally.halts += 1 }
-    if notice.news is :replayed(inputs, _) { @tally.replayed += inputs.size }
+    if notice.news is :replayed(replay, _) { @tally.replayed += replay.inputs.size }
     if notice.news is :pooled(_, count) { @tally.abandoned += count }
   }
 }

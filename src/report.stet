@@ -21,13 +21,14 @@ pub fn heading(settings: Settings) -> Text {
 
 // Returns the lines that tell of a notice, which at some levels of detail are none.
 pub fn lines_for(at: Duration, notice: Notice, detail: Detail) -> List<Text> {
-  if detail is :summary | :flash or (detail is :replays and notice.news is :acted(_)) { return [] }
+  if detail is :summary | :flash { return [] }
+  if detail is :replays and notice.news is :acted(_) | :wrote_checkpoint(_) { return [] }
 
   time = "{at.seconds()}.{(at.ms() % 1000).zero_pad(3)}s"
   var lines: List<Text> = ["{time.pad_start(9)}  {name_of(notice.id)} {story(notice.news)}"]
-  if notice.news is :replayed(inputs, _) {
-    for index, input in inputs {
-      number = "{index + 1}"
+  if notice.news is :replayed(replay, _) {
+    for index, input in replay.inputs {
+      number = "{replay.first + index + 1}"
       lines.push("{number.pad_start(14)}. {describe(input)}")
     }
   }
@@ -38,15 +39,18 @@ pub fn lines_for(at: Duration, notice: Notice, detail: Detail) -> List<Text> {
 fn story(news: News) -> Text {
   match news {
     :crashed => "crashes"
-    :restarted => "restarts, and asks for everyone's records"
+    :restarted(0) => "restarts, and asks for everyone's records"
+    :restarted(from) =>
+      "restarts from its checkpoint after choice {from}, and asks for everyone's records"
     :pooled(kept, 0) => "gets back {choices(kept)}"
     :pooled(kept, abandoned) =>
       "gets back {choices(kept)}, and abandons {abandoned} that no survivor knew of"
-    :replayed([], true) => "has nothing to replay"
-    :replayed(inputs, true) => "has replayed {choices(inputs.size)}"
-    :replayed(inputs, false) => "is cut short after replaying {choices(inputs.size)}"
+    :replayed(replay, true) if replay.inputs.is_empty() => "has nothing to replay"
+    :replayed(replay, true) => "has replayed {choices(replay.inputs.size)}"
+    :replayed(replay, false) => "is cut short after replaying {choices(replay.inputs.size)}"
     :halted => "halts: too many controllers have lost their records at once"
     :acted(word) => "acts: {Signal.of_word(word)}"
+    :wrote_checkpoint(count) => "writes a checkpoint after choice {count}"
   }
 }
 
@@ -76,15 +80,16 @@ pub fn Totals.add(edit self, notice: Notice) {
   edit board = @boards.get_or_insert(notice.id, Board {})
   match notice.news {
     :crashed => @crashes += 1
-    :restarted => board.restarts += 1
+    :restarted(_) => board.restarts += 1
     :pooled(_, abandoned) => @abandoned += abandoned
-    :replayed(inputs, is_complete) => {
+    :replayed(replay, is_complete) => {
       @replays += Int(is_complete)
-      @replayed += inputs.size
-      board.longest_replay = max(board.longest_replay, inputs.size)
+      @replayed += replay.inputs.size
+      board.longest_replay = max(board.longest_replay, replay.inputs.size)
     }
     :halted => {}
     :acted(_) => @actions += 1
+    :wrote_checkpoint(_) => board.checkpoints += 1
   }
 }
 

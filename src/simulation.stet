@@ -232,7 +232,8 @@ fn Simulation.follow_up(edit self, notice: Notice) {
     }
     // The car or the door may have stopped while its controller wasn't looking.
     :replayed(_, true) => @book(0s, :sensor_read(notice.id))
-    :crashed | :restarted | :pooled(_, _) | :replayed(_, false) | :halted => {}
+    :crashed | :restarted(_) | :pooled(_, _) | :replayed(_, false) | :halted => {}
+    :wrote_checkpoint(_) => {}
   }
 }
 

@@ -25,9 +25,9 @@ fn expect_each_replay_once(notices: [Notice]) {
       under_way[notice.id] = kept
     }
 
-    if notice.news is :replayed(inputs, is_complete) {
+    if notice.news is :replayed(replay, is_complete) {
       kept = under_way.swap_remove(notice.id) else panic("a replay never began")
-      expect if is_complete { inputs.size == kept } else { inputs.size < kept }
+      expect if is_complete { replay.inputs.size == kept } else { replay.inputs.size < kept }
     }
   }
 
