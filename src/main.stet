@@ -15,10 +15,13 @@ data Options {
   crashes: u32 = 4,         // how many crashes there are in all
   tolerate: u8 = 2,         // how many failures at once the controllers are built to survive
   overlap: u8?,             // how many failures may overlap, if not the same as --tolerate
+  checkpoint: Spacing?,     // have each controller write a checkpoint after every so many choices
   loss: LossPercent = 10,   // the percentage of frames that are lost
   seed: Int = 1,            // the same seed gives the same run
   show: Detail = :replays,  // how much to print
 }
+
+type Spacing = Int where 2 <= it <= 4_294_967_295
 
 Options is cli.Cli { show as "--show" }
 
@@ -46,6 +49,7 @@ fn settings_of(options: Options) -> Settings {
     crashes: options.crashes,
     tolerance: options.tolerate,
     overlap,
+    checkpoint: options.checkpoint,
     loss: options.loss,
     seed: options.seed,
   }

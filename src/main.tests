@@ -95,6 +95,8 @@ test "settings that can't work are refused with 2" with scenarios {
     ("--floors 0", "--floors must be 1 to 254"),
     ("--floors 255", "--floors must be 1 to 254"),
     ("--loss 100", "--loss must be 0 to 99"),
+    ("--checkpoint 1", "--checkpoint must be 2 to 4294967295"),
+    ("--checkpoint 4294967296", "--checkpoint must be 2 to 4294967295"),
   )
 
   with_tool(() => {
@@ -359,5 +361,87 @@ test "--show flash prints a row for each controller, and nothing else" with scen
       == CommandResult { stdout: flash_without_checkpoints }
     expect run_command("--floors 1 --passengers 2000 --crashes 0 --show flash").stdout.lines()[4]
       == "door          3,756            0         0               0"
+  })
+}
+
+const one_landing_flash = """
+  A car, a door and 1 landing, built to survive 2 failures at once. Seed 1.
+
+  Controller  Choices  Checkpoints  Restarts  Longest replay
+  car               2            1         0               0
+  door              3            1         0               0
+  landing 1         2            1         0               0
+
+  Every controller is running, and no rule was broken.
+
+  """
+
+const three_landings_flash = """
+  A car, a door and 3 landings, built to survive 2 failures at once. Seed 3.
+
+  Controller  Choices  Checkpoints  Restarts  Longest replay
+  car              18            4         0               0
+  door             18            4         0               0
+  landing 1         4            1         0               0
+  landing 2         6            1         0               0
+  landing 3         2            0         0               0
+
+  Every controller is running, and no rule was broken.
+
+  """
+
+const two_restarts_flash = """
+  A car, a door and 2 landings, built to survive 2 failures at once. Seed 8.
+
+  Controller  Choices  Checkpoints  Restarts  Longest replay
+  car              14            3         0               0
+  door             16            4         1               3
+  landing 1         6            1         1               2
+  landing 2         4            1         0               0
+
+  Every controller is running, and no rule was broken.
+
+  """
+
+const nothing_to_replay_flash = """
+  A car, a door and 2 landings, built to survive 2 failures at once. Seed 4.
+
+  Controller  Choices  Checkpoints  Restarts  Longest replay
+  car               8            2         0               0
+  door             10            3         1               0
+  landing 1         4            1         0               0
+  landing 2         2            0         0               0
+
+  Every controller is running, and no rule was broken.
+
+  """
+
+const halted_flash = """
+  A car, a door and 1 landing, built to survive 0 failures at once. Seed 4.
+
+  Controller  Choices  Checkpoints  Restarts  Longest replay
+  car               2            0         0               0
+  door              3            1         1               0
+  landing 1         2            0         0               0
+
+  The failures went past the limit, so a controller halted rather than guess.
+
+  """
+
+test "--show flash counts the checkpoints that each controller wrote" with scenarios {
+  (options, exit_code, stdout) = each(
+    ("--floors 1 --passengers 1 --crashes 0 --checkpoint 2", 0, one_landing_flash),
+    ("--floors 3 --passengers 8 --crashes 0 --seed 3 --checkpoint 4", 0, three_landings_flash),
+    ("--floors 2 --passengers 6 --crashes 2 --seed 8 --checkpoint 4", 0, two_restarts_flash),
+    ("--floors 2 --passengers 6 --crashes 1 --seed 4 --checkpoint 3", 0, nothing_to_replay_flash),
+    (
+      "--floors 1 --passengers 1 --crashes 1 --tolerate 0 --overlap 1 --seed 4 --checkpoint 3",
+      1,
+      halted_flash,
+    ),
+  )
+
+  with_tool(() => {
+    expect run_command("{options} --show flash") == CommandResult { exit_code, stdout }
   })
 }

@@ -10,7 +10,7 @@ import ./simulation { Outcome, Settings }
 pub type Detail =
   | summary  // only the totals
   | replays  // crashes and replays too
-  | actions  // outside actions too
+  | actions  // outside actions and checkpoints too
   | flash    // only each controller's use of flash
 
 pub fn heading(settings: Settings) -> Text {
@@ -108,7 +108,8 @@ pub fn flash_table(totals: Totals, outcome: Outcome) -> Text {
 
 pub fn summary(settings: Settings, totals: Totals, outcome: Outcome) -> Text {
   restarts = totals.boards.values().sum(board => board.restarts)
-  rows = [
+  checkpoints = totals.boards.values().sum(board => board.checkpoints)
+  var rows: List<List<Text>> = [
     row("Passengers", Int(settings.passengers)),
     row("  picked up", outcome.picked_up),
     row("Outside actions", totals.actions),
@@ -118,16 +119,19 @@ pub fn summary(settings: Settings, totals: Totals, outcome: Outcome) -> Text {
     row("Crashes", totals.crashes),
     row("  most failed at once", outcome.most_failed),
     row("  replays completed", totals.replays),
-    row("Writes to flash", restarts),
-    row("Frames sent", outcome.usage.frames),
-    row("  lost", outcome.usage.lost_frames),
+    row("Writes to flash", restarts + checkpoints),
   ]
 
-  unicode.format_table(rows + byte_rows(outcome.usage), [:left, :right])
+  if settings.checkpoint is not none { rows.push(row("  checkpoints", checkpoints)) }
+
+  rows.append(traffic_rows(outcome.usage))
+  unicode.format_table(rows, [:left, :right])
 }
 
-fn byte_rows(usage: Usage) -> List<List<Text>> {
+fn traffic_rows(usage: Usage) -> List<List<Text>> {
   [
+    row("Frames sent", usage.frames),
+    row("  lost", usage.lost_frames),
     row("Bytes of messages and their receipts", usage.messages),
     row("Extra bytes carried", usage.extra()),
     row("  records attached to messages", usage.attached_records),

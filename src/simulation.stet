@@ -2,7 +2,7 @@
 // same settings always give the same run.
 import random
 import ./building { Building }
-import ./cluster { Cluster, Notice }
+import ./cluster { Cluster, Interval, Notice }
 import ./elevator { Controller, Floor, Signal }
 import ./group { Id }
 import ./network { LossPercent, Network, Usage }
@@ -25,6 +25,7 @@ pub data Settings {
   crashes: u32,
   tolerance: Size,  // How many overlapping failures the controllers prepare for.
   overlap: Size,    // How many they get.
+  checkpoint: Interval? = none,
   loss: LossPercent,
   seed: Int,
 } where tolerance < floors + 2, overlap <= floors + 2, crashes == 0 or overlap > 0
@@ -99,7 +100,11 @@ pub fn run<E>(settings: Settings, observe: fn(Duration, Notice) fails E) -> Outc
 fn Simulation.new(settings: Settings) -> Simulation {
   var simulation = Simulation {
     settings,
-    cluster: Cluster.new(elevator.controllers(settings.floors), settings.tolerance),
+    cluster: Cluster.new(
+      elevator.controllers(settings.floors),
+      settings.tolerance,
+      settings.checkpoint,
+    ),
     network: Network.new(settings.loss, random.stream(settings.seed, 0)),
     arrivals: random.stream(settings.seed, 1),
     faults: random.stream(settings.seed, 2),

@@ -50,10 +50,18 @@ test "within the limit, every crash is recovered and every passenger is picked u
   set_time_limit(120s)
   (floors, tolerance) = each((1, 1), (2, 1), (2, 3), (4, 2), (8, 3))
   loss = each(0, 10, 50)
+  checkpoint = each(none, some(2), some(5))
   var most = 0
   for seed in 0..100 {
-    (notices, outcome) =
-      notices_of(Settings { ..usual, floors, tolerance, overlap: tolerance, loss, seed })
+    (notices, outcome) = notices_of(Settings {
+      ..usual,
+      floors,
+      tolerance,
+      overlap: tolerance,
+      checkpoint,
+      loss,
+      seed,
+    })
 
     expect outcome.ending == :finished and outcome.picked_up == 12
     expect notices.count(notice => notice.news is :crashed) == 12
@@ -65,9 +73,10 @@ test "within the limit, every crash is recovered and every passenger is picked u
 }
 
 test "past the limit, a run halts or finishes, and breaks no rule" {
+  checkpoint = each(none, some(2))
   var halts = 0
   for seed in 0..100 {
-    (_, outcome) = notices_of(Settings { ..usual, crashes: 3, overlap: 3, seed })
+    (_, outcome) = notices_of(Settings { ..usual, crashes: 3, overlap: 3, checkpoint, seed })
     if outcome.ending is :halted {
       expect outcome.most_failed == 3
       halts += 1
