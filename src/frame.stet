@@ -26,6 +26,14 @@ pub type Body =
 // Says that the sender has the first `count` records of `owner`, apart from safe ones.
 pub data Holding { owner: Id, count: Size }
 
+pub fn Body.tells_of_checkpoints(self) -> Bool {
+  match self {
+    :messages(_, _, excerpts) | :records(excerpts) | :answer(_, _, excerpts) =>
+      excerpts.any(excerpt => excerpt.forgotten > 0)
+    :message_receipt(_, _) | :record_receipt(_) | :question | :restart_news => false
+  }
+}
+
 // Whether the sender will keep trying until it hears back.
 pub spec fn Frame.awaits_reply(self) -> Bool {
   @body is :messages(_, _, _) | :records(_) | :question

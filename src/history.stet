@@ -2,25 +2,37 @@
 //
 // A record is *safe* once more controllers hold it than may fail together. Until then, everyone who
 // has it passes it along. Records become safe in order, so one count says which of them are.
+//
+// A record is forgotten once its owner has written a checkpoint after it. That count travels with
+// the later records, so whoever is given new ones can forget old ones.
 import ./group { Choice, Group, Id }
 import ./tail { Tail }
 
 // Consecutive records of one history, as they travel to a peer.
 pub data Excerpt {
   owner: Id,
-  safe: Size,   // How many of the owner's records the sender knows to be safe.
-  first: Size,  // The position of `choices[0]` in the owner's history.
+  safe: Size,           // How many of the owner's records the sender knows to be safe.
+  forgotten: Size = 0,  // How many it knows to be behind the owner's written checkpoint.
+  first: Size,          // The position of `choices[0]` in the owner's history.
   choices: List<Choice>,
   holders: List<Id>,  // Who is known to hold all of these that aren't safe.
 }
 
 pub fn Excerpt.end(self) -> Size { @first + @choices.size }
 
-// Whether one of the excerpts has the record of `owner` at position `at`.
+// Whether one of the excerpts has the record of `owner` at position `at`, or says that it's
+// needless.
 pub spec fn covers(excerpts: [Excerpt], owner: Int, at: Int) -> Bool {
-  any excerpt in excerpts {
-    excerpt.owner == owner and excerpt.first <= at < excerpt.first + excerpt.choices.size
-  }
+  any excerpt in excerpts { excerpt.owner == owner and excerpt.covers(at) }
+}
+
+pub spec fn Excerpt.covers(self, at: Int) -> Bool {
+  0 <= at < @forgotten or @first <= at < @first + @choices.size
+}
+
+// Whether one of the excerpts says that the first `count` records of `owner` are needless.
+pub spec fn says_forgotten(excerpts: [Excerpt], owner: Int, count: Int) -> Bool {
+  any excerpt in excerpts { excerpt.owner == owner and count <= excerpt.forgotten }
 }
 
 // Whether one of the excerpts says that the first `count` records of `owner` are safe.
@@ -78,11 +90,22 @@ pub spec fn History.keeps_records_of(self, earlier: History) -> Bool {
 
 pub spec fn History.has(self, at: Int) -> Bool { @records.get(at) is some(some(_)) }
 
+// Whether it has the record, or knows that a checkpoint has taken its place.
+pub spec fn History.accounts_for(self, at: Int) -> Bool { 0 <= at < @records.forgotten or @has(at) }
+
+// Whether it has each of the excerpt's records, apart from those behind a checkpoint.
+pub spec fn History.has_stored(self, excerpt: Excerpt) -> Bool {
+  excerpt.forgotten <= @records.forgotten and every at, choice in excerpt.choices {
+    excerpt.first + at < @records.forgotten
+      or @records.get(excerpt.first + at) == some(some(choice))
+  }
+}
+
 // Whether all that has become safe since `earlier` has enough holders, or the excerpts say so.
 pub spec fn History.trusts_only(self, earlier: History, excerpts: [Excerpt]) -> Bool {
   (@safe == earlier.safe or says_safe(excerpts, @owner, @safe) or @is_spread(@safe))
     and every at in 0..@records.size {
-      @has(at) or at < earlier.safe or says_safe(excerpts, @owner, at + 1)
+      @accounts_for(at) or at < earlier.safe or says_safe(excerpts, @owner, at + 1)
     }
 }
 
@@ -132,15 +155,16 @@ pub fn History.append(edit self, choice: Choice) {
 
 // Adds the records that a peer sent, and what it knew of them.
 pub fn History.absorb(edit self, excerpt: Excerpt) {
-  require excerpt.first <= max(excerpt.safe, @records.size)
+  require excerpt.first <= max(excerpt.safe, @records.size), excerpt.forgotten <= excerpt.safe
   claim @keeps_records_of(old self)
+  claim @records.forgotten == max(old @records.forgotten, excerpt.forgotten)
 
   // Apart from what the peer knew to be safe, only records with enough holders become so.
   claim @safe == max(old @safe, excerpt.safe) or @is_spread(@safe)
   claim @records.size
     == max(max(old @records.size, excerpt.safe), excerpt.first + excerpt.choices.size)
   claim every at in 0..@records.size {
-    @has(at) == ((old self).has(at) or excerpt.first <= at < excerpt.first + excerpt.choices.size)
+    @accounts_for(at) == ((old self).accounts_for(at) or excerpt.covers(at))
   }
 
   // It counts on itself, and on the holders that the peer named.
@@ -152,10 +176,9 @@ pub fn History.absorb(edit self, excerpt: Excerpt) {
         or (is_named and held == excerpt.first + excerpt.choices.size))
   }
 
-  claim every at, choice in excerpt.choices {
-    @records.get(excerpt.first + at) == some(some(choice))
-  }
+  claim @has_stored(excerpt)
 
+  @forget(excerpt.forgotten)
   while @records.size < max(excerpt.safe, excerpt.end()) { @records.push(none) }
   @safe = max(@safe, excerpt.safe)
   for at, choice in excerpt.choices {
@@ -192,7 +215,7 @@ pub fn History.news_for(self, peer: Id) -> Excerpt? {
 pub fn History.all_excerpts(self) -> List<Excerpt> {
   claim every excerpt in result { @is_source_of(excerpt) }
   claim every at in 0..@records.size {
-    if @has(at) { covers(result, @owner, at) }
+    if @accounts_for(at) { covers(result, @owner, at) }
   }
 
   var excerpts = List<Excerpt>(), first = @records.forgotten
@@ -203,7 +226,11 @@ pub fn History.all_excerpts(self) -> List<Excerpt> {
     }
   }
 
-  if first < @records.size { excerpts.push(@excerpt(first, @records.size)) }
+  // The peer is told of the checkpoint even if there's no record after it.
+  if first < @records.size or (excerpts.is_empty() and @records.forgotten > 0) {
+    excerpts.push(@excerpt(first, @records.size))
+  }
+
   excerpts
 }
 
@@ -212,6 +239,7 @@ pub spec fn History.is_source_of(self, excerpt: Excerpt) -> Bool {
   end = excerpt.first + excerpt.choices.size
   excerpt.owner == @owner
     and excerpt.safe == @safe
+    and excerpt.forgotten == @records.forgotten
     and end <= @records.size
     and (every holder in excerpt.holders { holder < @reach.size and @reach[holder] >= end })
     and every at, choice in excerpt.choices {
@@ -235,5 +263,5 @@ fn History.excerpt(self, first: Size, end: Size) -> Excerpt {
     }
   }
 
-  Excerpt { owner: @owner, safe: @safe, first, choices, holders }
+  Excerpt { owner: @owner, safe: @safe, forgotten: @records.forgotten, first, choices, holders }
 }

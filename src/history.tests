@@ -72,3 +72,21 @@ test "a restarted peer is given every record, on both sides of a gap" {
   for excerpt in history.all_excerpts() { restarted.absorb(excerpt) }
   expect restarted.records.kept == [:reading(8), none, :reading(9)]
 }
+
+test "whoever is given later records forgets those behind the checkpoint, and a late copy is ignored" {
+  var owner = own_history([1, 2]), holder = History.new(four, owner: 0, keeper: 1)
+  late = owner.news_for(1) else panic("no news")
+  holder.absorb(late)
+  owner.forget(2)
+  owner.append(:message(3))
+  holder.absorb(owner.news_for(1) else panic("no news"))
+  holder.absorb(late)
+  expect holder.records.kept == [:message(3)] and holder.records.size == 3
+}
+
+test "a restarted peer is told of a checkpoint that has no record after it" {
+  var owner = own_history([1, 2]), restarted = History.new(four, owner: 0, keeper: 1)
+  owner.forget(2)
+  for excerpt in owner.all_excerpts() { restarted.absorb(excerpt) }
+  expect restarted.records.forgotten == 2 and restarted.safe == 2
+}

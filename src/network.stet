@@ -11,7 +11,7 @@ const late_percent = 3
 const late_delay_ms = 500  // This is long enough for a frame to outlive the run that sent it.
 const repeat_percent = 2
 
-// Every byte that's sent is in exactly one of the last five counts.
+// Every byte that's sent is in exactly one of the last six counts.
 pub data Usage {
   frames: Size = 0,
   lost_frames: Size = 0,
@@ -20,19 +20,22 @@ pub data Usage {
   early_records: Size = 0,   // Whole frames that only carry records, or their receipts.
   restart_counts: Size = 0,  // Those on each frame, and whole frames that only carry them.
   pooling: Size = 0,
+  checkpoints: Size = 0,
 }
 
 pub fn Usage.extra(self) -> Int {
-  @attached_records + @early_records + @restart_counts + @pooling
+  @attached_records + @early_records + @restart_counts + @pooling + @checkpoints
 }
 
 fn Usage.count(edit self, frame: Frame, encoded: wire.Encoded) {
-  require encoded.restart_bytes + encoded.record_bytes <= encoded.bytes.size
+  require encoded.restart_bytes + encoded.record_bytes + encoded.checkpoint_bytes
+    <= encoded.bytes.size
   claim @messages + @extra() == old @messages + (old self).extra() + encoded.bytes.size
 
   @frames += 1
   @restart_counts += encoded.restart_bytes
-  rest = encoded.bytes.size - encoded.restart_bytes
+  @checkpoints += encoded.checkpoint_bytes
+  rest = encoded.bytes.size - encoded.restart_bytes - encoded.checkpoint_bytes
   match frame.body {
     :messages(_, _, _) | :message_receipt(_, _) => {
       @messages += rest - encoded.record_bytes

@@ -1,4 +1,5 @@
 import ./frame { Body, Holding }
+import ./history { Excerpt }
 
 fn frame_of(body: Body) -> Frame { Frame { from: 0, to: 1, restarts: [0, 0, 0], body } }
 
@@ -16,6 +17,24 @@ test "each part of a frame is counted under its purpose" {
     restart_counts: 9,
     pooling: 3,
   }
+}
+
+test "the bytes that tell of a checkpoint are counted apart from the records beside them" {
+  var network = Network.new(0, random.new(1))
+  later = Excerpt {
+    owner: 0,
+    safe: 200,
+    forgotten: 200,
+    first: 200,
+    choices: [:message(1)],
+    holders: [],
+  }
+
+  _ = network.transmit(frame_of(:records([later])))
+  expect network.usage == Usage { frames: 1, early_records: 12, restart_counts: 3, checkpoints: 2 }
+
+  _ = network.transmit(frame_of(:answer(true, 0, [Excerpt { ..later, choices: [] }])))
+  expect network.usage.pooling == 6 and network.usage.checkpoints == 2 + 9
 }
 
 test "all of a frame that only tells of restarts is extra" {

@@ -10,7 +10,7 @@ part node_checkpoints, node_frames, node_steps
 import ./checkpoint { Checkpoint, HeldCheckpoint }
 import ./frame { Body, Frame, Holding, says_holding }
 import ./group { Choice, Group, Id, Word }
-import ./history { Excerpt, History, covers, says_held, says_safe }
+import ./history { Excerpt, History, covers, says_forgotten, says_held, says_safe }
 import ./link { Link, extends }
 import ./roll_call { RollCall, Standing, Verdict, unanswered, verdict_of, with_answer }
 
@@ -288,9 +288,7 @@ spec fn Node.has_learned_nothing_since(self, earlier: Node) -> Bool {
 }
 
 pub spec fn Node.has_stored(self, excerpt: Excerpt) -> Bool {
-  excerpt.owner < @histories.size and every at, choice in excerpt.choices {
-    @histories[excerpt.owner].records.get(excerpt.first + at) == some(some(choice))
-  }
+  excerpt.owner < @histories.size and @histories[excerpt.owner].has_stored(excerpt)
 }
 
 spec fn Node.counts_on(self, holder: Int, holdings: [Holding]) -> Bool {
@@ -474,10 +472,15 @@ fn Node.absorb(edit self, excerpts: [Excerpt]) -> List<Holding> {
 
   claim every owner, history in @histories {
     every at in 0..history.records.size {
-      if history.has(at) {
-        (old @histories)[owner].has(at) or covers(excerpts, owner, at)
+      if history.accounts_for(at) {
+        (old @histories)[owner].accounts_for(at) or covers(excerpts, owner, at)
       }
     }
+  }
+
+  claim every owner, history in @histories {
+    history.records.forgotten == (old @histories)[owner].records.forgotten
+      or says_forgotten(excerpts, owner, history.records.forgotten)
   }
 
   claim every owner, history in @histories {

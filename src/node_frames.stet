@@ -22,7 +22,7 @@ pub spec fn Node.may_say(self, to: Int, body: Body) -> Bool {
       and @is_source_of(excerpts)
       and every owner, history in @histories {
         every at in 0..history.records.size {
-          if history.has(at) { covers(excerpts, owner, at) }
+          if history.accounts_for(at) { covers(excerpts, owner, at) }
         }
       }
   }

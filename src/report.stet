@@ -125,6 +125,10 @@ pub fn summary(settings: Settings, totals: Totals, outcome: Outcome) -> Text {
   if settings.checkpoint is not none { rows.push(row("  checkpoints", checkpoints)) }
 
   rows.append(traffic_rows(outcome.usage))
+  if settings.checkpoint is not none {
+    rows.push(row("  for checkpoints", outcome.usage.checkpoints))
+  }
+
   unicode.format_table(rows, [:left, :right])
 }
 

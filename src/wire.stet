@@ -11,76 +11,119 @@ import ./history { Excerpt }
 
 pub data Encoded {
   bytes: List<u8>,
-  restart_bytes: Size,  // How many of them are restart counts.
-  record_bytes: Size,   // How many are records, or say which records have arrived.
+  restart_bytes: Size,         // How many of them are restart counts.
+  record_bytes: Size,          // How many are records, or say which records have arrived.
+  checkpoint_bytes: Size = 0,  // How many tell of checkpoints.
 }
 
 pub type Malformed {}
 
 type Kind = messages | message_receipt | records | record_receipt | question | answer | restart_news
 
-pub fn encode(frame: Frame) -> Encoded {
-  var bytes: List<u8> = [u8(frame.from), u8(frame.to)]
-  for count in frame.restarts { put(edit bytes, count) }
-  restart_bytes = bytes.size - 2
+// This is set in the kind's byte if the frame tells of any checkpoint. Otherwise the counts that
+// would tell of one are left out, so they cost nothing until a checkpoint has been written.
+const checkpoint_flag: u8 = 0x80
 
-  var records = List<u8>()
-  match frame.body {
+pub fn encode(frame: Frame) -> Encoded {
+  var writer = Writer {
+    bytes: [u8(frame.from), u8(frame.to)],
+    has_checkpoints: frame.body.tells_of_checkpoints(),
+  }
+
+  for count in frame.restarts { writer.number(count) }
+  restart_bytes = writer.bytes.size - 2
+  writer.body(frame.body)
+  Encoded {
+    bytes: writer.bytes,
+    restart_bytes,
+    record_bytes: writer.record_bytes,
+    checkpoint_bytes: writer.checkpoint_bytes,
+  }
+}
+
+type Writer {
+  bytes: List<u8>,
+  has_checkpoints: Bool,
+  record_bytes: Size = 0,
+  checkpoint_bytes: Size = 0,
+}
+
+fn Writer.body(edit self, body: Body) {
+  match body {
     :messages(first, words, excerpts) => {
-      put_kind(edit bytes, :messages)
-      put(edit bytes, first)
-      put(edit bytes, words.size)
-      for word in words { put(edit bytes, word) }
-      put_excerpts(edit records, excerpts)
+      @kind(:messages)
+      @number(first)
+      @number(words.size)
+      for word in words { @number(word) }
+      @excerpts(excerpts)
     }
     :message_receipt(count, holdings) => {
-      put_kind(edit bytes, :message_receipt)
-      put(edit bytes, count)
-      put_holdings(edit records, holdings)
+      @kind(:message_receipt)
+      @number(count)
+      @holdings(holdings)
     }
     :records(excerpts) => {
-      put_kind(edit bytes, :records)
-      put_excerpts(edit records, excerpts)
+      @kind(:records)
+      @excerpts(excerpts)
     }
     :record_receipt(holdings) => {
-      put_kind(edit bytes, :record_receipt)
-      put_holdings(edit records, holdings)
+      @kind(:record_receipt)
+      @holdings(holdings)
     }
-    :question => put_kind(edit bytes, :question)
+    :question => @kind(:question)
     :answer(is_intact, count, excerpts) => {
-      put_kind(edit bytes, :answer)
-      bytes.push(u8(Int(is_intact)))
-      put(edit bytes, count)
-      put_excerpts(edit records, excerpts)
+      @kind(:answer)
+      @bytes.push(u8(Int(is_intact)))
+      @number(count)
+      @excerpts(excerpts)
     }
-    :restart_news => put_kind(edit bytes, :restart_news)
+    :restart_news => @kind(:restart_news)
   }
-
-  bytes.extend(records)
-  Encoded { bytes, restart_bytes, record_bytes: records.size }
 }
 
-fn put(edit out: List<u8>, number: Size) { leb128.put(edit out, u64(number)) }
-fn put_kind(edit out: List<u8>, kind: Kind) { out.push(u8(Int(kind))) }
+fn Writer.number(edit self, number: Size) { leb128.put(edit @bytes, u64(number)) }
 
-fn put_holdings(edit out: List<u8>, holdings: [Holding]) {
-  put(edit out, holdings.size)
+fn Writer.kind(edit self, kind: Kind) {
+  @bytes.push(u8(Int(kind)) | if @has_checkpoints { checkpoint_flag } else { 0 })
+}
+
+fn Writer.checkpoint_count(edit self, count: Size) {
+  if not @has_checkpoints { return }
+  start = @bytes.size
+  @number(count)
+  @checkpoint_bytes += @bytes.size - start
+}
+
+fn Writer.holdings(edit self, holdings: [Holding]) {
+  start = @bytes.size
+  @number(holdings.size)
   for holding in holdings {
-    out.push(u8(holding.owner))
-    put(edit out, holding.count)
+    @bytes.push(u8(holding.owner))
+    @number(holding.count)
   }
+
+  @record_bytes += @bytes.size - start
 }
 
-fn put_excerpts(edit out: List<u8>, excerpts: [Excerpt]) {
-  put(edit out, excerpts.size)
+fn Writer.excerpts(edit self, excerpts: [Excerpt]) {
+  list_start = @bytes.size
+  @number(excerpts.size)
+  @record_bytes += @bytes.size - list_start
+
   for excerpt in excerpts {
-    out.push(u8(excerpt.owner))
-    put(edit out, excerpt.safe)
-    put(edit out, excerpt.first)
-    put(edit out, excerpt.choices.size)
-    for choice in excerpt.choices { put(edit out, code_of(choice)) }
-    put(edit out, excerpt.holders.size)
-    for holder in excerpt.holders { out.push(u8(holder)) }
+    @checkpoint_count(excerpt.forgotten)
+    start = @bytes.size
+    @bytes.push(u8(excerpt.owner))
+    @number(excerpt.safe)
+    @number(excerpt.first)
+    @number(excerpt.choices.size)
+    for choice in excerpt.choices { @number(code_of(choice)) }
+    @number(excerpt.holders.size)
+    for holder in excerpt.holders { @bytes.push(u8(holder)) }
+
+    // An excerpt with no records is only there to tell of a checkpoint.
+    size = @bytes.size - start
+    if excerpt.choices.is_empty() { @checkpoint_bytes += size } else { @record_bytes += size }
   }
 }
 
@@ -100,7 +143,7 @@ pub fn decode(bytes: [u8], size: Size) -> Frame fails Malformed {
   frame
 }
 
-type Reader { input: Cursor, size: Size }
+type Reader { input: Cursor, size: Size, has_checkpoints: Bool = false }
 
 fn Reader.frame(edit self) -> Frame {
   from = @id()
@@ -111,7 +154,9 @@ fn Reader.frame(edit self) -> Frame {
 }
 
 fn Reader.body(edit self) -> Body {
-  match Kind.all.get(@input.u8()) else fail Malformed {} {
+  code = @input.u8()
+  @has_checkpoints = code & checkpoint_flag != 0
+  match Kind.all.get(code & ~checkpoint_flag) else fail Malformed {} {
     :messages => :messages(@number(), @list((edit reader) => reader.word()), @excerpts())
     :message_receipt => :message_receipt(@number(), @holdings())
     :records => :records(@excerpts())
@@ -130,6 +175,7 @@ fn Reader.excerpts(edit self) -> List<Excerpt> { @list((edit reader) => reader.e
 
 fn Reader.excerpt(edit self) -> Excerpt {
   Excerpt {
+    forgotten: @checkpoint_count(),
     owner: @id(),
     safe: @number(),
     first: @number(),
@@ -151,6 +197,11 @@ fn Reader.list<T, E>(edit self, item: fn(edit Reader) -> T fails E) -> List<T> {
 }
 
 fn Reader.number(edit self) -> Size { @input.varint_size() }
+
+fn Reader.checkpoint_count(edit self) -> Size {
+  if @has_checkpoints { @number() } else { 0 }
+}
+
 fn Reader.word(edit self) -> Word { Word.of(@number()) else fail Malformed {} }
 
 fn Reader.id(edit self) -> Id {
