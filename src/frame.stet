@@ -1,6 +1,7 @@
 // What controllers say to each other. The network may lose, repeat, delay and reorder frames.
 import ./group { Id, Word }
 import ./history { Excerpt, says_held }
+import ./link { Arrivals }
 
 pub data Frame {
   from: Id,
@@ -12,14 +13,14 @@ pub data Frame {
 pub type Body =
   // The messages from position `first` on, with the records that they may depend on.
   | messages(first: Size, words: List<Word>, excerpts: List<Excerpt>)
-  | message_receipt(count: Size, holdings: List<Holding>)
+  | message_receipt(arrivals: Arrivals, holdings: List<Holding>)
   // Records that can't wait for a message, since an action or a checkpoint is waiting for them.
   | records(excerpts: List<Excerpt>)
   | record_receipt(holdings: List<Holding>)
   // A restarted controller asks for every record that a peer has.
   | question
-  // `count` is how many of the asker's messages the peer has, which needn't be sent again.
-  | answer(is_intact: Bool, count: Size, excerpts: List<Excerpt>)
+  // `arrivals` says which of the asker's messages the peer has, which needn't be sent again.
+  | answer(is_intact: Bool, arrivals: Arrivals, excerpts: List<Excerpt>)
   // Takes the place of a receipt, if the sender had missed a restart. The frame's counts say which.
   | restart_news
 
@@ -28,11 +29,14 @@ pub data Holding { owner: Id, count: Size }
 
 pub fn Body.tells_of_checkpoints(self) -> Bool {
   match self {
-    :messages(_, _, excerpts) | :records(excerpts) | :answer(_, _, excerpts) =>
-      excerpts.any(excerpt => excerpt.forgotten > 0)
-    :message_receipt(_, _) | :record_receipt(_) | :question | :restart_news => false
+    :messages(_, _, excerpts) | :records(excerpts) => has_checkpoints(excerpts)
+    :message_receipt(arrivals, _) => arrivals.forgotten > 0
+    :answer(_, arrivals, excerpts) => arrivals.forgotten > 0 or has_checkpoints(excerpts)
+    :record_receipt(_) | :question | :restart_news => false
   }
 }
+
+fn has_checkpoints(excerpts: [Excerpt]) -> Bool { excerpts.any(excerpt => excerpt.forgotten > 0) }
 
 // Whether the sender will keep trying until it hears back.
 pub spec fn Frame.awaits_reply(self) -> Bool {
@@ -63,10 +67,10 @@ pub spec fn Frame.vouches_for(self, owner: Int, holder: Int, count: Int) -> Bool
     or (holder == @from and says_holding(@holdings(), owner, count))
 }
 
-// Whether the frame says that its sender has exactly `count` of its receiver's messages.
-pub spec fn Frame.acknowledges(self, count: Int) -> Bool {
+// What the frame says of its receiver's messages.
+pub spec fn Frame.arrivals(self) -> Arrivals? {
   match @body {
-    :message_receipt(received, _) | :answer(_, received, _) => received == count
-    :messages(_, _, _) | :records(_) | :record_receipt(_) | :question | :restart_news => false
+    :message_receipt(arrivals, _) | :answer(_, arrivals, _) => arrivals
+    :messages(_, _, _) | :records(_) | :record_receipt(_) | :question | :restart_news => none
   }
 }

@@ -3,7 +3,8 @@ import ./group { Word }
 import ./tail { Tail }
 
 pub type Link {
-  // Every message is kept, since a peer that crashes needs them all again.
+  // A peer that crashes needs its messages again, so each is kept until it's behind that peer's
+  // written checkpoint.
   pub readonly sent: Tail<Word> = Tail.new(),
   pub readonly acknowledged: Size = 0,
 
@@ -33,9 +34,26 @@ pub fn Link.unacknowledged(self) -> [Word] {
   @sent.items_from(@acknowledged)
 }
 
-pub fn Link.acknowledge(edit self, count: Size) { @acknowledged = max(@acknowledged, count) }
+// How many of a peer's messages have arrived, and how many of those will never be needed again.
+pub data Arrivals { count: Size, forgotten: Size = 0 }
 
-// The peer has lost its memory, so every message has to be sent again.
+pub fn Link.arrivals(self) -> Arrivals {
+  Arrivals { count: @received.size, forgotten: @received.forgotten }
+}
+
+pub fn Link.acknowledge(edit self, arrivals: Arrivals) {
+  require arrivals.forgotten <= arrivals.count
+  claim @acknowledged == max(old @acknowledged, arrivals.count)
+  claim @sent.forgotten == max(old @sent.forgotten, min(arrivals.forgotten, @sent.size))
+  claim @sent.size == old @sent.size and extends(@sent, old @sent)
+
+  @acknowledged = max(@acknowledged, arrivals.count)
+
+  // A replay may not have got as far as the peer's checkpoint.
+  @sent.forget(min(arrivals.forgotten, @sent.size))
+}
+
+// The peer has lost its memory, so every message that's kept has to be sent again.
 pub fn Link.rewind(edit self) { @acknowledged = @sent.forgotten }
 
 // Stores the peer's messages from position `first` on. A sender always starts from the first one
@@ -80,6 +98,15 @@ pub fn Link.as_of(self, mark: Mark) -> Link {
   Link { sent, acknowledged: sent.forgotten, received, taken: mark.taken }
 }
 
+// The checkpoint at the mark is in flash, so the messages that it had taken are needless.
+pub fn Link.note_written(edit self, mark: Mark) {
+  require mark.taken <= @taken
+  claim @received.forgotten == max(old @received.forgotten, mark.taken)
+  claim @received.size == old @received.size and extends(@received, old @received)
+
+  @received.forget(mark.taken)
+}
+
 // Whether `saved` stands at the mark, and owes each message from before it that's still kept here.
 pub spec fn Link.is_saved_in(self, saved: Link, mark: Mark) -> Bool {
   saved.mark() == mark
@@ -101,7 +128,22 @@ test "overlapping and repeated frames give each message once, in order" {
 test "a late receipt doesn't undo a newer one" {
   var link = Link.new()
   for word in 10..13 { link.send(Word(word)) }
-  link.acknowledge(2)
-  link.acknowledge(1)
+  link.acknowledge(Arrivals { count: 2 })
+  link.acknowledge(Arrivals { count: 1 })
+  expect link.unacknowledged() == [12]
+}
+
+test "only the messages after the peer's checkpoint are kept, and sent again" {
+  var link = Link.new()
+  for word in 10..13 { link.send(Word(word)) }
+  link.acknowledge(Arrivals { count: 3, forgotten: 2 })
+  link.rewind()
+  expect link.sent.kept == [12] and link.unacknowledged() == [12]
+}
+
+test "a replay's messages keep their positions, though the peer's checkpoint is ahead of them" {
+  var link = Link.new()
+  link.acknowledge(Arrivals { count: 2, forgotten: 2 })
+  for word in 10..13 { link.send(Word(word)) }
   expect link.unacknowledged() == [12]
 }

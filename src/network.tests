@@ -1,12 +1,13 @@
 import ./frame { Body, Holding }
 import ./history { Excerpt }
+import ./link { Arrivals }
 
 fn frame_of(body: Body) -> Frame { Frame { from: 0, to: 1, restarts: [0, 0, 0], body } }
 
 test "each part of a frame is counted under its purpose" {
   var network = Network.new(0, random.new(1))
   holdings: List<Holding> = [Holding { owner: 0, count: 1 }]
-  _ = network.transmit(frame_of(:message_receipt(1, holdings)))
+  _ = network.transmit(frame_of(:message_receipt(Arrivals { count: 1 }, holdings)))
   _ = network.transmit(frame_of(:record_receipt(holdings)))
   _ = network.transmit(frame_of(:question))
   expect network.usage == Usage {
@@ -33,8 +34,10 @@ test "the bytes that tell of a checkpoint are counted apart from the records bes
   _ = network.transmit(frame_of(:records([later])))
   expect network.usage == Usage { frames: 1, early_records: 12, restart_counts: 3, checkpoints: 2 }
 
-  _ = network.transmit(frame_of(:answer(true, 0, [Excerpt { ..later, choices: [] }])))
-  expect network.usage.pooling == 6 and network.usage.checkpoints == 2 + 9
+  _ = network.transmit(frame_of(:answer(true, Arrivals { count: 3, forgotten: 1 }, [
+    Excerpt { ..later, choices: [] },
+  ])))
+  expect network.usage.pooling == 6 and network.usage.checkpoints == 2 + 1 + 9
 }
 
 test "all of a frame that only tells of restarts is extra" {

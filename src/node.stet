@@ -11,7 +11,7 @@ import ./checkpoint { Checkpoint, HeldCheckpoint }
 import ./frame { Body, Frame, Holding, says_holding }
 import ./group { Choice, Group, Id, Word }
 import ./history { Excerpt, History, covers, says_forgotten, says_held, says_safe }
-import ./link { Link, extends }
+import ./link { Arrivals, Link, extends }
 import ./roll_call { RollCall, Standing, Verdict, unanswered, verdict_of, with_answer }
 
 pub type Input = message(from: Id, word: Word) | reading(Word)
@@ -63,8 +63,9 @@ pub type Node {
     @follows(old self, none) and @restarts == old @restarts
   }
 
-  // Only the program adds a message or an action, and only `release_action` gives one up.
-  claim every method except [send] {
+  // Only the program adds a message or an action. Only a frame lets a message be forgotten, and
+  // only `release_action` gives up an action.
+  claim every method except [send, receive] {
     every peer, link in @links { link.sent == (old @links)[peer].sent }
   }
 
@@ -343,12 +344,18 @@ pub fn Node.receive(edit self, frame: Frame) {
   // A receipt's sender is counted as a holder.
   claim if not (old self).is_stale(frame) { @counts_on(frame.from, frame.holdings()) }
 
+  // It adds no message to send, and forgets those that are behind their receiver's checkpoint.
+  claim every peer, link in @links { link.sent.size == (old @links)[peer].sent.size }
+  claim if not (old self).is_stale(frame) and frame.arrivals() is some(arrivals) {
+    @links[frame.from].sent.forgotten >= min(arrivals.forgotten, @links[frame.from].sent.size)
+  }
+
   // A message is only taken to have arrived when its receiver says so.
   claim every peer, link in @links {
     link.acknowledged <= (old @links)[peer].acknowledged
       or (not (old self).is_stale(frame)
         and peer == frame.from
-        and frame.acknowledges(link.acknowledged))
+        and frame.arrivals()?.count == link.acknowledged)
   }
 
   // If a question brings news of a restart, that peer is owed all of its messages again.
@@ -379,10 +386,10 @@ pub fn Node.receive(edit self, frame: Frame) {
       // choice that might be lost.
       holdings = @absorb(excerpts)
       @links[frame.from].store(first, words)
-      @reply(frame.from, :message_receipt(@links[frame.from].received.size, holdings))
+      @reply(frame.from, :message_receipt(@links[frame.from].arrivals(), holdings))
     }
-    :message_receipt(count, holdings) => {
-      @links[frame.from].acknowledge(count)
+    :message_receipt(arrivals, holdings) => {
+      @links[frame.from].acknowledge(arrivals)
       @note_holdings(frame.from, holdings)
     }
     :records(excerpts) => {
@@ -392,11 +399,11 @@ pub fn Node.receive(edit self, frame: Frame) {
     :record_receipt(holdings) => @note_holdings(frame.from, holdings)
     :question => {
       excerpts = @histories.flat_map(history => history.all_excerpts())
-      @reply(frame.from, :answer(@phase is :running, @links[frame.from].received.size, excerpts))
+      @reply(frame.from, :answer(@phase is :running, @links[frame.from].arrivals(), excerpts))
     }
-    :answer(is_intact, count, excerpts) => {
+    :answer(is_intact, arrivals, excerpts) => {
       _ = @absorb(excerpts)
-      @links[frame.from].acknowledge(count)
+      @links[frame.from].acknowledge(arrivals)
       @note_answer(frame.from, is_intact)
     }
     :restart_news => {}  // It has been learned, and the next retry won't be stale.

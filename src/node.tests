@@ -290,3 +290,37 @@ test "a controller that halts falls silent, though its checkpoint owes a message
   recover(edit nodes)
   expect nodes[0].phase is :halted and not nodes[0].is_waiting() and nodes[1].next_input() is none
 }
+
+test "a message is forgotten once its receiver's checkpoint is written, and no sooner" {
+  var nodes = nodes_of(2, tolerance: 1)
+  nodes[1].send(0, 10)
+  settle(edit nodes)
+  _ = nodes[0].next_input()
+  nodes[0].take_checkpoint()
+  nodes[1].send(0, 11)
+  settle(edit nodes)
+  expect nodes[1].links[0].sent.kept == [10, 11]
+
+  _ = nodes[0].write()
+  nodes[1].send(0, 12)
+  settle(edit nodes)
+  expect nodes[1].links[0].sent.kept == [11, 12] and nodes[0].links[1].received.kept == [11, 12]
+}
+
+test "a sender that restarts from an old checkpoint is told what it can forget" {
+  var nodes = nodes_of(2, tolerance: 1)
+  nodes[1].press(5)
+  nodes[1].send(0, 10)
+  nodes[1].take_checkpoint()
+  settle(edit nodes)
+  saved = nodes[1].write()
+  _ = nodes[0].next_input()
+  nodes[0].take_checkpoint()
+  settle(edit nodes)
+  _ = nodes[0].write()
+
+  nodes[1].crash_back_to(saved)
+  expect nodes[1].links[0].sent.kept == [10]
+  recover(edit nodes)
+  expect nodes[1].links[0].sent.kept.is_empty()
+}

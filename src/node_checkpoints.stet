@@ -68,14 +68,19 @@ pub spec fn Node.fills_in(self, held: HeldCheckpoint, checkpoint: Checkpoint) ->
     and every peer, link in checkpoint.links { @links[peer].is_saved_in(link, held.marks[peer]) }
 }
 
-// The checkpoint from `checkpoint_to_write` is now in flash, so the records behind it are needless.
+// The checkpoint from `checkpoint_to_write` is now in flash, so the records and the messages behind
+// it are needless.
 pub fn Node.note_written(edit self) {
   require @is_ready_to_write()
   claim @unwritten.items() == (old @unwritten.items())[1..]
   claim @histories[@id].records.forgotten >= (old @unwritten)[0].choices
+  claim every peer, link in @links {
+    link.received.forgotten >= (old @unwritten)[0].marks[peer].taken
+  }
 
   written = @unwritten.remove(0)
   @histories[@id].forget(written.choices)
+  for peer, edit link in @links { link.note_written(written.marks[peer]) }
 }
 
 // Whether it has just restarted, and knows of nothing but what was in flash.

@@ -13,12 +13,11 @@ pub spec fn Node.may_say(self, to: Int, body: Body) -> Bool {
       and @links[to].sent.forgotten <= first <= @links[to].sent.size
       and words == @links[to].sent.items_from(first)
     :records(excerpts) => @passes_on(to, excerpts)
-    :message_receipt(count, holdings) =>
-      @has_holdings(holdings) and @links.get(to)?.received.size == count
+    :message_receipt(arrivals, holdings) => @has_holdings(holdings) and @has_arrivals(to, arrivals)
     :record_receipt(holdings) => @has_holdings(holdings)
     :question | :restart_news => true
-    :answer(is_intact, count, excerpts) => is_intact == (@phase is :running)
-      and @links.get(to)?.received.size == count
+    :answer(is_intact, arrivals, excerpts) => is_intact == (@phase is :running)
+      and @has_arrivals(to, arrivals)
       and @is_source_of(excerpts)
       and every owner, history in @histories {
         every at in 0..history.records.size {
@@ -47,4 +46,10 @@ pub spec fn Node.has_holdings(self, holdings: [Holding]) -> Bool {
   every holding in holdings {
     holding.owner < @histories.size and holding.count <= @histories[holding.owner].records.size
   }
+}
+
+pub spec fn Node.has_arrivals(self, from: Int, arrivals: Arrivals) -> Bool {
+  @links.get(from) is some(link)
+    and arrivals.count == link.received.size
+    and arrivals.forgotten == link.received.forgotten
 }

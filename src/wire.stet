@@ -8,6 +8,7 @@ import leb128
 import ./frame { Body, Frame, Holding }
 import ./group { Choice, Id, Word }
 import ./history { Excerpt }
+import ./link { Arrivals }
 
 pub data Encoded {
   bytes: List<u8>,
@@ -57,9 +58,9 @@ fn Writer.body(edit self, body: Body) {
       for word in words { @number(word) }
       @excerpts(excerpts)
     }
-    :message_receipt(count, holdings) => {
+    :message_receipt(arrivals, holdings) => {
       @kind(:message_receipt)
-      @number(count)
+      @arrivals(arrivals)
       @holdings(holdings)
     }
     :records(excerpts) => {
@@ -71,10 +72,10 @@ fn Writer.body(edit self, body: Body) {
       @holdings(holdings)
     }
     :question => @kind(:question)
-    :answer(is_intact, count, excerpts) => {
+    :answer(is_intact, arrivals, excerpts) => {
       @kind(:answer)
       @bytes.push(u8(Int(is_intact)))
-      @number(count)
+      @arrivals(arrivals)
       @excerpts(excerpts)
     }
     :restart_news => @kind(:restart_news)
@@ -92,6 +93,11 @@ fn Writer.checkpoint_count(edit self, count: Size) {
   start = @bytes.size
   @number(count)
   @checkpoint_bytes += @bytes.size - start
+}
+
+fn Writer.arrivals(edit self, arrivals: Arrivals) {
+  @number(arrivals.count)
+  @checkpoint_count(arrivals.forgotten)
 }
 
 fn Writer.holdings(edit self, holdings: [Holding]) {
@@ -158,13 +164,17 @@ fn Reader.body(edit self) -> Body {
   @has_checkpoints = code & checkpoint_flag != 0
   match Kind.all.get(code & ~checkpoint_flag) else fail Malformed {} {
     :messages => :messages(@number(), @list((edit reader) => reader.word()), @excerpts())
-    :message_receipt => :message_receipt(@number(), @holdings())
+    :message_receipt => :message_receipt(@arrivals(), @holdings())
     :records => :records(@excerpts())
     :record_receipt => :record_receipt(@holdings())
     :question => :question
-    :answer => :answer(@input.u8() != 0, @number(), @excerpts())
+    :answer => :answer(@input.u8() != 0, @arrivals(), @excerpts())
     :restart_news => :restart_news
   }
+}
+
+fn Reader.arrivals(edit self) -> Arrivals {
+  Arrivals { count: @number(), forgotten: @checkpoint_count() }
 }
 
 fn Reader.holdings(edit self) -> List<Holding> {
