@@ -24,6 +24,9 @@ pub data Replay { first: Size, inputs: List<Input> = [] }
 // How many choices there are from one checkpoint to the next.
 pub type Interval = Size where it > 0
 
+// The most that any one controller has had in its memory.
+pub data Peaks { records: Size = 0, messages: Size = 0 }
+
 // What outlives a controller's crash.
 data Hardware {
   restarts: Size = 0,      // This is in flash.
@@ -42,7 +45,8 @@ pub type Cluster<P: Program + Copy + Equal> {
   fresh_programs: List<P>,
   saved: List<Saved<P>>,
   hardware: List<Hardware>,
-  replays: Map<Id, Replay> = Map(),  // Those that are under way.
+  replays: Map<Id, Replay> = Map(),      // Those that are under way.
+  pub readonly peaks: Peaks = Peaks {},  // They're only measured if there are checkpoints.
   audit: Audit,
   frames: List<Frame> = [],
   notices: List<Notice> = [],
@@ -197,9 +201,17 @@ fn Cluster.run(edit self, id: Id) {
     }
   }
 
+  // Memory is at its fullest now, since the inputs only add to it, and a write frees some.
+  if @interval is not none { @peaks.measure(@node(id)) }
+
   while @node(id).release_action() is some(action) { @carry_out(id, action) }
   while @node(id).checkpoint_to_write() is some(checkpoint) { @write(id, checkpoint) }
   @frames.append(@node(id).take_frames())
+}
+
+fn Peaks.measure(edit self, node: Node) {
+  @records = max(@records, node.histories.sum(history => history.kept_count))
+  @messages = max(@messages, node.links.sum(link => link.sent.kept.size))
 }
 
 fn Cluster.write(edit self, id: Id, checkpoint: Checkpoint) {

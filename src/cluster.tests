@@ -1,7 +1,7 @@
 // These tests are harsher than any elevator: everyone talks to everyone, any frame may turn up at
 // any later time, and crashes are frequent. The referee fails a test as soon as a rule is broken.
 import random
-import ./link { Mark }
+import ./link { Link, Mark }
 import ./program { Effect }
 import ./progress { expect_progress }
 
@@ -152,6 +152,36 @@ test "past the limit, the rules still hold, and the run either settles or halts"
   }
 
   expect halts > 0
+}
+
+fn longest_list_in(links: [Link]) -> Int {
+  links.map(link => max(link.sent.kept.size, link.received.kept.size)).max() else 0
+}
+
+test "with checkpoints, memory and flash stay small through one storm after another" {
+  set_time_limit(120s)
+  (size, tolerance) = each((2, 1), (4, 1), (4, 2), (6, 3))
+  interval = 5
+  var storm = Storm.new(size, tolerance, each(0..3), interval), limit = interval
+  for _ in 0..300 {
+    choices = storm.cluster.choice_count()
+    storm.rage(steps: 100, overlap: tolerance)
+    storm.calm_down()
+
+    // The last news that a peer had of a checkpoint may be from the start of a storm.
+    limit = max(limit, interval + storm.cluster.choice_count() - choices)
+    for id, slot in storm.cluster.nodes {
+      node = slot else panic("a controller is down")
+      expect node.histories.all(history => history.records.kept.size <= limit)
+      expect longest_list_in(node.links) <= limit
+      expect longest_list_in(storm.cluster.saved[id].checkpoint.links) <= limit
+      expect node.held.is_empty() and node.unwritten.is_empty()
+      expect node.replies.is_empty() and storm.cluster.snapshots[id].is_empty()
+    }
+  }
+
+  // The run has to be long enough to go far past that limit.
+  expect storm.cluster.history_size(0) > 10 * limit
 }
 
 test "a replay doesn't make a device act again" {

@@ -445,3 +445,82 @@ test "--show flash counts the checkpoints that each controller wrote" with scena
     expect run_command("{options} --show flash") == CommandResult { exit_code, stdout }
   })
 }
+
+const unreached_checkpoint_run = """
+  A car, a door and 2 landings, built to survive 2 failures at once. Seed 3.
+
+     4.085s  door crashes
+     4.246s  car crashes
+     4.319s  door restarts, and asks for everyone's records
+     4.355s  car restarts, and asks for everyone's records
+     4.393s  door gets back 2 choices, and abandons 1 that no survivor knew of
+     4.402s  car gets back 2 choices
+     4.402s  car has replayed 2 choices
+               1. from landing 2: call to floor 2
+               2. sensed: car stopped at floor 2
+     4.405s  door has replayed 2 choices
+               1. from car: let passengers in at floor 2
+               2. sensed: door open at floor 2
+
+  Passengers                              1
+    picked up                             1
+  Outside actions                         5
+  Choices made                           10
+    replayed                              4
+    abandoned                             1
+  Crashes                                 2
+    most failed at once                   2
+    replays completed                     2
+  Writes to flash                         2
+    checkpoints                           0
+  Most records held                       9
+  Most messages kept                      2
+  Frames sent                            52
+    lost                                  4
+  Bytes of messages and their receipts   72
+  Extra bytes carried                   740
+    records attached to messages         56
+    records sent ahead of actions       204
+    restart counts                      208
+    pooling after crashes               272
+    for checkpoints                       0
+
+  Every controller is running, and no rule was broken.
+
+  """
+
+test "a checkpoint that nobody reaches only adds four rows" with scenarios {
+  with_tool(() => {
+    expect run_command("--floors 2 --passengers 1 --crashes 2 --seed 3 --checkpoint 1000")
+      == CommandResult { stdout: unreached_checkpoint_run }
+
+    options = "--passengers 20 --crashes 12 --seed {each(1..5)} --show actions"
+    labels = ["  checkpoints", "Most records held", "Most messages kept", "  for checkpoints"]
+    lines = run_command("{options} --checkpoint 4294967295").stdout.lines()
+    expect lines.filter(line => not labels.any(label => line.starts_with(label)))
+      == run_command(options).stdout.lines()
+  })
+}
+
+test "writes and restarts from checkpoints are told of, and replays keep their numbers"
+    with scenarios {
+  with_tool(() => {
+    options = "--floors 2 --passengers 6 --crashes 2 --seed 8 --checkpoint 4"
+    lines = run_command("{options} --show actions").stdout.lines()
+    crash = lines.find("  19.513s  door crashes") else panic("the door didn't crash")
+    expect lines[crash + 1..crash + 8] == [
+      "  19.639s  door restarts from its checkpoint after choice 12, and asks for everyone's records",
+      "  19.659s  door gets back 3 choices",
+      "  19.659s  door has replayed 3 choices",
+      "            13. from car: let passengers in at floor 1",
+      "            14. sensed: door open at floor 1",
+      "            15. sensed: door shut at floor 1",
+      "  19.668s  door writes a checkpoint after choice 16",
+    ]
+
+    expect lines.has("Writes to flash                          11")
+    expect lines.has("  checkpoints                             9")
+    expect run_command(options).stdout.lines()
+      == lines.filter(line => not line.contains(" acts: ") and not line.contains(" writes a "))
+  })
+}

@@ -122,7 +122,11 @@ pub fn summary(settings: Settings, totals: Totals, outcome: Outcome) -> Text {
     row("Writes to flash", restarts + checkpoints),
   ]
 
-  if settings.checkpoint is not none { rows.push(row("  checkpoints", checkpoints)) }
+  if settings.checkpoint is not none {
+    rows.push(row("  checkpoints", checkpoints))
+    rows.push(row("Most records held", outcome.peaks.records))
+    rows.push(row("Most messages kept", outcome.peaks.messages))
+  }
 
   rows.append(traffic_rows(outcome.usage))
   if settings.checkpoint is not none {

@@ -2,7 +2,7 @@
 // same settings always give the same run.
 import random
 import ./building { Building }
-import ./cluster { Cluster, Interval, Notice }
+import ./cluster { Cluster, Interval, Notice, Peaks }
 import ./elevator { Controller, Floor, Signal }
 import ./group { Id }
 import ./network { LossPercent, Network, Usage }
@@ -41,6 +41,7 @@ pub data Outcome {
   choices: Size,              // How many were made, including abandoned ones.
   history_sizes: List<Size>,  // How many each controller has made and hasn't abandoned.
   most_failed: Size,
+  peaks: Peaks,
   usage: Usage,
 }
 
@@ -124,6 +125,7 @@ fn Simulation.outcome(self, ending: Ending) -> Outcome {
     choices: @cluster.choice_count(),
     history_sizes: List.filled_by(@size(), id => @cluster.history_size(id)),
     most_failed: @most_failed,
+    peaks: @cluster.peaks,
     usage: @network.usage,
   }
 }

@@ -17,6 +17,17 @@ expect_all_picked_up 1000 --floors 254 --crashes 20
 expect_all_picked_up 5 --floors 254 --tolerate 255 --crashes 30
 expect_all_picked_up 6 --loss 99
 
+# With checkpoints, no controller holds 1,000 records or messages, however long the run is.
+expect_small_memory() {
+  expect_all_picked_up "$@"
+  test "$(grep -Ec '^Most (records held|messages kept) +[0-9]{1,3}$' out)" = 2 || { cat out; exit 1; }
+}
+
+expect_small_memory 200000 --floors 8 --crashes 4 --checkpoint 50
+expect_small_memory 3000 --crashes 1000 --checkpoint 2
+expect_small_memory 1000 --floors 254 --crashes 20 --checkpoint 2
+expect_small_memory 6 --loss 99 --checkpoint 2
+
 # Every choice that's counted as replayed is printed.
 "$PROGRAM" --passengers 200 --crashes 100 > out
 printed=$(grep -Ec '^ +[0-9]+\. (from|sensed)' out)
