@@ -1,7 +1,7 @@
 // Tries every order of frames, timers, readings, crashes and restarts in the smallest groups, with
 // the referee watching. A frame stays in the network for good, so it may arrive at any later time,
 // any number of times, or never.
-import ./cluster { Cluster }
+import ./cluster { Cluster, Interval }
 import ./frame { Frame }
 import ./group { Id, Word }
 import ./history { History }
@@ -48,7 +48,13 @@ fn Network.has_all(self, other: Network) -> Bool {
 data State { world: World, network: Network }
 
 // What the runs came to, so that a test can tell that it reached its cases.
-data Tally { actions: Size = 0, replayed: Size = 0, abandoned: Size = 0, halts: Size = 0 }
+data Tally {
+  actions: Size = 0,
+  replayed: Size = 0,
+  abandoned: Size = 0,
+  halts: Size = 0,
+  from_checkpoints: Size = 0,
+}
 
 data Visit { world: World, networks: List<Network> = [] }
 
@@ -68,8 +74,9 @@ fn try_every_order(
   readings: [Id],
   crashes: Size,
   has_timers: Bool = true,
+  interval: Interval? = none,
 ) -> Tally {
-  cluster = Cluster.new(List.filled_by(size, id => Relay { id, size }), tolerance)
+  cluster = Cluster.new(List.filled_by(size, id => Relay { id, size }), tolerance, interval)
   world = World { cluster, readings_left: readings.reversed(), crashes_left: crashes, has_timers }
   var search = Search { tolerance }, pending = Deque<State>()
   pending.push_back(State { world, network: Network {} })
@@ -181,6 +188,7 @@ fn Search.visit(edit self, state: State) -> Bool {
 fn Search.count_notices(edit self, edit world: World) {
   for notice in world.cluster.take_notices() {
     if notice.news is :acted(_) { @tally.actions += 1 }
+    if notice.news is :restarted(1..) { @tally.from_checkpoints += 1 }
     if notice.news is :halted { @tally.halts += 1 }
     if notice.news is :replayed(replay, _) { @tally.replayed += replay.inputs.size }
     if notice.news is :pooled(_, count) { @tally.abandoned += count }
@@ -237,4 +245,39 @@ test "three controllers, one reading and two crashes, which may go past the limi
   set_time_limit(300s)
   tally = try_every_order(size: 3, tolerance: 1, readings: [0], crashes: 2, has_timers: false)
   expect tally.actions > 0 and tally.replayed > 0 and tally.abandoned > 0 and tally.halts > 0
+}
+
+test "two controllers that take checkpoints, one reading and two crashes" {
+  set_time_limit(120s)
+  tally = try_every_order(size: 2, tolerance: 1, readings: [0], crashes: 2, interval: 1)
+  expect tally.from_checkpoints > 0
+    and tally.replayed > 0
+    and tally.abandoned > 0
+    and tally.halts > 0
+}
+
+test "two controllers that take checkpoints, a reading at each and one crash" {
+  set_time_limit(120s)
+  tally = try_every_order(
+    size: 2,
+    tolerance: 1,
+    readings: [0, 1],
+    crashes: 1,
+    has_timers: false,
+    interval: each(1, 2),
+  )
+  expect tally.from_checkpoints > 0
+    and tally.replayed > 0
+    and tally.abandoned > 0
+    and tally.halts == 0
+}
+
+test "three controllers that take checkpoints, one reading and one crash" {
+  set_time_limit(120s)
+  tally =
+    try_every_order(size: 3, each(1, 2), readings: [0], crashes: 1, has_timers: false, interval: 1)
+  expect tally.from_checkpoints > 0
+    and tally.replayed > 0
+    and tally.abandoned > 0
+    and tally.halts == 0
 }
