@@ -12,6 +12,8 @@ pub data Checkpoint {
 
 // Blank flash stands for the checkpoint that comes before any choice.
 pub fn Checkpoint.at_power_on(size: Size) -> Checkpoint {
+  claim result.is_blank() and result.links.size == size
+
   Checkpoint {
     choices: 0,
     action_count: 0,
@@ -20,10 +22,23 @@ pub fn Checkpoint.at_power_on(size: Size) -> Checkpoint {
   }
 }
 
+pub spec fn Checkpoint.is_blank(self) -> Bool {
+  @choices == 0
+    and @action_count == 0
+    and (every count in @restarts { count == 0 })
+    and every link in @links { link.is_unused() }
+}
+
 // A checkpoint that has been taken, and isn't written yet. Its messages are still in the links.
 pub data HeldCheckpoint {
   choices: Size,
   action_count: Size,
   marks: List<Mark>,  // By peer.
   needs: List<Size>,  // As for an action.
+}
+
+pub spec fn HeldCheckpoint.is_no_later_than(self, other: HeldCheckpoint) -> Bool {
+  @choices <= other.choices
+    and @marks.size == other.marks.size
+    and every peer, mark in @marks { mark.taken <= other.marks[peer].taken }
 }

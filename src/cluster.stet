@@ -216,6 +216,7 @@ fn Peaks.measure(edit self, node: Node) {
 
 fn Cluster.write(edit self, id: Id, checkpoint: Checkpoint) {
   require id < @saved.size
+  proved require @nodes.get(id) is some(some(node)) and node.may_write()
   claim if succeeds { @saved[id].checkpoint == checkpoint }
 
   @audit.note_checkpoint(id, checkpoint.choices, @nodes)

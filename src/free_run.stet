@@ -2,21 +2,32 @@
 // one, crash it, restart it, or deliver any frame that was ever sent, again and again or never.
 // Nothing limits the crashes. The command doesn't use this: it's what guarantees.stet is about.
 import ./checkpoint { Checkpoint }
+import ./flash_lemmas {
+  calls_forget_nothing, checkpoints_are_true, first_runs_match_flash, is_past,
+  keeps_what_flash_lacks, later_runs_match_flash, news_of_checkpoints_is_true, stays_past,
+  taking_of, writers_are_past, writes_allow_no_less,
+}
 import ./frame { Frame }
 import ./group { Group, Id, Word }
 import ./node { Action, Input, Node }
-import ./timeline { Cause, Event, Timeline, can_follow, has_begun, run_of }
+import ./timeline {
+  Cause, Event, Origin, Timeline, can_follow, can_write, has_begun, is_copy, is_origin, run_of,
+}
 
 pub type FreeRun {
   pub readonly group: Group,
-  pub readonly nodes: List<Node?>,  // A controller that's down has none.
-  pub readonly starts: List<Size>,  // This is what each has in flash.
+  pub readonly nodes: List<Node?>,       // A controller that's down has none.
+  pub readonly starts: List<Size>,       // Each has this count in flash,
+  pub readonly flash: List<Checkpoint>,  // and this checkpoint.
   pub readonly network: List<Frame> = [],
 
   pub readonly timeline: ProofOnly<Timeline>,
+  pub readonly origins: ProofOnly<List<Origin>>,
 }
   claim @timeline.group == @group
   claim @nodes.size == @group.size and @starts.size == @group.size
+  claim @flash.size == @group.size and @origins.size == @group.size
+  claim every checkpoint in @flash { checkpoint.links.size == @group.size }
 
   // Each controller is in the state that its latest event left it in.
   claim every id, slot in @nodes {
@@ -38,6 +49,24 @@ pub type FreeRun {
     count == 0 or has_begun(@timeline.events, @timeline.events.size, id, count - 1)
   }
 
+  // Each checkpoint in flash is of a state that its controller was in, and was safe to write.
+  claim every id, checkpoint in @flash {
+    if @starts[id] == 0 {
+      checkpoint.is_blank()
+    } else {
+      is_origin(@timeline.events, @timeline.events.size, @origins[id], checkpoint)
+        and @timeline.id(@origins[id].taken) == id
+        and @timeline.run(@origins[id].taken) + 1 == @starts[id]
+    }
+  }
+
+  claim every id, slot in @nodes {
+    if slot is some(node) { is_past(node, @flash[id]) }
+  }
+
+  // Nobody has ever forgotten anything that isn't behind a checkpoint that's in flash now.
+  claim every event in @timeline.events { keeps_what_flash_lacks(event.node, @flash) }
+
   // No frame is forged.
   claim every frame in @network { @timeline.has_author(frame) }
   claim every slot in @nodes {
@@ -58,23 +87,49 @@ pub fn FreeRun.new(group: Group) -> FreeRun {
     group,
     nodes: List.filled(group.size, none),
     starts: List.filled(group.size, 0),
+    flash: List.filled(group.size, Checkpoint.at_power_on(group.size)),
     timeline: proof_only(Timeline.empty(group)),
+    origins: proof_only(range_list(0, group.size).map(_ => Origin { taken: -1, written: -1 })),
   }
 }
 
 pub fn FreeRun.crash(edit self, id: Id) { @nodes[id] = none }
 
 pub fn FreeRun.start(edit self, id: Id) {
-  count = @starts[id]
-  node = if count == 0 {
-    Node.new(@group, id)
+  if @starts[id] == 0 {
+    node = Node.new(@group, id)
+    proof first_runs_match_flash(node, @flash)
+    @note_start(node, proof_only(Cause.started))
   } else {
-    Node.restarted(@group, id, count, Checkpoint.at_power_on(@group.size))
+    node = Node.restarted(@group, id, @starts[id], @flash[id])
+    spec origin = @origins[id]
+    proof later_runs_match_flash(
+      node,
+      @flash,
+      @timeline.node(origin.taken),
+      @timeline.node(origin.written),
+    )
+    @note_start(node, proof_only(Cause.restarted(origin, @flash[id])))
+  }
+}
+
+fn FreeRun.note_start(edit self, take node: Node, cause: ProofOnly<Cause>) {
+  proved require node.group == @group
+    and run_of(node) == @starts[node.id]
+    and node.replies.is_empty()
+  proved require every id, count in node.restarts {
+    count == 0 or id == node.id or count < @starts[id]
   }
 
-  @starts[id] += 1
-  @timeline = proof_only(@timeline.with_event(Event { node, cause: :started }))
-  @nodes[id] = node
+  proved require can_follow(@timeline.events, @timeline.events.size, Event { node, cause })
+  proved require is_copy(@flash[node.id], node) and can_write(node, @flash[node.id], node)
+  proved require is_past(node, @flash[node.id]) and keeps_what_flash_lacks(node, @flash)
+
+  spec at = @timeline.events.size
+  @starts[node.id] += 1
+  @timeline = proof_only(@timeline.with_event(Event { node, cause }))
+  @origins = proof_only(@origins.with_item_at(node.id, Origin { taken: at, written: at }))
+  @nodes[node.id] = node
 }
 
 pub fn FreeRun.sense(edit self, id: Id, word: Word) {
@@ -114,6 +169,42 @@ pub fn FreeRun.release_action(edit self, id: Id) -> Action? {
   action
 }
 
+pub fn FreeRun.take_checkpoint(edit self, id: Id) {
+  var node = @node(id)
+  node.take_checkpoint()
+  @note_call(node)
+}
+
+// Returns false if no checkpoint is ready.
+pub fn FreeRun.write_checkpoint(edit self, id: Id) -> Bool {
+  var node = @node(id)
+  checkpoint = node.checkpoint_to_write() else return false
+  @save(node, checkpoint)
+  node.note_written()
+  @note_call(node)
+  true
+}
+
+fn FreeRun.save(edit self, writer: Node, checkpoint: Checkpoint) {
+  proved require @nodes.get(writer.id) is some(some(node)) and identical(node, writer)
+  proved require writer.may_write() and writer.fills_in(writer.unwritten[0], checkpoint)
+  claim @flash == (old @flash).with_item_at(writer.id, checkpoint)
+
+  spec written = @timeline.latest(writer.id)
+  prove @timeline.has(written) and identical(@timeline.node(written), writer)
+  spec origin = Origin { taken: taking_of(@timeline, written, writer.unwritten[0]), written }
+  proof checkpoints_are_true(@timeline, origin, checkpoint)
+  proof writers_are_past(writer, checkpoint)
+  prove every event in @timeline.events {
+    keeps_what_flash_lacks(event.node, @flash.with_item_at(writer.id, checkpoint))
+  } by {
+    writes_allow_no_less(event.node, @flash, writer, checkpoint)
+  }
+
+  @flash[writer.id] = checkpoint
+  @origins = proof_only(@origins.with_item_at(writer.id, origin))
+}
+
 pub fn FreeRun.retry(edit self, id: Id) {
   var node = @node(id)
   node.retry()
@@ -138,7 +229,23 @@ pub fn FreeRun.deliver(edit self, at: Size) {
     :heard(previous, @timeline.author_of(frame), frame)
   }
 
+  spec before = node
   node.receive(frame)
+  proof stays_past(node, before, @flash[frame.to])
+  prove keeps_what_flash_lacks(node, @flash) by {
+    if before.is_stale(frame) {
+      calls_forget_nothing(node, before, @flash)
+    } else {
+      news_of_checkpoints_is_true(
+        node,
+        before,
+        frame,
+        @timeline.node(@timeline.author_of(frame)),
+        @flash,
+      )
+    }
+  }
+
   @timeline = proof_only(@timeline.with_event(Event { node, cause }))
   @nodes[frame.to] = node
 }
@@ -151,8 +258,15 @@ fn FreeRun.note_call(edit self, take node: Node) {
     and node.follows(before, none)
     and node.restarts == before.restarts
     and (node.replies == before.replies or node.replies.is_empty())
+    and (node.forgets_only(before, none) or keeps_what_flash_lacks(node, @flash))
   claim @timeline.events.size == (old @timeline.events.size) + 1
   claim identical(@timeline.events[old @timeline.events.size].node, node)
+
+  spec before = @timeline.node(@timeline.latest(node.id))
+  proof stays_past(node, before, @flash[node.id])
+  prove keeps_what_flash_lacks(node, @flash) by {
+    if node.forgets_only(before, none) { calls_forget_nothing(node, before, @flash) }
+  }
 
   @timeline =
     proof_only(@timeline.with_event(Event { node, cause: :ran(@timeline.latest(node.id)) }))

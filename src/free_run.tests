@@ -30,3 +30,27 @@ test "a free run can release an action, crash and replay" {
   expect run.next_input(0) == :reading(5)
   expect [run.next_input(1), run.next_input(1)] == [:message(0, 7), none]
 }
+
+test "a free run can write a checkpoint, forget what's behind it and restart from it" {
+  var run = FreeRun.new(Group { size: 2, tolerance: 1 })
+  for id in 0..2 { run.start(id) }
+  run.sense(0, 5)
+  _ = run.next_input(0)
+  run.take_checkpoint(0)
+  expect not run.write_checkpoint(0)
+
+  run.exchange()
+  expect run.write_checkpoint(0)
+
+  run.sense(0, 6)
+  _ = run.next_input(0)
+  run.send(0, to: 1, 7)
+  run.exchange()
+  expect run.node(1).histories[0].records.kept == [:reading(6)]
+
+  run.crash(0)
+  run.start(0)
+  run.exchange()
+  for at in 0..run.network.size { run.deliver(at) }
+  expect [run.next_input(0), run.next_input(0)] == [:reading(6), none]
+}

@@ -104,10 +104,28 @@ proof fn holders_get_their_copies_back(line: Timeline, at: Int, choice: Int) {
   }
 }
 
+proof fn spread_choices_survive(run: FreeRun, choice: Int) {
+  require run.timeline.is_choice(choice), run.timeline.is_spread(choice)
+  claim can_survive(run, choice) and run.timeline.stands(choice)
+
+  line = run.timeline
+  spread_choices_stand(line, choice)
+  if is_in_flash(run, choice) { return }
+  prove every id in 0..run.group.size {
+    if line.has_held(id, choice) { has_copy_or_has_failed(run, id, choice) }
+  } by {
+    if is_up(run, id) and line.node(line.latest(id)).phase is :running {
+      holders_get_their_copies_back(line, line.latest(id), choice)
+      held_records_are_true(line, line.latest(id), choice)
+      unfold keeps_what_flash_lacks(line.node(line.latest(id)), run.flash)
+    }
+  }
+}
+
 proof fn own_history_has_no_gap(line: Timeline, at: Int, position: Int) {
   require line.has(at), at == line.latest(line.id(at)), line.node(at).phase is :running
   require 0 <= position < line.node(at).histories[line.id(at)].records.size
-  claim line.node(at).histories[line.id(at)].has(position)
+  claim line.node(at).histories[line.id(at)].accounts_for(position)
 
   if position < line.node(at).histories[line.id(at)].safe {
     safe_records_are_spread(line, at, line.id(at), position)
@@ -175,7 +193,7 @@ proof fn released_choices_are_spread(
 
 proof fn messages_are_real(line: Timeline, at: Int, from: Int, position: Int) {
   require line.has(at), 0 <= from < line.group.size
-  require 0 <= position < line.node(at).links[from].received.size
+  require line.node(at).links[from].received.get(position) is not none
   decreases at
   claim any sending in 0..=at {
     line.depends_on(at, sending)

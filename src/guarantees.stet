@@ -2,6 +2,7 @@
 // FreeRun can reach, so it holds for every order of calls, frames and crashes, even past the limit.
 part guarantee_lemmas
 
+import ./flash_lemmas { is_past, keeps_what_flash_lacks }
 import ./free_run { FreeRun }
 import ./frame { Frame }
 import ./group { Id }
@@ -27,37 +28,50 @@ pub proof fn no_survivor_is_orphaned(run: FreeRun, survivor: Id) {
   survivors_are_sound(run.timeline, run.timeline.latest(survivor))
 }
 
-// And a running controller's own history has no gap, so its replay can reach each of them.
+// And a running controller's own history has no gap after its checkpoint, and it has forgotten no
+// record that its program has yet to handle. So its replay can reach each of them.
 pub proof fn a_replay_skips_nothing(run: FreeRun, id: Id) {
   require is_up(run, id)
   claim if run.nodes[id] is some(node) and node.phase is :running {
-    every record in node.histories[id].records.kept { record is not none }
+    node.histories[id].records.forgotten <= node.handled
+      and every at in node.histories[id].records.forgotten..node.histories[id].records.size {
+        node.histories[id].has(at)
+      }
   }
 
   line = run.timeline
   at = line.latest(id)
   if line.node(at).phase is :running {
     prove every position in 0..line.node(at).histories[id].records.size {
-      line.node(at).histories[id].has(position)
+      line.node(at).histories[id].accounts_for(position)
     } by {
       own_history_has_no_gap(line, at, position)
     }
   }
 }
 
-// Whether the choice would still be in some memory after as many more crashes as are allowed.
+// Whether the choice is behind the checkpoint in its controller's flash, or else would still be in
+// some memory after as many more crashes as are allowed.
 spec fn can_survive(run: FreeRun, choice: Int) -> Bool {
   require run.timeline.is_choice(choice)
 
-  range_list(0, run.group.size).count(id => has_copy_or_has_failed(run, id, choice))
-    > run.group.tolerance
+  is_in_flash(run, choice)
+    or range_list(0, run.group.size).count(id => has_copy_or_has_failed(run, id, choice))
+      > run.group.tolerance
+}
+
+spec fn is_in_flash(run: FreeRun, choice: Int) -> Bool {
+  require run.timeline.is_choice(choice)
+
+  run.timeline.position(choice) < run.flash[run.timeline.id(choice)].choices
 }
 
 spec fn has_copy_or_has_failed(run: FreeRun, id: Int, choice: Int) -> Bool {
   require run.timeline.is_choice(choice)
 
   if run.nodes.get(id) is some(some(node)) and node.phase is :running {
-    run.timeline.is_recorded_in(choice, node)
+    node.histories[run.timeline.id(choice)].has(run.timeline.position(choice))
+      and run.timeline.is_recorded_in(choice, node)
   } else {
     true
   }
@@ -81,17 +95,8 @@ pub proof fn an_actions_history_survives(
   require run.timeline.is_choice(choice) and run.timeline.depends_on(asking, choice)
   claim can_survive(run, choice) and run.timeline.stands(choice)
 
-  line = run.timeline
-  released_choices_are_spread(line, release, action, asking, choice)
-  spread_choices_stand(line, choice)
-  prove every id in 0..run.group.size {
-    if line.has_held(id, choice) { has_copy_or_has_failed(run, id, choice) }
-  } by {
-    if is_up(run, id) and line.node(line.latest(id)).phase is :running {
-      holders_get_their_copies_back(line, line.latest(id), choice)
-      held_records_are_true(line, line.latest(id), choice)
-    }
-  }
+  released_choices_are_spread(run.timeline, release, action, asking, choice)
+  spread_choices_survive(run, choice)
 }
 
 // Rule 3. Each message that a controller has, to handle or to replay, was sent at that position and
@@ -110,7 +115,7 @@ pub proof fn no_message_is_from_an_abandoned_run(run: FreeRun, id: Id, from: Id,
   line = run.timeline
   at = line.latest(id)
   survivors_are_sound(line, at)
-  if position < line.node(at).links[from].received.size {
+  if line.node(at).links[from].received.get(position) is not none {
     messages_are_real(line, at, from, position)
   }
 

@@ -23,6 +23,10 @@ pub spec fn extends(later: Tail<Word>, earlier: Tail<Word>) -> Bool {
 
 pub fn Link.new() -> Link { Link {} }
 
+pub spec fn Link.is_unused(self) -> Bool {
+  @sent.size == 0 and @acknowledged == 0 and @received.size == 0
+}
+
 pub fn Link.send(edit self, word: Word) { @sent.push(word) }
 
 // The peer can be ahead of `sent`, while a replay is making the same messages again.

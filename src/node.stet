@@ -53,6 +53,21 @@ pub type Node {
       and history.reach.size == @group.size
   }
 
+  claim @handled <= @histories[@id].records.size
+  claim every at in 0..@handled { @histories[@id].accounts_for(at) }
+
+  // Its unwritten checkpoints are of its own past, and are in order.
+  claim every held in @unwritten.items() {
+    held.marks.size == @group.size
+      and held.needs.size == @group.size
+      and held.choices <= min(@handled, held.needs[@id])
+      and every peer, link in @links { held.marks[peer].taken <= link.taken }
+  }
+
+  claim every at, held in @unwritten.items() {
+    every earlier in 0..at { @unwritten.items()[earlier].is_no_later_than(held) }
+  }
+
   // It stops pooling as soon as everyone has answered.
   claim if @phase is :pooling(roll_call) {
     roll_call.group == @group and roll_call.standings.has(:silent)
@@ -77,6 +92,9 @@ pub type Node {
     @unwritten.items() == old @unwritten.items()
   }
 
+  // It only forgets when it writes a checkpoint, or is told of one.
+  claim every pub method except [receive, note_written] { @forgets_only(old self, none) }
+
   // Only `next_input` uses up a record or a message.
   claim every method except [next_input] {
     @handled == old @handled
@@ -85,7 +103,7 @@ pub type Node {
 
 pub fn Node.new(group: Group, id: Id) -> Node {
   require id < group.size
-  claim result.is_blank(group, id, restart_count: 0) and result.phase is :running
+  claim result.group == group and result.id == id and result.is_at_power_on()
 
   Node {
     id,
@@ -102,7 +120,6 @@ pub fn Node.restarted(group: Group, id: Id, count: Size, checkpoint: Checkpoint)
   require id < group.size, count > 0, checkpoint.links.size == group.size
   claim result.group == group and result.id == id and result.restarts[id] == count
   claim result.is_rebuilt_from(checkpoint)
-  claim result.phase is :pooling(roll_call) and roll_call.standings == unanswered(group.size, id)
 
   var node = Node.new(group, id)
   node.restarts = checkpoint.restarts
@@ -116,19 +133,17 @@ pub fn Node.restarted(group: Group, id: Id, count: Size, checkpoint: Checkpoint)
   node
 }
 
-// Whether it's a controller that has just started, and knows of nothing but its own restarts.
-pub spec fn Node.is_blank(self, group: Group, id: Int, restart_count: Int) -> Bool {
-  @group == group
-    and @id == id
-    and (every peer, count in @restarts {
-      count == if peer == id { restart_count } else { 0 }
-    })
+// Whether it's a controller that has just started for the first time, and knows of nothing.
+pub spec fn Node.is_at_power_on(self) -> Bool {
+  @phase is :running
+    and (every count in @restarts { count == 0 })
     and (every history in @histories {
       history.records.size == 0 and every held in history.reach { held == 0 }
     })
-    and (every link in @links { link.received.size == 0 and link.sent.size == 0 })
+    and (every link in @links { link.is_unused() })
     and @handled == 0
     and @held.is_empty()
+    and @unwritten.is_empty()
     and @action_count == 0
     and @replies.is_empty()
 }
@@ -368,6 +383,7 @@ pub fn Node.receive(edit self, frame: Frame) {
   // It learns nothing that the frame doesn't say, forgets that a restarted peer was a holder, and
   // leaves pooling exactly when the roll call is complete.
   claim @follows(old self, (old self).accepted(frame))
+  claim @forgets_only(old self, (old self).accepted(frame))
 
   // A frame that left before its sender knew of some crash may come from an abandoned run, or pass
   // on records from one, or count on a holder that has since forgotten. So it's dropped, and its
@@ -498,7 +514,15 @@ fn Node.absorb(edit self, excerpts: [Excerpt]) -> List<Holding> {
     }
   }
 
-  for excerpt in excerpts { @histories[excerpt.owner].absorb(excerpt) }
+  for at, excerpt in excerpts {
+    invariant every done in excerpts[..at] { @has_stored(done) }
+    invariant every done in excerpts[..at] {
+      done.first + done.choices.size <= @histories[done.owner].records.size
+    }
+
+    @histories[excerpt.owner].absorb(excerpt)
+  }
+
   excerpts.map(excerpt => Holding { owner: excerpt.owner, count: excerpt.end() })
 }
 

@@ -33,8 +33,13 @@ pub fn Node.checkpoint_to_write(self) -> Checkpoint? {
   claim (result is not none) == @may_write()
   claim if result is some(checkpoint) { @fills_in(@unwritten[0], checkpoint) }
 
-  if not @is_ready_to_write() { return none }
-  oldest = @unwritten[0]
+  oldest = try @unwritten.first()
+  if not @has_made_safe(oldest.needs) { return none }
+
+  // An earlier action never waits for more records than a checkpoint does. So it's no delay to have
+  // it released first, and then a crash can't lose it.
+  if @held.any(held => held.action.number < oldest.action_count) { return none }
+
   Checkpoint {
     choices: oldest.choices,
     action_count: oldest.action_count,
@@ -50,15 +55,6 @@ pub spec fn Node.may_write(self) -> Bool {
     and every held in @held.items() { held.action.number >= oldest.action_count }
 }
 
-// An earlier action never waits for more records than a checkpoint does. So it's no delay to have
-// it released first, and then a crash can't lose it.
-fn Node.is_ready_to_write(self) -> Bool {
-  claim result == @may_write()
-
-  oldest = @unwritten.first() else return false
-  @has_made_safe(oldest.needs) and @held.all(held => held.action.number >= oldest.action_count)
-}
-
 // Whether `checkpoint` is `held`, with the messages and the restart counts that are here.
 pub spec fn Node.fills_in(self, held: HeldCheckpoint, checkpoint: Checkpoint) -> Bool {
   checkpoint.choices == held.choices
@@ -71,11 +67,17 @@ pub spec fn Node.fills_in(self, held: HeldCheckpoint, checkpoint: Checkpoint) ->
 // The checkpoint from `checkpoint_to_write` is now in flash, so the records and the messages behind
 // it are needless.
 pub fn Node.note_written(edit self) {
-  require @is_ready_to_write()
+  proved require @may_write()
   claim @unwritten.items() == (old @unwritten.items())[1..]
-  claim @histories[@id].records.forgotten >= (old @unwritten)[0].choices
+  claim every owner, history in @histories {
+    before = (old @histories)[owner].records.forgotten
+    history.records.forgotten
+      == if owner == @id { max(before, (old @unwritten)[0].choices) } else { before }
+  }
+
   claim every peer, link in @links {
-    link.received.forgotten >= (old @unwritten)[0].marks[peer].taken
+    link.received.forgotten
+      == max((old @links)[peer].received.forgotten, (old @unwritten)[0].marks[peer].taken)
   }
 
   written = @unwritten.remove(0)
@@ -85,7 +87,9 @@ pub fn Node.note_written(edit self) {
 
 // Whether it has just restarted, and knows of nothing but what was in flash.
 pub spec fn Node.is_rebuilt_from(self, checkpoint: Checkpoint) -> Bool {
-  @links == checkpoint.links
+  @phase is :pooling(roll_call)
+    and roll_call.standings == unanswered(@group.size, @id)
+    and @links == checkpoint.links
     and (every peer, count in @restarts { peer == @id or count == checkpoint.restarts[peer] })
     and (every owner, history in @histories {
       history.records.size == (if owner == @id { checkpoint.choices } else { 0 })

@@ -17,6 +17,7 @@ pub spec fn Node.follows(self, earlier: Node, heard: Frame?) -> Bool {
     and @messages_follow(earlier, heard)
     and @phase_follows(earlier, heard)
     and @actions_follow(earlier)
+    and @checkpoints_follow(earlier)
 }
 
 pub spec fn excerpts_in(heard: Frame?) -> [Excerpt] {
@@ -41,7 +42,8 @@ pub spec fn Node.has_chosen(self, earlier: Node, heard: Frame?) -> Bool {
     and @histories[@id].has(earlier.histories[@id].records.size)
 }
 
-// No record is lost or changed. The new ones are the frame's, or else one choice of its own.
+// No record is changed, or is lost unless it's behind a checkpoint. The new ones are the frame's,
+// or else one choice of its own.
 pub spec fn Node.records_follow(self, earlier: Node, heard: Frame?) -> Bool {
   require @group == earlier.group
 
@@ -49,8 +51,8 @@ pub spec fn Node.records_follow(self, earlier: Node, heard: Frame?) -> Bool {
     and every owner, history in @histories {
       before = earlier.histories[owner]
       history.keeps_records_of(before) and every at in 0..history.records.size {
-        if history.has(at) {
-          before.has(at)
+        if history.accounts_for(at) {
+          before.accounts_for(at)
             or covers(excerpts_in(heard), owner, at)
             or (owner == @id and at == before.records.size and @has_chosen(earlier, heard))
         }
@@ -82,18 +84,20 @@ pub spec fn Node.holders_follow(self, earlier: Node, heard: Frame?) -> Bool {
   }
 }
 
-// No message is lost or changed, and each new one is the frame's word for that position.
+// No message is changed, and each one that arrives is the frame's word for that position.
 pub spec fn Node.messages_follow(self, earlier: Node, heard: Frame?) -> Bool {
   require @group == earlier.group
 
   every peer, link in @links {
     before = earlier.links[peer].received
-    extends(link.received, before) and every at in before.size..link.received.size {
-      heard is some(frame)
-        and frame.from == peer
-        and frame.body is :messages(first, words, _)
-        and words.get(at - first) == link.received.get(at)
-    }
+    extends(link.sent, earlier.links[peer].sent)
+      and extends(link.received, before)
+      and every at in before.size..link.received.size {
+        heard is some(frame)
+          and frame.from == peer
+          and frame.body is :messages(first, words, _)
+          and words.get(at - first) == link.received.get(at)
+      }
   }
 }
 
@@ -138,4 +142,32 @@ pub spec fn Node.actions_follow(self, earlier: Node) -> Bool {
         and held.needs.size == earlier.histories.size
         and every owner, history in earlier.histories { held.needs[owner] == history.records.size })
   }
+}
+
+// The program only moves on, and a newly held checkpoint is of the controller as it was.
+pub spec fn Node.checkpoints_follow(self, earlier: Node) -> Bool {
+  require @group == earlier.group
+
+  @handled >= earlier.handled
+    and (every peer, link in @links { link.taken >= earlier.links[peer].taken })
+    and every held in @unwritten.items() {
+      earlier.unwritten.items().has(held) or earlier.is_marked_by(held)
+    }
+}
+
+// Whether it has forgotten nothing but what the frame, if there was one, said to be needless.
+pub spec fn Node.forgets_only(self, earlier: Node, heard: Frame?) -> Bool {
+  @group == earlier.group
+    and (every owner, history in @histories {
+      history.records.forgotten == earlier.histories[owner].records.forgotten
+        or says_forgotten(excerpts_in(heard), owner, history.records.forgotten)
+    })
+    and every peer, link in @links {
+      link.received.forgotten == earlier.links[peer].received.forgotten
+        and (link.sent.forgotten == earlier.links[peer].sent.forgotten
+          or (heard is some(frame)
+            and frame.from == peer
+            and frame.arrivals() is some(arrivals)
+            and link.sent.forgotten <= arrivals.forgotten))
+    }
 }

@@ -1,4 +1,5 @@
 // Why a recovery gets back every record that it has to.
+import ./link { extends }
 import ./roll_call { Standing, reaches_a_holder, unanswered, verdict_of }
 import ./timeline { Timeline, can_follow }
 
@@ -8,7 +9,7 @@ pub proof fn runs_are_in_order(line: Timeline, early: Int, late: Int) {
   claim line.node(early).restarts[line.id(late)] <= line.run(late)
 }
 
-// Within a run, nothing is forgotten.
+// Within a run, nothing is forgotten unless a checkpoint takes its place.
 pub proof fn a_run_only_learns(line: Timeline, early: Int, late: Int) {
   require 0 <= early <= late < line.events.size
   require line.id(early) == line.id(late) and line.run(early) == line.run(late)
@@ -17,6 +18,10 @@ pub proof fn a_run_only_learns(line: Timeline, early: Int, late: Int) {
   claim every id, count in line.node(early).restarts { count <= line.node(late).restarts[id] }
   claim every owner, history in line.node(early).histories {
     line.node(late).histories[owner].keeps_records_of(history)
+  }
+
+  claim every peer, link in line.node(early).links {
+    extends(line.node(late).links[peer].sent, link.sent)
   }
 
   claim if line.node(early).phase is not :pooling(_) {
@@ -80,6 +85,19 @@ pub spec fn is_answer(line: Timeline, at: Int, peer: Int, answer: Int) -> Bool {
     }
 }
 
+// Whoever takes in an answer then accounts for every record that its author did.
+proof fn answers_are_stored(line: Timeline, at: Int, source: Int) {
+  require line.has(at), line.source(at) == source
+  require line.heard(at) is some(frame) and frame.body is :answer(_, _, _)
+  claim every owner, history in line.node(source).histories {
+    every position in 0..history.records.size {
+      if history.accounts_for(position) { line.node(at).histories[owner].accounts_for(position) }
+    }
+  }
+
+  unfold can_follow(line.events, at, line.events[at])
+}
+
 // Each standing in a roll call goes back to a real state of that peer. It knew of just the same
 // restarts, and all that it held is now held here.
 pub proof fn answers_are_real(line: Timeline, at: Int, peer: Int) {
@@ -105,6 +123,7 @@ pub proof fn answers_are_real(line: Timeline, at: Int, peer: Int) {
     } else {
       prove line.heard(at) is some(frame) and frame.body is :answer(_, _, _) and frame.from == peer
       if line.source(at) is some(source) {
+        answers_are_stored(line, at, source)
         prove every choice in 0..line.events.size {
           if line.holds(source, choice) { line.holds(at, choice) }
         }
@@ -176,9 +195,12 @@ pub proof fn survivors_records_are_pooled(
       return
     }
 
+    // If it came from flash instead, the recovery had heard of this run, and had its answer.
     unfold can_follow(line.events, at, line.events[at])
-    prove line.node(at).restarts == line.node(source).restarts
-    answers_come_later(line, recovery, source, source)
+    if line.heard(at) is not none {
+      prove line.node(at).restarts == line.node(source).restarts
+      answers_come_later(line, recovery, source, source)
+    }
   }
 
   answer = answer_to(line, recovery, line.id(at))

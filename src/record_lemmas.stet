@@ -18,12 +18,41 @@ pub spec fn knows_as_much(line: Timeline, late: Int, early: Int) -> Bool {
   every id, count in line.node(early).restarts { count <= line.node(late).restarts[id] }
 }
 
+// A restarted controller knows only of its own choices behind its checkpoint, and they're as it
+// left them.
+pub proof fn restarts_are_from_safe_states(line: Timeline, at: Int) {
+  require line.has(at)
+  claim if line.events[at].cause is :restarted(origin, _) {
+    (taker, writer) = (line.node(origin.taken), line.node(origin.written))
+    origin.taken <= origin.written < at
+      and line.source(at) == origin.taken
+      and knows_as_much(line, at, origin.taken)
+      and knows_as_much(line, at, origin.written)
+      and (every owner, history in taker.histories {
+        history.records.size <= writer.histories[owner].safe
+      })
+      and (every choice in 0..line.events.size {
+        if line.holds(origin.taken, choice) { line.holds(origin.written, choice) }
+      })
+      and every owner, history in line.node(at).histories {
+        history.records.size == (if owner == line.id(at) { taker.handled } else { 0 })
+          and history.records.forgotten == history.records.size
+      }
+  }
+
+  unfold can_follow(line.events, at, line.events[at])
+  if line.events[at].cause is :restarted(origin, _) {
+    a_run_only_learns(line, origin.taken, origin.written)
+  }
+}
+
 // Whoever holds a record has heard from the run that made it.
 pub proof fn holders_are_informed(line: Timeline, at: Int, choice: Int) {
   require line.has(at), line.is_choice(choice), line.holds(at, choice)
   decreases at
   claim knows_as_much(line, at, choice) and line.depends_on(at, choice)
 
+  restarts_are_from_safe_states(line, at)
   if line.previous(at) is some(previous) and line.holds(previous, choice) {
     holders_are_informed(line, previous, choice)
   } else if line.source(at) is some(source) and line.holds(source, choice) {
@@ -34,7 +63,7 @@ pub proof fn holders_are_informed(line: Timeline, at: Int, choice: Int) {
 // Nobody makes up a record.
 pub proof fn records_are_real(line: Timeline, at: Int, owner: Int, position: Int) {
   require line.has(at), 0 <= owner < line.group.size
-  require line.node(at).histories[owner].has(position)
+  require line.node(at).histories[owner].accounts_for(position)
   decreases at
   claim any choice in 0..=at {
     is_choice_at(line, choice, owner, position)
@@ -42,11 +71,15 @@ pub proof fn records_are_real(line: Timeline, at: Int, owner: Int, position: Int
       and line.is_recorded_in(choice, line.node(at))
   }
 
-  if line.previous(at) is some(previous) and line.node(previous).histories[owner].has(position) {
+  if line.previous(at) is some(previous)
+      and line.node(previous).histories[owner].accounts_for(position) {
     records_are_real(line, previous, owner, position)
   } else if line.source(at) is some(source) {
-    prove line.node(source).histories[owner].records.get(position)
-      == line.node(at).histories[owner].records.get(position)
+    restarts_are_from_safe_states(line, at)
+    (theirs, ours) = (line.node(source).histories[owner], line.node(at).histories[owner])
+    prove theirs.accounts_for(position)
+    prove position < ours.records.forgotten
+      or theirs.records.get(position) == ours.records.get(position)
     records_are_real(line, source, owner, position)
   } else {
     prove is_choice_at(line, at, owner, position)
@@ -80,12 +113,14 @@ proof fn live_choices_arent_replaced(line: Timeline, at: Int, choice: Int, later
     recovery = recovery_before(line, previous)
     a_run_only_learns(line, recovery, previous)
     prove knows_as_much(line, at, recovery)
+    prove is_outlived(line, choice, recovery)
     if line.is_spread(choice) { spread_records_are_pooled(line, recovery, choice, choice) }
     prove every held in 0..line.events.size {
       if line.holds(held, choice) and not is_outlived(line, held, at) {
         line.holds(recovery, choice)
       }
     } by {
+      prove not is_outlived(line, held, recovery)
       survivors_records_are_pooled(line, recovery, held, choice, choice)
     }
 
@@ -158,12 +193,12 @@ pub spec fn is_settled(line: Timeline, at: Int, owner: Int, position: Int) -> Bo
 proof fn same_position_same_choice(line: Timeline, at: Int, choice: Int, held: Int) {
   require line.has(at), line.has(held), line.is_choice(choice), is_live(line, choice, at)
   require knows_as_much(line, at, held), not is_outlived(line, held, at)
-  require line.node(held).histories[line.id(choice)].has(line.position(choice))
+  require line.node(held).histories[line.id(choice)].accounts_for(line.position(choice))
     or is_settled(line, held, line.id(choice), line.position(choice))
   claim line.holds(held, choice) or line.is_spread(choice)
 
   (owner, position) = (line.id(choice), line.position(choice))
-  if line.node(held).histories[owner].has(position) {
+  if line.node(held).histories[owner].accounts_for(position) {
     records_are_real(line, held, owner, position)
   }
 
@@ -193,13 +228,19 @@ pub proof fn safe_records_are_spread(line: Timeline, at: Int, owner: Int, positi
     return
   }
 
+  if line.events[at].cause is :restarted(origin, _) {
+    restarts_are_from_safe_states(line, at)
+    safe_records_are_spread(line, origin.written, owner, position)
+    return
+  }
+
   if line.source(at) is some(source) and position < line.node(source).histories[owner].safe {
     safe_records_are_spread(line, source, owner, position)
     return
   }
 
   // This controller counted the holders itself.
-  prove history.has(position) and history.is_spread(history.safe)
+  prove history.accounts_for(position) and history.is_spread(history.safe)
   records_are_real(line, at, owner, position)
   prove every choice in 0..=at {
     if is_choice_at(line, choice, owner, position) and line.holds(at, choice) {
@@ -218,7 +259,7 @@ pub proof fn safe_records_are_spread(line: Timeline, at: Int, owner: Int, positi
           line.holds(held, choice) or line.is_spread(choice)
         }
       } by {
-        if not line.node(held).histories[owner].has(position) {
+        if not line.node(held).histories[owner].accounts_for(position) {
           safe_records_are_spread(line, held, owner, position)
         }
 
@@ -283,6 +324,10 @@ pub proof fn records_follow_their_effects(line: Timeline, at: Int, choice: Int) 
   if line.previous(at) is some(previous) and line.depends_on(previous, choice) {
     records_follow_their_effects(line, previous, choice)
     a_run_only_learns(line, previous, at)
+  } else if line.events[at].cause is :restarted(origin, _) {
+    restarts_are_from_safe_states(line, at)
+    records_follow_their_effects(line, origin.taken, choice)
+    safe_choices_are_spread(line, origin.written, choice)
   } else if line.source(at) is some(source) {
     records_follow_their_effects(line, source, choice)
     history = line.node(source).histories[owner]
@@ -295,7 +340,7 @@ pub proof fn records_follow_their_effects(line: Timeline, at: Int, choice: Int) 
       prove every held in 0..=source {
         if is_receipt(line, source, owner, position, line.id(at), held) { line.holds(at, choice) }
       } by {
-        if not line.node(held).histories[owner].has(position) {
+        if not line.node(held).histories[owner].accounts_for(position) {
           safe_records_are_spread(line, held, owner, position)
         }
 
@@ -304,7 +349,7 @@ pub proof fn records_follow_their_effects(line: Timeline, at: Int, choice: Int) 
       }
     } else {
       prove line.heard(at) is some(frame) and covers(frame.excerpts(), owner, position)
-      prove line.node(at).histories[owner].has(position)
+      prove line.node(at).histories[owner].accounts_for(position)
     }
   }
 }

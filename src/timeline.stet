@@ -1,12 +1,21 @@
 // A record, for proofs, of every state that a group's controllers have been in, and how each came
 // about. Events are named by their positions. A crash isn't an event: that run just has no more.
+import ./checkpoint { Checkpoint }
 import ./frame { Frame }
 import ./group { Group }
+import ./link { extends }
 import ./node { Node }
-import ./roll_call { unanswered }
 
 // `previous` is the same controller's last event, and `author` is the event that wrote the frame.
-pub spec type Cause = started | ran(previous: Int) | heard(previous: Int, author: Int, frame: Frame)
+pub spec type Cause =
+  | started
+  | restarted(origin: Origin, checkpoint: Checkpoint)
+  | ran(previous: Int)
+  | heard(previous: Int, author: Int, frame: Frame)
+
+// The events at which a checkpoint was taken and was written. A run that has written none counts as
+// doing both at its start, with the checkpoint that it found in flash.
+pub spec data Origin { taken: Int, written: Int }
 
 // `node` is the state that the event left its controller in.
 pub spec data Event { node: Node, cause: Cause }
@@ -34,9 +43,12 @@ pub spec fn can_follow(events: [Event], count: Int, event: Event) -> Bool {
       run == 0 or id == node.id or has_begun(events, count, id, run)
     })
     and match event.cause {
-      :started => is_fresh(node) and every at in 0..count {
-        events[at].node.id != node.id or run_of(events[at].node) < run_of(node)
-      }
+      :started => node.is_at_power_on() and begins_a_run(events, count, node)
+      :restarted(origin, checkpoint) => node.is_rebuilt_from(checkpoint)
+        and begins_a_run(events, count, node)
+        and is_origin(events, count, origin, checkpoint)
+        and events[origin.taken].node.id == node.id
+        and run_of(events[origin.taken].node) == run_of(node) - 1
       :ran(previous) =>
         continues(events, count, previous, node) and node.follows(events[previous].node, none)
       :heard(previous, author, frame) => continues(events, count, previous, node)
@@ -54,13 +66,57 @@ pub spec fn has_begun(events: [Event], count: Int, id: Int, run: Int) -> Bool {
   any at in 0..count { events[at].node.id == id and run_of(events[at].node) >= run }
 }
 
-pub spec fn is_fresh(node: Node) -> Bool {
-  node.is_blank(node.group, node.id, run_of(node)) and match node.phase {
-    :running => run_of(node) == 0
-    :pooling(roll_call) =>
-      run_of(node) > 0 and roll_call.standings == unanswered(node.group.size, node.id)
-    :halted => false
+pub spec fn begins_a_run(events: [Event], count: Int, node: Node) -> Bool {
+  require count <= events.size
+
+  every at in 0..count {
+    events[at].node.id != node.id or run_of(events[at].node) < run_of(node)
   }
+}
+
+// Whether the checkpoint was taken and then written at those events, in one run.
+pub spec fn is_origin(events: [Event], count: Int, origin: Origin, checkpoint: Checkpoint) -> Bool {
+  require count <= events.size
+
+  0 <= origin.taken <= origin.written < count
+    and events[origin.taken].node.id == events[origin.written].node.id
+    and run_of(events[origin.taken].node) == run_of(events[origin.written].node)
+    and is_copy(checkpoint, events[origin.taken].node)
+    and can_write(events[origin.written].node, checkpoint, events[origin.taken].node)
+}
+
+// Whether the checkpoint has the node's counts, and the same words for the messages that it keeps.
+pub spec fn is_copy(checkpoint: Checkpoint, node: Node) -> Bool {
+  opaque
+
+  checkpoint.choices == node.handled
+    and checkpoint.action_count == node.action_count
+    and checkpoint.links.size == node.links.size
+    and every peer, saved in checkpoint.links {
+      saved.mark() == node.links[peer].mark()
+        and saved.received.forgotten == saved.received.size
+        and saved.acknowledged == saved.sent.forgotten
+        and extends(saved.sent, node.links[peer].sent)
+    }
+}
+
+// Whether `writer` had made safe every record that `taker` had, and had released its actions. The
+// checkpoint has the writer's restart counts, and each message that it hadn't forgotten.
+pub spec fn can_write(writer: Node, checkpoint: Checkpoint, taker: Node) -> Bool {
+  opaque
+
+  writer.group == taker.group
+    and checkpoint.links.size == writer.links.size
+    and (every owner, history in taker.histories {
+      history.records.size <= writer.histories[owner].safe
+    })
+    and (every held in writer.held.items() { held.action.number >= taker.action_count })
+    and (every peer, count in writer.restarts {
+      peer == writer.id or checkpoint.restarts[peer] == count
+    })
+    and every peer, link in writer.links {
+      checkpoint.links[peer].sent.forgotten <= link.sent.forgotten
+    }
 }
 
 // Whether `previous` is the controller's latest event, and is in the same run.
@@ -133,7 +189,7 @@ pub spec fn Timeline.previous(self, at: Int) -> Int? {
   }
 
   match @events[at].cause {
-    :started => none
+    :started | :restarted(_, _) => none
     :ran(previous) | :heard(previous, _, _) => previous
   }
 }
@@ -144,11 +200,13 @@ pub spec fn Timeline.heard(self, at: Int) -> Frame? {
   if @events[at].cause is :heard(_, _, frame) { frame } else { none }
 }
 
-// The event that wrote the messages or the records that this one received, if there is one.
+// The event that wrote the messages or the records that this one received, or that took the
+// checkpoint that it restarted from.
 pub spec fn Timeline.source(self, at: Int) -> Int? {
   require @has(at)
   claim if result is some(source) { 0 <= source < at }
 
+  if @events[at].cause is :restarted(origin, _) { return origin.taken }
   :heard(_, author, frame) = @events[at].cause else return none
   if frame.body is :messages(_, _, _) | :records(_) | :answer(_, _, _) { author } else { none }
 }
@@ -173,13 +231,14 @@ pub spec fn Timeline.is_recovery(self, at: Int) -> Bool {
     and @node(at).phase is :running
 }
 
-// Whether the record of a choice has been passed from hand to hand to the event's controller.
+// Whether the record of a choice has been passed from hand to hand to the event's controller. Once
+// a checkpoint has taken the record's place, the news of that is passed on instead.
 pub spec fn Timeline.holds(self, at: Int, choice: Int) -> Bool {
   require @has(at), @has(choice)
   decreases at
   claim if result { choice <= at }
 
-  @node(at).histories[@id(choice)].has(@position(choice))
+  @node(at).histories[@id(choice)].accounts_for(@position(choice))
     and (at == choice
       or (@previous(at) is some(previous) and @holds(previous, choice))
       or (@source(at) is some(source) and @holds(source, choice)))
@@ -204,7 +263,7 @@ pub spec fn Timeline.has_held(self, id: Int, choice: Int) -> Bool {
 }
 
 // Whether the earlier event could have affected this one: it came before it in the same run, or
-// before a message or a record that led to it.
+// before a message, a record or a checkpoint that led to it.
 pub spec fn Timeline.depends_on(self, at: Int, earlier: Int) -> Bool {
   require @has(at)
   decreases at
@@ -215,13 +274,15 @@ pub spec fn Timeline.depends_on(self, at: Int, earlier: Int) -> Bool {
     or (@source(at) is some(source) and @depends_on(source, earlier))
 }
 
-// Whether the node's memory has the choice's record, in its place.
+// Whether the node's memory has the choice's record in its place, or knows it to be behind a
+// checkpoint.
 pub spec fn Timeline.is_recorded_in(self, choice: Int, node: Node) -> Bool {
   require @is_choice(choice), node.group == @group
 
   owner = @id(choice)
-  node.histories[owner].records.get(@position(choice))
-    == @node(choice).histories[owner].records.get(@position(choice))
+  @position(choice) < node.histories[owner].records.forgotten
+    or node.histories[owner].records.get(@position(choice))
+      == @node(choice).histories[owner].records.get(@position(choice))
 }
 
 // Whether each recovery of its controller since the choice was made has got it back.
