@@ -1,12 +1,14 @@
-// The rules of SPEC.md, proved for a whole group of any size. Each is about every state that a
+// The rules of NOTES.md, proved for a whole group of any size. Each is about every state that a
 // FreeRun can reach, so it holds for every order of calls, frames and crashes, even past the limit.
 part guarantee_lemmas
 
-import ./flash_lemmas { is_past, keeps_what_flash_lacks }
+import ./checkpoint { Checkpoint }
+import ./flash_lemmas { keeps_what_flash_lacks }
 import ./free_run { FreeRun }
 import ./frame { Frame }
 import ./group { Id }
 import ./history { Excerpt }
+import ./link { extends }
 import ./node { Action, HeldAction }
 import ./pooling_lemmas {
   a_run_only_learns, answers_are_real, is_answer, is_in_roll_call, is_outlived, recovery_before,
@@ -16,7 +18,7 @@ import ./record_lemmas {
   held_records_are_true, holders_are_informed, is_choice_at, knows_as_much, live_choices_agree,
   records_are_real, records_follow_their_effects, safe_choices_are_spread, safe_records_are_spread,
 }
-import ./timeline { Timeline, can_follow }
+import ./timeline { Origin, Timeline, can_follow, can_write, is_origin }
 
 spec fn is_up(run: FreeRun, id: Int) -> Bool { run.nodes.get(id) is some(some(_)) }
 
@@ -147,6 +149,76 @@ pub proof fn no_record_is_from_an_abandoned_run(run: FreeRun, id: Id, owner: Id,
   } by {
     holders_are_informed(line, at, choice)
     causes_are_sound(line, at, choice)
+  }
+}
+
+// Rule 10. A controller restarts just as it was when it took its checkpoint. It has the same words
+// for the messages that it keeps, and each action that it had asked for has been released.
+pub proof fn a_restart_is_from_a_past_state(run: FreeRun, at: Int) {
+  require run.timeline.has(at)
+  claim if run.timeline.events[at].cause is :restarted(origin, _) {
+    (node, taker) = (run.timeline.node(at), run.timeline.node(origin.taken))
+    node.id == taker.id
+      and node.handled == taker.handled
+      and node.action_count == taker.action_count
+      and (every held in run.timeline.node(origin.written).held.items() {
+        held.action.number >= node.action_count
+      })
+      and every peer, link in node.links {
+        link.mark() == taker.links[peer].mark()
+          and link.acknowledged == link.sent.forgotten
+          and extends(link.sent, taker.links[peer].sent)
+      }
+  }
+
+  unfold can_follow(run.timeline.events, at, run.timeline.events[at])
+}
+
+// Rule 11. From the moment that a checkpoint is written, and for ever after, each choice behind it
+// can survive the stated number of crashes, and no recovery abandons it. FreeRun claims that
+// whatever is in flash has such an origin.
+pub proof fn a_checkpoints_history_survives(
+  run: FreeRun,
+  origin: Origin,
+  checkpoint: Checkpoint,
+  choice: Int,
+) {
+  require is_origin(run.timeline.events, run.timeline.events.size, origin, checkpoint)
+  require run.timeline.is_choice(choice) and run.timeline.depends_on(origin.taken, choice)
+  claim can_survive(run, choice) and run.timeline.stands(choice)
+
+  line = run.timeline
+  records_follow_their_effects(line, origin.taken, choice)
+  if line.holds(origin.taken, choice) {
+    a_run_only_learns(line, origin.taken, origin.written)
+    unfold can_write(line.node(origin.written), checkpoint, line.node(origin.taken))
+    safe_choices_are_spread(line, origin.written, choice)
+  }
+
+  spread_choices_survive(run, choice)
+}
+
+// Rule 12. If `peer` restarted now, its replay would begin after each of its records and each of
+// its messages that the controller has forgotten.
+pub proof fn nothing_needed_is_forgotten(run: FreeRun, id: Id, peer: Id) {
+  require id < run.group.size, peer < run.group.size
+  claim if run.nodes[id] is some(node) {
+    node.histories[peer].records.forgotten <= run.flash[peer].choices
+      and node.links[peer].sent.forgotten <= run.flash[peer].links[id].taken
+  }
+
+  // That's still so if the controller goes back to its own checkpoint, however old that is.
+  claim run.flash[id].links[peer].sent.forgotten <= run.flash[peer].links[id].taken
+
+  line = run.timeline
+  if is_up(run, id) {
+    unfold keeps_what_flash_lacks(line.node(line.latest(id)), run.flash)
+  }
+
+  if run.starts[id] > 0 {
+    (taker, writer) = (line.node(run.origins[id].taken), line.node(run.origins[id].written))
+    unfold keeps_what_flash_lacks(writer, run.flash)
+    unfold can_write(writer, run.flash[id], taker)
   }
 }
 

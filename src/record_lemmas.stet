@@ -96,6 +96,21 @@ pub spec fn is_live(line: Timeline, choice: Int, at: Int) -> Bool {
     })
 }
 
+proof fn live_choices_are_pooled(line: Timeline, at: Int, choice: Int, recovery: Int) {
+  require line.has(at), line.has(choice), line.is_recovery(recovery)
+  require is_live(line, choice, at),
+    knows_as_much(line, at, recovery),
+    is_outlived(line, choice, recovery)
+  claim line.holds(recovery, choice)
+
+  if line.is_spread(choice) { spread_records_are_pooled(line, recovery, choice, choice) }
+  prove every held in 0..line.events.size {
+    if line.holds(held, choice) and not is_outlived(line, held, at) { line.holds(recovery, choice) }
+  } by {
+    survivors_records_are_pooled(line, recovery, held, choice, choice)
+  }
+}
+
 // A position is only used again after a recovery that abandoned it.
 proof fn live_choices_arent_replaced(line: Timeline, at: Int, choice: Int, later: Int) {
   require line.has(at), line.is_choice(choice), line.is_choice(later)
@@ -114,18 +129,9 @@ proof fn live_choices_arent_replaced(line: Timeline, at: Int, choice: Int, later
     a_run_only_learns(line, recovery, previous)
     prove knows_as_much(line, at, recovery)
     prove is_outlived(line, choice, recovery)
-    if line.is_spread(choice) { spread_records_are_pooled(line, recovery, choice, choice) }
-    prove every held in 0..line.events.size {
-      if line.holds(held, choice) and not is_outlived(line, held, at) {
-        line.holds(recovery, choice)
-      }
-    } by {
-      prove not is_outlived(line, held, recovery)
-      survivors_records_are_pooled(line, recovery, held, choice, choice)
-    }
 
-    // Either way it was recovered, so the new run's choices go after it.
-    prove line.holds(recovery, choice)
+    // It was recovered, so the new run's choices go after it.
+    live_choices_are_pooled(line, at, choice, recovery)
   }
 }
 
