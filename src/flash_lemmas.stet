@@ -112,15 +112,8 @@ pub proof fn checkpoints_are_true(line: Timeline, origin: Origin, checkpoint: Ch
   a_run_only_learns(line, origin.taken, origin.written)
 }
 
-// A controller that has just started is in just the state that its flash has.
-pub proof fn first_runs_match_flash(node: Node, flash: [Checkpoint]) {
-  require node.is_at_power_on(), flash.size == node.group.size, flash[node.id].is_blank()
-  require every checkpoint in flash { checkpoint.links.size == flash.size }
-  claim is_copy(flash[node.id], node) and can_write(node, flash[node.id], node)
-  claim is_past(node, flash[node.id]) and keeps_what_flash_lacks(node, flash)
-}
-
-pub proof fn later_runs_match_flash(node: Node, flash: [Checkpoint], taker: Node, writer: Node) {
+// A controller that has just restarted is in just the state that its flash has.
+pub proof fn restarts_match_flash(node: Node, flash: [Checkpoint], taker: Node, writer: Node) {
   require keeps_what_flash_lacks(writer, flash), node.id == writer.id, node.group == writer.group
   require flash.size == node.group.size, node.is_rebuilt_from(flash[node.id])
   require is_copy(flash[node.id], taker), can_write(writer, flash[node.id], taker)

@@ -3,9 +3,9 @@
 // Nothing limits the crashes. The command doesn't use this: it's what guarantees.stet is about.
 import ./checkpoint { Checkpoint }
 import ./flash_lemmas {
-  calls_forget_nothing, checkpoints_are_true, first_runs_match_flash, is_past,
-  keeps_what_flash_lacks, later_runs_match_flash, news_of_checkpoints_is_true, stays_past,
-  taking_of, writers_are_past, writes_allow_no_less,
+  calls_forget_nothing, checkpoints_are_true, is_past, keeps_what_flash_lacks,
+  news_of_checkpoints_is_true, restarts_match_flash, stays_past, taking_of, writers_are_past,
+  writes_allow_no_less,
 }
 import ./frame { Frame }
 import ./group { Group, Id, Word }
@@ -98,12 +98,11 @@ pub fn FreeRun.crash(edit self, id: Id) { @nodes[id] = none }
 pub fn FreeRun.start(edit self, id: Id) {
   if @starts[id] == 0 {
     node = Node.new(@group, id)
-    proof first_runs_match_flash(node, @flash)
     @note_start(node, proof_only(Cause.started))
   } else {
     node = Node.restarted(@group, id, @starts[id], @flash[id])
     spec origin = @origins[id]
-    proof later_runs_match_flash(
+    proof restarts_match_flash(
       node,
       @flash,
       @timeline.node(origin.taken),

@@ -170,8 +170,6 @@ pub proof fn a_restart_is_from_a_past_state(run: FreeRun, at: Int) {
           and extends(link.sent, taker.links[peer].sent)
       }
   }
-
-  unfold can_follow(run.timeline.events, at, run.timeline.events[at])
 }
 
 // Rule 11. From the moment that a checkpoint is written, and for ever after, each choice behind it
@@ -216,9 +214,8 @@ pub proof fn nothing_needed_is_forgotten(run: FreeRun, id: Id, peer: Id) {
   }
 
   if run.starts[id] > 0 {
-    (taker, writer) = (line.node(run.origins[id].taken), line.node(run.origins[id].written))
-    unfold keeps_what_flash_lacks(writer, run.flash)
-    unfold can_write(writer, run.flash[id], taker)
+    origin = run.origins[id]
+    unfold can_write(line.node(origin.written), run.flash[id], line.node(origin.taken))
   }
 }
 

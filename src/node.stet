@@ -516,9 +516,6 @@ fn Node.absorb(edit self, excerpts: [Excerpt]) -> List<Holding> {
 
   for at, excerpt in excerpts {
     invariant every done in excerpts[..at] { @has_stored(done) }
-    invariant every done in excerpts[..at] {
-      done.first + done.choices.size <= @histories[done.owner].records.size
-    }
 
     @histories[excerpt.owner].absorb(excerpt)
   }

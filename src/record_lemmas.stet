@@ -333,6 +333,10 @@ pub proof fn records_follow_their_effects(line: Timeline, at: Int, choice: Int) 
   } else if line.events[at].cause is :restarted(origin, _) {
     restarts_are_from_safe_states(line, at)
     records_follow_their_effects(line, origin.taken, choice)
+
+    // A checkpoint is only written once each record that was held when it was taken is safe.
+    prove line.holds(origin.taken, choice)
+    prove position < line.node(origin.taken).histories[owner].records.size
     safe_choices_are_spread(line, origin.written, choice)
   } else if line.source(at) is some(source) {
     records_follow_their_effects(line, source, choice)
