@@ -38,7 +38,10 @@ None.
 - A write to flash is instant and whole, and a checkpoint replaces the last one. A crash loses any
   that's unwritten, and the controller takes it again when it reaches that choice.
 - Like an action, a checkpoint waits for every record that its controller had when it took it. In a
-  replay, that's all that it pooled.
+  replay, that's all that it pooled. The actions before it are safe by then, and are carried out
+  first, so flash never has to hold one.
+- A checkpoint has the program's state, the controller's counts, and the messages that it had sent
+  and still keeps for resending.
 - A restart from a checkpoint is a failure like any other, and pools and halts in the same way.
 - No frame is sent just to tell of a checkpoint. The news rides on records, on receipts for messages
   and on answers, so a peer keeps what's needless until it next gets one of those.
@@ -46,7 +49,8 @@ None.
   ones. A replay's lines keep their numbers in the whole history.
 - The "Most" rows look at a controller's memory after each frame or reading that it handles, and
   before it writes a checkpoint. They don't count what's in flash.
-- Records that are sent ahead of a checkpoint count as sent ahead of actions.
+- Records that are sent ahead of a checkpoint count as sent ahead of actions. The bytes "for
+  checkpoints" are the counts of what can be forgotten, on whichever frame they ride.
 - Devices skip an action number that they've already carried out.
 - A recovery waits for every controller's answer. No controller is ever declared dead.
 - A controller with blank flash can't take another's place in a running group.

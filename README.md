@@ -3,7 +3,8 @@
 An elevator's controllers recover from crashes without writing their events to flash. Each records
 the order in which it handled its inputs, and attaches those records to its traffic until enough
 peers hold them. After a crash, the peers pool the records and resend the original messages, and the
-controller replays them. This is known as causal message logging.
+controller replays them. This is known as causal message logging. With `--checkpoint N`, each
+controller also saves its state after every N choices, so that it fits in a fixed memory.
 
 The command simulates a car, a door and a controller for each landing, on a network that loses,
 repeats and reorders frames. It prints each replay and the extra bytes carried.
@@ -15,6 +16,8 @@ repeats and reorders frames. It prints each replay and the extra bytes carried.
     tmp/main --floors 2 --passengers 1 --crashes 2 --seed 3 --show actions
     tmp/main --floors 20 --passengers 500 --crashes 90 --tolerate 3 --show summary
     tmp/main --tolerate 1 --overlap 2          # more failures than it's built for
+    tmp/main --floors 8 --passengers 200000 --checkpoint 50 --show summary
+    tmp/main --checkpoint 4 --show flash       # each board's checkpoints and restarts
     tmp/main --help
 
 Part of the second run:
@@ -54,11 +57,24 @@ They're in src/node.stet, and know nothing of elevators. F is the number given t
 - **After a crash, ask everyone for all their records,** and ask again if you hear of another
   restart. Then replay your own, and keep the rest. If more than F have lost theirs, halt.
 
+With checkpoints (src/node_checkpoints.stet):
+- **Take one after every N choices, and hold it as you would an action.** Write it to flash once its
+  records are safe and the actions before it are out. It has the messages that you still keep.
+- **Say what it makes needless.** Records carry the count of their owner's choices that are behind
+  its written checkpoint, and receipts and answers carry the count of messages. Everyone forgets
+  those when they hear.
+- **After a crash, start from it.** Pool as usual, and replay only the later choices.
+
+A controller then holds about N records for each controller, and keeps about N messages at most for
+each peer. On 8 floors with `--checkpoint 50`, 200,000 passengers take at most 366 records and 186
+messages. The simulator's own memory still grows, since its referee forgets nothing.
+
 ## Limits to know before you use real boards
 - **A board that stays down stops every other board from recovering.** A restarted controller waits
   for an answer from all of the others, however long that takes, and none is ever declared dead. So
   while one board is dead, any other that crashes stays out of service too. So does one that's
   replaying, if it still needs a message from the dead board, since only the sender keeps a copy.
+  Memory can grow meanwhile, even with checkpoints, as its messages wait for it.
 - **You can't swap in a new board while the group is running.** With blank flash, it doesn't know
   how often the old one restarted, and takes itself for the original at first power-on. Nothing
   detects that. The others may silently drop its messages as repeats, or panic on records that
@@ -69,12 +85,19 @@ They're in src/node.stet, and know nothing of elevators. F is the number given t
 
 ## What's proved
 **For the whole group** (src/guarantees.stet), of any size and any F. The proofs are about the real
-controllers' code, under every order of calls, crashes and restarts, even past the limit. Any frame
-may be lost, or arrive at any later time and any number of times (src/free_run.stet).
-- Each recovery gets back every choice on which a survivor depends, in its old place. A running
-  controller's own history has no gaps.
-- From the moment that an action can be released, every choice behind it, whoever made it, is in
-  more memories than there are crashes still allowed. No recovery ever abandons one of them.
+controllers' code, under every order of calls, checkpoints, crashes and restarts, even past the
+limit. Any frame may be lost, or arrive at any later time and any number of times
+(src/free_run.stet).
+- Each recovery gets back every choice on which a survivor depends, in its old place or behind its
+  checkpoint. A running controller's own history has no gaps after that.
+- From the moment that an action can be released or a checkpoint is written, every choice behind it,
+  whoever made it, is in more memories than there are crashes still allowed, or else is behind its
+  owner's written checkpoint. No recovery ever abandons one of them.
+- A controller restarts with the counts of choices, messages and actions that it had when it took
+  its checkpoint, and the same words for the messages that it keeps. Each of those actions has been
+  released. That its program's state is right too is checked on every restart, and isn't proved.
+- A record is only forgotten if it's behind the checkpoint in its owner's flash, and a message only
+  if it's behind the one in its receiver's. That goes for the messages in a checkpoint too.
 - Each message that a controller has was really sent, with that word and in that place, and depends
   on no abandoned choice. Each record that it has is of a real choice that depends on none.
 - A controller only halts if more than F had failed at the same time.
@@ -98,53 +121,66 @@ may be lost, or arrive at any later time and any number of times (src/free_run.s
   restart that a frame tells of.
 - A requested action notes every record that's known at the time. The oldest action is released
   exactly when those that it noted are safe.
+- So does a checkpoint, and the oldest can be written exactly when they're safe and no action from
+  before it is still held.
+- A controller forgets the records and received messages behind its own checkpoint once it's
+  written. It forgets a peer's records, and what it has sent, when an accepted frame says that it
+  may.
 
-**For the simulator** (src/cluster.stet): a restart adds one to the count in flash, and a released
-action makes its device act only when it has the next number and the referee has passed it.
+**For the simulator** (src/cluster.stet): a restart adds one to the count in flash and starts from
+the checkpoint there. A released action makes its device act only when it has the next number and
+the referee has passed it.
 
 ### Where the proofs stop
 - They cover calls that return. That a controller never panics is only tested, though one that did
   would just be another crash to the proofs about the group.
 - They say what never goes wrong. That a lost frame is sent again, that a message arrives, that a
-  recovery finishes, that an action gets out and that the retries then stop are only tested.
+  recovery finishes, that an action gets out, that each checkpoint is written and that the retries
+  then stop are only tested. So is the rule that memory doesn't grow.
 - They stop at the program. That a replay gets the same words and asks for the same actions also
   needs each program to repeat itself when its inputs do. Only the simulator's referee checks that,
   and a controller wouldn't notice.
-- They assume that no frame is forged or damaged, and that flash and the devices keep their counts
+- They assume that no frame is forged or damaged, and that flash and the devices keep their contents
   through a crash. That the simulator drives the controllers in this way, through the wire format,
   is only tested.
 
 ## What's tested, or checked as it runs
 - **On every run,** a referee (src/audit.stet) keeps its own account of what caused what. It checks
-  each replay, each message and each released action, and looks in the controllers' memories for the
-  copies. The building refuses an unsafe or repeated command, and the run has to end with everyone
-  picked up, unless it halts.
+  each replay, each message, each released action and each written checkpoint, and looks in the
+  controllers' memories for the copies. It compares each restarted controller and its program with a
+  replay from power-on. The building refuses an unsafe or repeated command, and the run has to end
+  with everyone picked up and every checkpoint written, unless it halts.
 - **The referee** isn't proved. Tests tell it of runs that break each rule, and sabotage a cluster
   to see that it's asked.
 - **Every order** of frames, crashes and restarts is tried in the smallest groups, with the referee
   watching (src/every_order.tests). From each state, the group also has to come to rest once the
   network is calm, unless it went past the limit and halted.
 
-  | Controllers | F | Readings | Crashes | Retry timers |
-  |-|-|-|-|-|
-  | 2 | 1 | 1 | up to 2 | whenever one is set |
-  | 2 | 1 | 2 | up to 1 | whenever one is set |
-  | 3 | 1 | 1 | up to 2 | only once it's calm |
-  | 3 | 2 | 1 | up to 1 | only once it's calm |
+  | Controllers | F | Readings | Crashes | Checkpoints | Retry timers |
+  |-|-|-|-|-|-|
+  | 2 | 1 | 1 | up to 2 | none, or after each choice | whenever one is set |
+  | 2 | 1 | 2 | up to 1 | none | whenever one is set |
+  | 2 | 1 | 2 | up to 1 | after each choice, or every other | only once it's calm |
+  | 3 | 1 | 1 | up to 2 | none | only once it's calm |
+  | 3 | 1 or 2 | 1 | up to 1 | none, or after each choice | only once it's calm |
 
-- **Larger groups** get 14,700 random storms of crashes and arbitrarily late frames, within the
-  limit and past it, and 6,600 elevator runs. Tests also act out the known races by hand.
+- **Larger groups** get 41,700 random storms of crashes and arbitrarily late frames, within the
+  limit and past it, and 9,700 elevator runs, with and without checkpoints. Tests also act out the
+  known races by hand.
+- **Memory and flash stay small** with checkpoints, through 300 storms in a row, and memory does in
+  the run with 200,000 passengers.
 - **An action gets out** while some controllers stay down, as long as F + 1 are running. That's
   tried with every set of controllers down, in groups of up to 6.
-- **It doesn't matter who has heard of which restart.** With retries alone, actions get out,
-  messages between running controllers arrive, and then they only call on those that are down
-  (src/progress.tests). That's tried with every way of hearing of two restarts in groups of up to 6,
-  after 3,000 of the storms, and from each state in the table that has a controller down.
+- **It doesn't matter who has heard of which restart.** With retries alone, actions and checkpoints
+  get out, messages between running controllers arrive, and then they only call on those that are
+  down (src/progress.tests). That's tried with every way of hearing of two restarts in groups of up
+  to 6, after 9,000 of the storms, and from each state in the table that has a controller down.
 - The wire format, the byte counts and the elevator's own programs are only tested.
 
 ## Finding your way around the proofs
 Each method of a controller is proved to keep to the steps in src/node_steps.stet, and to write only
 frames that src/node_frames.stet allows. A free run notes each step in a timeline
-(src/timeline.stet), which says what depends on what, and which choices still stand. The three files
-of lemmas reason about that timeline alone. A new public method that edits a `Node` needs a caller
+(src/timeline.stet), which says what depends on what, and which choices still stand. The four files
+of lemmas reason about that timeline and the checkpoints in flash. In them, to know that a record is
+behind a checkpoint counts as holding it. A new public method that edits a `Node` needs a caller
 in src/free_run.stet too.
