@@ -24,6 +24,12 @@ None.
     apart from counters, as long as crashed controllers come back.
 14. Each checkpoint is written once, in order, as soon as every choice behind it is safe. That needs
     no further input, and holds up no input or action. A finished run has written them all.
+15. With `--short-counts`, a frame spends no bytes on restart counts until its sender knows of a
+    restart. Once two controllers have heard the same counts from each other, their frames spend
+    only a few, whatever the number of landings or of controllers that have restarted.
+16. Short counts never make a stale frame pass for a current one, or a current one for stale. They're
+    read from the frame's bytes and the receiver's memory alone, and need no write to flash.
+17. Without `--short-counts`, every frame has every count, and the option's code changes no run.
 
 ## Other rules
 - Controllers fail only by crashing. In the command they always restart, and a frame may be any
@@ -70,6 +76,13 @@ None.
 - A frame takes 1 to 10 ms, but 3% take up to 500 ms and 2% arrive twice. A controller is down for
   100 to 300 ms.
 - Bytes are counted as they're sent, even if they're lost.
+- With `--short-counts`, each new restart makes a controller send all of its counts again, to each
+  peer until that peer's frames show that it has the same ones. A crash makes it forget who has.
+  No frame is sent just to agree on them.
+- What stands in for the counts takes 2 bytes, and counts under restart counts. Frames may be any
+  age, so its numbers never wrap: one takes another byte from the group's 512th restart, and the
+  other from the receiver's 128th.
+- A short frame for a controller that has restarted since is stale, and tells it of no restart.
 - A frame that only tells a peer of restarts that it missed is all extra, under restart counts.
 - A message that's resent, for a replay or after a loss, counts under messages, and not as extra.
 - A replay that a crash or a halt cuts short is printed as far as it got, and its choices count as
