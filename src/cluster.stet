@@ -2,10 +2,10 @@
 // The caller plays the network, the timers and the crashes, and may order them as it likes.
 import ./audit { Audit, Violation, has_failed }
 import ./checkpoint { Checkpoint }
-import ./frame { Frame }
 import ./group { Group, Id, Word }
 import ./node { Action, Input, Node }
 import ./program { Program }
+import ./wire_frame { WireFrame }
 
 pub data Notice { id: Id, news: News }
 
@@ -48,7 +48,7 @@ pub type Cluster<P: Program + Copy + Equal> {
   replays: Map<Id, Replay> = Map(),      // Those that are under way.
   pub readonly peaks: Peaks = Peaks {},  // They're only measured if there are checkpoints.
   audit: Audit,
-  frames: List<Frame> = [],
+  frames: List<WireFrame> = [],
   notices: List<Notice> = [],
 }
 
@@ -74,7 +74,7 @@ pub fn Cluster.new<P: Program + Copy + Equal>(
   }
 }
 
-pub fn Cluster.take_frames(edit self) -> List<Frame> { replace(edit @frames, []) }
+pub fn Cluster.take_frames(edit self) -> List<WireFrame> { replace(edit @frames, []) }
 pub fn Cluster.take_notices(edit self) -> List<Notice> { replace(edit @notices, []) }
 
 pub fn Cluster.choice_count(self) -> Size { @audit.choice_count() }
@@ -144,10 +144,11 @@ pub fn Cluster.retry(edit self, id: Id) {
   }
 }
 
-pub fn Cluster.deliver(edit self, frame: Frame) {
-  id = frame.to
+pub fn Cluster.deliver(edit self, take sent: WireFrame) {
+  id = sent.to
   edit node = @nodes[id] else return
   was_pooling = node.phase is :pooling(_)
+  frame = sent.expand(node.restarts)
   node.receive(frame)
   if was_pooling {
     match node.phase {
@@ -206,7 +207,7 @@ fn Cluster.run(edit self, id: Id) {
 
   while @node(id).release_action() is some(action) { @carry_out(id, action) }
   while @node(id).checkpoint_to_write() is some(checkpoint) { @write(id, checkpoint) }
-  @frames.append(@node(id).take_frames())
+  for frame in take @node(id).take_frames() { @frames.push(WireFrame.in_full(frame)) }
 }
 
 fn Peaks.measure(edit self, node: Node) {

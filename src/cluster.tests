@@ -32,7 +32,7 @@ Gossip is Program {
   }
 }
 
-type Storm { cluster: Cluster<Gossip>, rng: random.Rng, in_flight: List<Frame> = [] }
+type Storm { cluster: Cluster<Gossip>, rng: random.Rng, in_flight: List<WireFrame> = [] }
 
 fn Storm.new(size: Size, tolerance: Size, seed: Int, interval: Interval? = none) -> Storm {
   programs = List.filled_by(size, id => Gossip { id, size })

@@ -2,12 +2,12 @@
 // the referee watching. A frame stays in the network for good, so it may arrive at any later time,
 // any number of times, or never.
 import ./cluster { Cluster, Interval }
-import ./frame { Frame }
 import ./group { Id, Word }
 import ./history { History }
 import ./node { Input, Phase }
 import ./program { Effect, Program }
 import ./progress { expect_progress }
+import ./wire_frame { WireFrame }
 
 // Passes each reading around the group. The last controller to get it acts on it.
 data Relay { id: Id, size: Size }
@@ -23,7 +23,7 @@ Relay is Program {
   }
 }
 
-type Move = deliver(Frame) | retry(Id) | sense(Id) | crash(Id) | restart(Id)
+type Move = deliver(WireFrame) | retry(Id) | sense(Id) | crash(Id) | restart(Id)
 
 // All of a run's state, apart from the network.
 data World {
@@ -63,7 +63,7 @@ type Outline = List<(Phase, List<Size>, List<History>, Size, Bool)?>
 
 type Search {
   tolerance: Size,
-  frames: Map<Frame, Size> = Map(),
+  frames: Map<WireFrame, Size> = Map(),
   visits: Map<Outline, List<Visit>> = Map(),
   tally: Tally = Tally {},
 }
@@ -87,7 +87,7 @@ fn try_every_order(
   search.tally
 }
 
-fn State.moves(self, frames: Map<Frame, Size>) -> List<Move> {
+fn State.moves(self, frames: Map<WireFrame, Size>) -> List<Move> {
   var moves = List<Move>()
   for sent, at in frames {
     if @network.has(at) { moves.push(:deliver(sent)) }
@@ -109,18 +109,20 @@ fn State.moves(self, frames: Map<Frame, Size>) -> List<Move> {
 
 // Whether the frame can never matter again. Its receiver knows of more restarts than it tells of,
 // and won't crash and forget them. It's tried once more, to be sure that it's ignored.
-fn World.is_spent(self, sent: Frame) -> Bool {
+fn World.is_spent(self, sent: WireFrame) -> Bool {
   receiver = @cluster.nodes[sent.to] else return false
-  is_older = every id, count in sent.restarts { count <= receiver.restarts[id] }
-  if @crashes_left > 0 or not is_older or sent.restarts == receiver.restarts { return false }
+  if @crashes_left > 0 { return false }
+  restarts = sent.counts.read_by(sent.to, receiver.restarts)
+  is_older = every id, count in restarts { count <= receiver.restarts[id] }
+  if not is_older or restarts == receiver.restarts { return false }
 
   var later = copy receiver
-  later.receive(sent)
+  later.receive(sent.expand(receiver.restarts))
   later == receiver
 }
 
 // Returns the frames that were sent.
-fn World.play(edit self, move: Move) -> List<Frame> {
+fn World.play(edit self, move: Move) -> List<WireFrame> {
   match move {
     :deliver(sent) => @cluster.deliver(sent)
     :retry(id) => @cluster.retry(id)

@@ -1,7 +1,7 @@
 // An unreliable network, which counts the bytes that it's given.
 import random
-import ./frame { Frame }
 import ./wire
+import ./wire_frame { WireFrame }
 
 // At 100, nothing would ever arrive.
 pub type LossPercent = Int where 0 <= it <= 99
@@ -27,7 +27,7 @@ pub fn Usage.extra(self) -> Int {
   @attached_records + @early_records + @restart_counts + @pooling + @checkpoints
 }
 
-fn Usage.count(edit self, frame: Frame, encoded: wire.Encoded) {
+fn Usage.count(edit self, frame: WireFrame, encoded: wire.Encoded) {
   require encoded.restart_bytes + encoded.record_bytes + encoded.checkpoint_bytes
     <= encoded.bytes.size
   claim @messages + @extra() == old @messages + (old self).extra() + encoded.bytes.size
@@ -54,7 +54,7 @@ pub type Network { loss: LossPercent, rng: random.Rng, pub readonly usage: Usage
 pub fn Network.new(loss: LossPercent, rng: random.Rng) -> Network { Network { loss, rng } }
 
 // Returns the copies of the frame that will arrive: usually one, but maybe none or two.
-pub fn Network.transmit(edit self, frame: Frame) -> List<Delivery> {
+pub fn Network.transmit(edit self, frame: WireFrame) -> List<Delivery> {
   encoded = wire.encode(frame)
   @usage.count(frame, encoded)
   if @happens(@loss) {

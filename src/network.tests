@@ -2,7 +2,9 @@ import ./frame { Body, Holding }
 import ./history { Excerpt }
 import ./link { Arrivals }
 
-fn frame_of(body: Body) -> Frame { Frame { from: 0, to: 1, restarts: [0, 0, 0], body } }
+fn frame_of(body: Body) -> WireFrame {
+  WireFrame { from: 0, to: 1, counts: :full([0, 0, 0]), body }
+}
 
 test "each part of a frame is counted under its purpose" {
   var network = Network.new(0, random.new(1))

@@ -1,8 +1,8 @@
 // What has to happen from any state once no more frames are lost, even if nobody ever restarts.
 import ./cluster { Cluster }
-import ./frame { Frame }
 import ./node { Node }
 import ./program { Program }
+import ./wire_frame { WireFrame }
 
 // Only the retry timers set things going, and only `rounds` times.
 pub fn expect_progress<P: Program + Copy + Equal>(edit cluster: Cluster<P>, rounds: Size) {
@@ -36,12 +36,12 @@ fn has_all_messages(receiver: Node, sender: Node) -> Bool {
 }
 
 // Fires each timer that's set, and delivers frames until there are no more. Returns all of them.
-fn retry_and_deliver<P: Program + Copy + Equal>(edit cluster: Cluster<P>) -> List<Frame> {
+fn retry_and_deliver<P: Program + Copy + Equal>(edit cluster: Cluster<P>) -> List<WireFrame> {
   for id in 0..cluster.nodes.size {
     if cluster.is_waiting(id) { cluster.retry(id) }
   }
 
-  var delivered = List<Frame>()
+  var delivered = List<WireFrame>()
   loop {
     frames = cluster.take_frames()
     if frames.is_empty() { return delivered }

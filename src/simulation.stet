@@ -178,8 +178,9 @@ fn Simulation.handle(edit self, event: Event) -> Id? {
     :sensor_read(id) => @sense(id, try @building.reading_of(id))
     :frame_arrives(bytes) => {
       frame = wire.decode(bytes, @size()) catch _ { panic("the network doesn't damage frames") }
+      id = frame.to
       @cluster.deliver(frame)
-      frame.to
+      id
     }
     :retry(id) => {
       if @retry_times.get(id) != @now { return none }

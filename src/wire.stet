@@ -1,18 +1,19 @@
 // Frames as bytes, so that the cost of the records is measured and not estimated.
 //
-// A frame is its sender, its receiver, a restart count for each controller, its kind and its body.
+// A frame is its sender, its receiver, its kind, its restart counts and its body.
 // An address or a kind is one byte. Other numbers are LEB128 varints, and a list begins with its
 // size.
 import cursor { Cursor }
 import leb128
-import ./frame { Body, Frame, Holding }
+import ./frame { Body, Holding }
 import ./group { Choice, Id, Word }
 import ./history { Excerpt }
 import ./link { Arrivals }
+import ./wire_frame { Counts, WireFrame }
 
 pub data Encoded {
   bytes: List<u8>,
-  restart_bytes: Size,         // How many of them are restart counts.
+  restart_bytes: Size,         // How many of them are restart counts, or stand in for them.
   record_bytes: Size,          // How many are records, or say which records have arrived.
   checkpoint_bytes: Size = 0,  // How many tell of checkpoints.
 }
@@ -21,18 +22,31 @@ pub type Malformed {}
 
 type Kind = messages | message_receipt | records | record_receipt | question | answer | restart_news
 
+const kind_mask: u8 = 0x07
+
+// The next two bits of the kind's byte say which form the restart counts take.
+type Form = full | zero | agreed
+
+const form_shift = 3
+
+// The two after those have the lowest bits of an agreed total. So the rest of it fits in one byte,
+// even when every controller of the largest group has restarted.
+const total_shift = 5
+
 // This is set in the kind's byte if the frame tells of any checkpoint. Otherwise the counts that
 // would tell of one are left out, so they cost nothing until a checkpoint has been written.
 const checkpoint_flag: u8 = 0x80
 
-pub fn encode(frame: Frame) -> Encoded {
+pub fn encode(frame: WireFrame) -> Encoded {
+  has_checkpoints = frame.body.tells_of_checkpoints()
+  flags = flags_of(frame.counts) | if has_checkpoints { checkpoint_flag } else { 0 }
   var writer = Writer {
-    bytes: [u8(frame.from), u8(frame.to)],
-    has_checkpoints: frame.body.tells_of_checkpoints(),
+    bytes: [u8(frame.from), u8(frame.to), u8(Int(kind_of(frame.body))) | flags],
+    has_checkpoints,
   }
 
-  for count in frame.restarts { writer.number(count) }
-  restart_bytes = writer.bytes.size - 2
+  writer.counts(frame.counts)
+  restart_bytes = writer.bytes.size - 3
   writer.body(frame.body)
   Encoded {
     bytes: writer.bytes,
@@ -42,6 +56,28 @@ pub fn encode(frame: Frame) -> Encoded {
   }
 }
 
+fn kind_of(body: Body) -> Kind {
+  match body {
+    :messages(_, _, _) => :messages
+    :message_receipt(_, _) => :message_receipt
+    :records(_) => :records
+    :record_receipt(_) => :record_receipt
+    :question => :question
+    :answer(_, _, _) => :answer
+    :restart_news => :restart_news
+  }
+}
+
+fn flags_of(counts: Counts) -> u8 {
+  match counts {
+    :full(_) => Form.full.flags()
+    :zero => Form.zero.flags()
+    :agreed(total, _) => Form.agreed.flags() | (u8(total % 4) << total_shift)
+  }
+}
+
+fn Form.flags(self) -> u8 { u8(Int(self)) << form_shift }
+
 type Writer {
   bytes: List<u8>,
   has_checkpoints: Bool,
@@ -49,44 +85,41 @@ type Writer {
   checkpoint_bytes: Size = 0,
 }
 
+fn Writer.counts(edit self, counts: Counts) {
+  match counts {
+    :full(restarts) => for count in restarts { @number(count) }
+    :zero => {}
+    :agreed(total, receiver) => {
+      @number(total / 4)
+      @number(receiver)
+    }
+  }
+}
+
 fn Writer.body(edit self, body: Body) {
   match body {
     :messages(first, words, excerpts) => {
-      @kind(:messages)
       @number(first)
       @number(words.size)
       for word in words { @number(word) }
       @excerpts(excerpts)
     }
     :message_receipt(arrivals, holdings) => {
-      @kind(:message_receipt)
       @arrivals(arrivals)
       @holdings(holdings)
     }
-    :records(excerpts) => {
-      @kind(:records)
-      @excerpts(excerpts)
-    }
-    :record_receipt(holdings) => {
-      @kind(:record_receipt)
-      @holdings(holdings)
-    }
-    :question => @kind(:question)
+    :records(excerpts) => @excerpts(excerpts)
+    :record_receipt(holdings) => @holdings(holdings)
     :answer(is_intact, arrivals, excerpts) => {
-      @kind(:answer)
       @bytes.push(u8(Int(is_intact)))
       @arrivals(arrivals)
       @excerpts(excerpts)
     }
-    :restart_news => @kind(:restart_news)
+    :question | :restart_news => {}
   }
 }
 
 fn Writer.number(edit self, number: Size) { leb128.put(edit @bytes, u64(number)) }
-
-fn Writer.kind(edit self, kind: Kind) {
-  @bytes.push(u8(Int(kind)) | if @has_checkpoints { checkpoint_flag } else { 0 })
-}
 
 fn Writer.checkpoint_count(edit self, count: Size) {
   if not @has_checkpoints { return }
@@ -142,7 +175,7 @@ fn code_of(choice: Choice) -> Size {
 }
 
 // Reads a frame of a group of `size` controllers.
-pub fn decode(bytes: [u8], size: Size) -> Frame fails Malformed {
+pub fn decode(bytes: [u8], size: Size) -> WireFrame fails Malformed {
   var reader = Reader { input: cursor.new(bytes), size }
   frame = reader.frame() catch cursor.Error(_) { fail Malformed {} }
   if not reader.input.is_at_end() { fail Malformed {} }
@@ -151,18 +184,31 @@ pub fn decode(bytes: [u8], size: Size) -> Frame fails Malformed {
 
 type Reader { input: Cursor, size: Size, has_checkpoints: Bool = false }
 
-fn Reader.frame(edit self) -> Frame {
+fn Reader.frame(edit self) -> WireFrame {
   from = @id()
   to = @id()
-  var restarts = List<Size>()
-  for _ in 0..@size { restarts.push(@number()) }
-  Frame { from, to, restarts, body: @body() }
+  code = @input.u8()
+  WireFrame { from, to, counts: @counts(code), body: @body(code) }
 }
 
-fn Reader.body(edit self) -> Body {
-  code = @input.u8()
+fn Reader.counts(edit self, code: u8) -> Counts {
+  match Form.all.get((code >> form_shift) & 3) else fail Malformed {} {
+    :full => {
+      var restarts = List<Size>()
+      for _ in 0..@size { restarts.push(@number()) }
+      :full(restarts)
+    }
+    :zero => :zero
+    :agreed => {
+      total = Size.of(@number() * 4 + Int((code >> total_shift) & 3)) else fail Malformed {}
+      :agreed(total, receiver: @number())
+    }
+  }
+}
+
+fn Reader.body(edit self, code: u8) -> Body {
   @has_checkpoints = code & checkpoint_flag != 0
-  match Kind.all.get(code & ~checkpoint_flag) else fail Malformed {} {
+  match Kind.all.get(code & kind_mask) else fail Malformed {} {
     :messages => :messages(@number(), @list((edit reader) => reader.word()), @excerpts())
     :message_receipt => :message_receipt(@arrivals(), @holdings())
     :records => :records(@excerpts())

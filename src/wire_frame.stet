@@ -1,0 +1,37 @@
+// A frame as it travels, when its restart counts may have been shortened.
+import ./frame { Body, Frame }
+import ./group { Id }
+
+pub data WireFrame { from: Id, to: Id, counts: Counts, body: Body }
+
+pub type Counts =
+  | full(List<Size>)
+  // The sender knew of no restart.
+  | zero
+  // The sender had the counts that it had heard from the receiver. This is their total, and the
+  // receiver's own count among them.
+  | agreed(total: Size, receiver: Size)
+
+pub fn WireFrame.in_full(take frame: Frame) -> WireFrame {
+  Frame { from, to, restarts, body } = take frame
+  WireFrame { from, to, counts: :full(restarts), body }
+}
+
+// Returns the frame as it's read by a receiver whose counts are `known`.
+pub fn WireFrame.expand(take self, known: [Size]) -> Frame {
+  WireFrame { from, to, counts, body } = take self
+  Frame { from, to, restarts: counts.read_by(to, known), body }
+}
+
+pub fn Counts.read_by(take self, id: Id, known: [Size]) -> List<Size> {
+  match take self {
+    :full(restarts) => restarts
+
+    // A controller's counts only grow until it crashes. So if it's still in the run that had the
+    // sender's counts, and their total is the same, then so is each of them.
+    :agreed(total, receiver) if receiver == known[id] and total == known.sum() => copy known
+
+    // Otherwise the sender had missed a restart. Zeros say just that, and tell of no other.
+    :agreed(_, _) | :zero => List.filled(known.size, 0)
+  }
+}
