@@ -2,9 +2,11 @@
 // The caller plays the network, the timers and the crashes, and may order them as it likes.
 import ./audit { Audit, Violation, has_failed }
 import ./checkpoint { Checkpoint }
+import ./frame { Frame }
 import ./group { Group, Id, Word }
 import ./node { Action, Input, Node }
 import ./program { Program }
+import ./shorthand { Shorthand }
 import ./wire_frame { WireFrame }
 
 pub data Notice { id: Id, news: News }
@@ -40,6 +42,7 @@ pub type Cluster<P: Program + Copy + Equal> {
   group: Group,
   interval: Interval?,              // With none, there are no checkpoints.
   pub readonly nodes: List<Node?>,  // A controller that's down has none.
+  shorthands: List<Shorthand>?,     // With none, every frame has its restart counts in full.
   programs: List<P>,
   snapshots: List<Deque<P>>,  // Each program as it was at its unwritten checkpoints.
   fresh_programs: List<P>,
@@ -56,12 +59,14 @@ pub fn Cluster.new<P: Program + Copy + Equal>(
   programs: [P],
   tolerance: Size,
   interval: Interval? = none,
+  has_short_counts: Bool = false,
 ) -> Cluster<P> {
   group = Group { size: programs.size, tolerance }
   Cluster {
     group,
     interval,
     nodes: List.filled_by(group.size, id => some(Node.new(group, id))),
+    shorthands: if has_short_counts { List.filled(group.size, Shorthand.new()) } else { none },
     programs: copy programs,
     snapshots: List.filled(group.size, Deque()),
     fresh_programs: copy programs,
@@ -105,6 +110,7 @@ pub fn Cluster.crash(edit self, id: Id) {
 
   @end_replay(id, is_complete: false)
   @nodes[id] = none
+  if edit @shorthands is some(shorthands) { shorthands[id] = Shorthand.new() }
   @programs[id] = @saved[id].program
   @snapshots[id].clear()
   @notify(id, :crashed)
@@ -150,6 +156,7 @@ pub fn Cluster.deliver(edit self, take sent: WireFrame) {
   was_pooling = node.phase is :pooling(_)
   frame = sent.expand(node.restarts)
   node.receive(frame)
+  if edit @shorthands is some(shorthands) { shorthands[id].note(frame, node.restarts) }
   if was_pooling {
     match node.phase {
       :pooling(_) => {}
@@ -207,7 +214,12 @@ fn Cluster.run(edit self, id: Id) {
 
   while @node(id).release_action() is some(action) { @carry_out(id, action) }
   while @node(id).checkpoint_to_write() is some(checkpoint) { @write(id, checkpoint) }
-  for frame in take @node(id).take_frames() { @frames.push(WireFrame.in_full(frame)) }
+  for frame in take @node(id).take_frames() { @frames.push(@wire_frame(frame)) }
+}
+
+fn Cluster.wire_frame(self, take frame: Frame) -> WireFrame {
+  shorthands = @shorthands else return WireFrame.in_full(frame)
+  shorthands[frame.from].shorten(frame)
 }
 
 fn Peaks.measure(edit self, node: Node) {

@@ -34,9 +34,18 @@ Gossip is Program {
 
 type Storm { cluster: Cluster<Gossip>, rng: random.Rng, in_flight: List<WireFrame> = [] }
 
-fn Storm.new(size: Size, tolerance: Size, seed: Int, interval: Interval? = none) -> Storm {
+fn Storm.new(
+  size: Size,
+  tolerance: Size,
+  seed: Int,
+  interval: Interval? = none,
+  has_short_counts: Bool = false,
+) -> Storm {
   programs = List.filled_by(size, id => Gossip { id, size })
-  Storm { cluster: Cluster.new(programs, tolerance, interval), rng: random.new(seed) }
+  Storm {
+    cluster: Cluster.new(programs, tolerance, interval, has_short_counts),
+    rng: random.new(seed),
+  }
 }
 
 // Does random things, with no more than `overlap` controllers failed at once.
@@ -112,10 +121,11 @@ fn Storm.expect_each_checkpoint_once(self, notices: [Notice]) {
 test "within the limit, the rules hold and everyone recovers" {
   set_time_limit(120s)
   interval = each(intervals)
+  has_short_counts = each(false, true)
   (size, tolerance) = each((2, 1), (3, 1), (3, 2), (4, 1), (4, 2), (4, 3), (5, 2), (6, 3))
   var abandoned = 0, cut_short = 0, actions = 0, from_checkpoints = 0
   for seed in 0..1000 {
-    var storm = Storm.new(size, tolerance, seed, interval)
+    var storm = Storm.new(size, tolerance, seed, interval, has_short_counts)
     storm.rage(steps: 600, overlap: tolerance)
     storm.calm_down()
     expect storm.cluster.is_settled()
@@ -140,9 +150,10 @@ test "past the limit, the rules still hold, and the run either settles or halts"
   set_time_limit(120s)
   (size, tolerance) = each((3, 0), (3, 1), (4, 1), (4, 2), (5, 2))
   interval = each(intervals)
+  has_short_counts = each(false, true)
   var halts = 0
   for seed in 0..500 {
-    var storm = Storm.new(size, tolerance, seed, interval)
+    var storm = Storm.new(size, tolerance, seed, interval, has_short_counts)
     storm.rage(steps: 200, overlap: tolerance)
     storm.rage(steps: 200, overlap: size)
     storm.calm_down()
@@ -220,6 +231,63 @@ test "after any storm, those that stay down hold up no action, while enough othe
   expect actions > 0
 }
 
+// A frame, beside the counts that its sender really had.
+data Witnessed { sent: WireFrame, restarts: List<Size> }
+
+test "short counts are sent whenever they may be, and are never misread, however late they come" {
+  set_time_limit(120s)
+  (size, tolerance) = each((2, 1), (3, 2), (5, 2))
+  interval = each(intervals)
+  var agreed = 0, lookalikes = 0
+  for seed in 0..200 {
+    var cluster = Storm.new(size, tolerance, seed, interval, has_short_counts: true).cluster
+    var rng = random.new(seed), network = List<Witnessed>()
+
+    // Who has sent each controller which counts, since it last crashed.
+    var heard = List.filled(size, Set<(Id, List<Size>)>())
+    for _ in 0..600 {
+      id = rng.below(size)
+      match rng.below(100) {
+        0..=5 => cluster.sense(id, Word(rng.below(64)))
+        6..=11 => cluster.retry(id)
+        12..=29 => if cluster.is_down(id) { cluster.restart(id) }
+        30..=31 => if cluster.can_crash(id, tolerance) {
+          cluster.crash(id)
+          heard[id].clear()
+        }
+        roll => {
+          recent = network.last_items(if roll < 45 { network.size } else { 6 })
+          Witnessed { sent, restarts } = rng.choice(recent) else continue
+          known = cluster.nodes[sent.to]?.restarts else continue
+          reading = sent.expand(known).restarts
+          if reading != restarts {
+            expect any peer, count in known { restarts[peer] < count }
+            expect reading.all(count => count == 0)
+            lookalikes += Int(restarts.sum() == known.sum())
+          }
+
+          heard[sent.to].add((sent.from, restarts))
+          cluster.deliver(sent)
+        }
+      }
+
+      for sent in cluster.take_frames() {
+        restarts = cluster.node(sent.from).restarts
+        expect (sent.counts is :zero) == (restarts.sum() == 0)
+        if sent.counts is not :zero {
+          expect (sent.counts is :agreed(_, _)) == heard[sent.from].has((sent.to, restarts))
+        }
+
+        agreed += Int(sent.counts is :agreed(_, _))
+        network.push(Witnessed { sent, restarts })
+      }
+    }
+  }
+
+  // Some frames have to reach a restarted controller that has other counts with the same total.
+  expect agreed > 0 and lookalikes > 0
+}
+
 // A program that acts on each reading, and tells some of its peers of it.
 data Herald { peers: List<Id> }
 
@@ -284,12 +352,14 @@ test "actions and messages get through, whoever has heard of which of two restar
   set_time_limit(120s)
   size = each(3..=6)
   tolerance = each(0..size)
+  has_short_counts = each(false, true)
   running = size - 2
   audiences = peer_sets(running).flat_map(peers => [peers, peers + [0]])
   for peers in peer_sets(running) {
     for first_hearers in audiences {
       for second_hearers in audiences {
-        var cluster = Cluster.new(List.filled(size, Herald { peers }), tolerance)
+        var cluster =
+          Cluster.new(List.filled(size, Herald { peers }), tolerance, none, has_short_counts)
         cluster.die_while_restarting(running, first_hearers)
         cluster.die_while_restarting(running + 1, second_hearers)
         cluster.sense(0, 5)
@@ -306,9 +376,10 @@ test "when a storm ends with some down for good, the rest finish their work and 
   set_time_limit(120s)
   (size, tolerance) = each((3, 1), (4, 1), (4, 2), (5, 2), (6, 2), (6, 3))
   interval = each(intervals)
+  has_short_counts = each(false, true)
   var disagreements = 0, actions = 0
   for seed in 0..500 {
-    var storm = Storm.new(size, tolerance, seed, interval)
+    var storm = Storm.new(size, tolerance, seed, interval, has_short_counts)
     storm.rage(steps: 150, overlap: tolerance)
 
     // Those that were recovering die, with their last frames lost.

@@ -1,0 +1,38 @@
+// Shortens the restart counts on one controller's frames, for peers that have them already.
+//
+// It's kept in memory beside the Node, and starts afresh with it. The main loop has it `note` each
+// frame that the Node has received, and `shorten` each that the Node sends.
+import ./frame { Frame }
+import ./group { Id }
+import ./wire_frame { Counts, WireFrame }
+
+pub type Shorthand {
+  pub readonly restarts: List<Size> = [],
+  pub readonly peers: Set<Id> = Set(),  // Those that have sent a frame with exactly those counts.
+}
+
+pub fn Shorthand.new() -> Shorthand { Shorthand {} }
+
+// `known` is the controller's own counts, now that it has received the frame.
+pub fn Shorthand.note(edit self, frame: Frame, known: [Size]) {
+  if frame.restarts != known { return }
+  if @restarts != known {
+    @restarts = copy known
+    @peers.clear()
+  }
+
+  @peers.add(frame.from)
+}
+
+pub fn Shorthand.shorten(self, take frame: Frame) -> WireFrame {
+  Frame { from, to, restarts, body } = take frame
+  counts: Counts = if restarts.all(count => count == 0) {
+    :zero
+  } else if @peers.has(to) and restarts == @restarts {
+    :agreed(restarts.sum(), receiver: restarts[to])
+  } else {
+    :full(restarts)
+  }
+
+  WireFrame { from, to, counts, body }
+}
