@@ -16,6 +16,7 @@ data Options {
   tolerate: u8 = 2,         // how many failures at once the controllers are built to survive
   overlap: u8?,             // how many failures may overlap, if not the same as --tolerate
   checkpoint: Spacing?,     // have each controller write a checkpoint after every so many choices
+  short_counts: Bool,       // leave out the restart counts that a frame's receiver has already
   loss: LossPercent = 10,   // the percentage of frames that are lost
   seed: Int = 1,            // the same seed gives the same run
   show: Detail = :replays,  // how much to print
@@ -50,6 +51,7 @@ fn settings_of(options: Options) -> Settings {
     tolerance: options.tolerate,
     overlap,
     checkpoint: options.checkpoint,
+    has_short_counts: options.short_counts,
     loss: options.loss,
     seed: options.seed,
   }

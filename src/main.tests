@@ -524,3 +524,176 @@ test "writes and restarts from checkpoints are told of, and replays keep their n
       == lines.filter(line => not line.contains(" acts: ") and not line.contains(" writes a "))
   })
 }
+
+const short_small_run = """
+  A car, a door and 2 landings, built to survive 2 failures at once. Seed 1.
+
+     0.012s  landing 1 acts: lamp on at floor 1
+     0.111s  door acts: open the door at floor 1
+     1.133s  landing 1 acts: lamp off at floor 1
+     1.151s  door acts: close the door at floor 1
+
+  Passengers                              1
+    picked up                             1
+  Outside actions                         4
+  Choices made                            7
+    replayed                              0
+    abandoned                             0
+  Crashes                                 0
+    most failed at once                   0
+    replays completed                     0
+  Writes to flash                         0
+  Frames sent                            27
+    lost                                  3
+  Bytes of messages and their receipts   46
+  Extra bytes carried                   266
+    records attached to messages         70
+    records sent ahead of actions       196
+    restart counts                        0
+    pooling after crashes                 0
+
+  Every controller is running, and no rule was broken.
+
+  """
+
+const short_checkpoints_run = """
+  A car, a door and 20 landings, built to survive 2 failures at once. Seed 1.
+
+  Passengers                              2,000
+    picked up                             2,000
+  Outside actions                         2,090
+  Choices made                            3,344
+    replayed                                  0
+    abandoned                                 0
+  Crashes                                     0
+    most failed at once                       0
+    replays completed                         0
+  Writes to flash                            50
+    checkpoints                              50
+  Most records held                         679
+  Most messages kept                        437
+  Frames sent                            14,087
+    lost                                  1,400
+  Bytes of messages and their receipts   23,727
+  Extra bytes carried                   216,044
+    records attached to messages         36,175
+    records sent ahead of actions       160,304
+    restart counts                            0
+    pooling after crashes                     0
+    for checkpoints                      19,565
+
+  Every controller is running, and no rule was broken.
+
+  """
+
+const short_tall_run = """
+  A car, a door and 254 landings, built to survive 3 failures at once. Seed 7.
+
+  Passengers                                30
+    picked up                               30
+  Outside actions                          140
+  Choices made                             224
+    replayed                                 0
+    abandoned                                0
+  Crashes                                    0
+    most failed at once                      0
+    replays completed                        0
+  Writes to flash                            0
+  Frames sent                            2,723
+    lost                                 1,113
+  Bytes of messages and their receipts   3,238
+  Extra bytes carried                   36,065
+    records attached to messages         4,127
+    records sent ahead of actions       31,938
+    restart counts                           0
+    pooling after crashes                    0
+
+  Every controller is running, and no rule was broken.
+
+  """
+
+const short_idle_flash = """
+  A car, a door and 3 landings, built to survive 1 failure at once. Seed 2.
+
+  Controller  Choices  Checkpoints  Restarts  Longest replay
+  car               0            0         0               0
+  door              1            0         3               0
+  landing 1         0            0         0               0
+  landing 2         0            0         0               0
+  landing 3         0            0         0               0
+
+  Every controller is running, and no rule was broken.
+
+  """
+
+const short_checkpoint_flash = """
+  A car, a door and 2 landings, built to survive 2 failures at once. Seed 4.
+
+  Controller  Choices  Checkpoints  Restarts  Longest replay
+  car               2            1         0               0
+  door              4            2         1               1
+  landing 1         2            1         0               0
+  landing 2         0            0         0               0
+
+  Every controller is running, and no rule was broken.
+
+  """
+
+const full_counts_run = """
+  A car, a door and 5 landings, built to survive 2 failures at once. Seed 9.
+
+  Passengers                                30
+    picked up                               30
+  Outside actions                           69
+  Choices made                             115
+    replayed                                43
+    abandoned                                2
+  Crashes                                    6
+    most failed at once                      2
+    replays completed                        6
+  Writes to flash                           14
+    checkpoints                              8
+  Most records held                         46
+  Most messages kept                        17
+  Frames sent                              683
+    lost                                    78
+  Bytes of messages and their receipts     944
+  Extra bytes carried                   16,679
+    records attached to messages         1,083
+    records sent ahead of actions        4,482
+    restart counts                       4,784
+    pooling after crashes                5,350
+    for checkpoints                        980
+
+  Every controller is running, and no rule was broken.
+
+  """
+
+test "runs with --short-counts, and one without it, print exactly this" with scenarios {
+  (options, stdout) = each(
+    ("--floors 2 --passengers 1 --crashes 0 --show actions --short-counts", short_small_run),
+    (
+      "--floors 20 --passengers 2000 --crashes 0 --checkpoint 50 --show summary --short-counts",
+      short_checkpoints_run,
+    ),
+    (
+      "--floors 254 --passengers 30 --crashes 0 --tolerate 3 --loss 40 --seed 7"
+        + " --show summary --short-counts",
+      short_tall_run,
+    ),
+    (
+      "--floors 3 --passengers 0 --crashes 3 --tolerate 1 --seed 2 --show flash --short-counts",
+      short_idle_flash,
+    ),
+    (
+      "--floors 2 --passengers 1 --crashes 1 --checkpoint 2 --seed 4 --show flash --short-counts",
+      short_checkpoint_flash,
+    ),
+    (
+      "--floors 5 --passengers 30 --crashes 6 --checkpoint 10 --seed 9 --show summary",
+      full_counts_run,
+    ),
+  )
+
+  with_tool(() => { expect run_command(options) == CommandResult { stdout } })
+}

@@ -48,6 +48,15 @@ test "all of a frame that only tells of restarts is extra" {
   expect network.usage == Usage { frames: 1, restart_counts: 6 }
 }
 
+test "what stands in for the counts is counted with them" {
+  var network = Network.new(0, random.new(1))
+  _ = network.transmit(WireFrame { ..frame_of(:question), counts: :zero })
+  expect network.usage == Usage { frames: 1, pooling: 3 }
+
+  _ = network.transmit(WireFrame { ..frame_of(:question), counts: :agreed(7, receiver: 1) })
+  expect network.usage == Usage { frames: 2, pooling: 6, restart_counts: 2 }
+}
+
 test "frames are lost, repeated and delayed, and the lost ones are counted too" {
   var network = Network.new(20, random.new(1)), repeats = 0, late = 0
   for _ in 0..10_000 {

@@ -26,6 +26,7 @@ pub data Settings {
   tolerance: Size,  // How many overlapping failures the controllers prepare for.
   overlap: Size,    // How many they get.
   checkpoint: Interval? = none,
+  has_short_counts: Bool = false,
   loss: LossPercent,
   seed: Int,
 } where tolerance < floors + 2, overlap <= floors + 2, crashes == 0 or overlap > 0
@@ -105,6 +106,7 @@ fn Simulation.new(settings: Settings) -> Simulation {
       elevator.controllers(settings.floors),
       settings.tolerance,
       settings.checkpoint,
+      settings.has_short_counts,
     ),
     network: Network.new(settings.loss, random.stream(settings.seed, 0)),
     arrivals: random.stream(settings.seed, 1),

@@ -51,6 +51,7 @@ test "within the limit, every crash is recovered and every passenger is picked u
   (floors, tolerance) = each((1, 1), (2, 1), (2, 3), (4, 2), (8, 3))
   loss = each(0, 10, 50)
   checkpoint = each(none, some(2), some(5))
+  has_short_counts = each(false, true)
   var most = 0
   for seed in 0..100 {
     (notices, outcome) = notices_of(Settings {
@@ -59,6 +60,7 @@ test "within the limit, every crash is recovered and every passenger is picked u
       tolerance,
       overlap: tolerance,
       checkpoint,
+      has_short_counts,
       loss,
       seed,
     })
@@ -74,9 +76,11 @@ test "within the limit, every crash is recovered and every passenger is picked u
 
 test "past the limit, a run halts or finishes, and breaks no rule" {
   checkpoint = each(none, some(2))
+  has_short_counts = each(false, true)
   var halts = 0
   for seed in 0..100 {
-    (_, outcome) = notices_of(Settings { ..usual, crashes: 3, overlap: 3, checkpoint, seed })
+    (_, outcome) =
+      notices_of(Settings { ..usual, crashes: 3, overlap: 3, checkpoint, has_short_counts, seed })
     if outcome.ending is :halted {
       expect outcome.most_failed == 3
       halts += 1
@@ -117,4 +121,15 @@ test "surviving more crashes costs more bytes" {
   })
 
   for at in 1..4 { expect extra[at - 1] < extra[at] }
+}
+
+test "with no crashes, short counts cost nothing and change nothing else" {
+  (floors, tolerance) = each((1, 0), (4, 2), (30, 3))
+  checkpoint = each(none, some(3))
+  for seed in 0..10 {
+    settings = Settings { ..usual, floors, tolerance, checkpoint, crashes: 0, seed }
+    (notices, outcome) = notices_of(settings)
+    expect notices_of(Settings { ..settings, has_short_counts: true })
+      == (notices, Outcome { ..outcome, usage: Usage { ..outcome.usage, restart_counts: 0 } })
+  }
 }

@@ -28,6 +28,21 @@ expect_small_memory 3000 --crashes 1000 --checkpoint 2
 expect_small_memory 1000 --floors 254 --crashes 20 --checkpoint 2
 expect_small_memory 6 --loss 99 --checkpoint 2
 
+# With short counts, the restart counts come to less than $1 bytes a frame.
+expect_short_counts() {
+  limit=$1
+  shift
+  expect_all_picked_up "$@" --short-counts
+  frames=$(sed -n 's/^Frames sent *//p' out | tr -d ,)
+  bytes=$(sed -n 's/^  restart counts *//p' out | tr -d ,)
+  test "$bytes" -lt $((limit * frames)) || { cat out; exit 1; }
+}
+
+expect_short_counts 5 200000 --floors 20 --crashes 60 --checkpoint 50
+expect_all_picked_up 3000 --crashes 1000 --checkpoint 2 --short-counts
+expect_all_picked_up 5 --floors 254 --tolerate 255 --crashes 30 --short-counts
+expect_all_picked_up 6 --loss 99 --short-counts
+
 # Every choice that's counted as replayed is printed.
 "$PROGRAM" --passengers 200 --crashes 100 > out
 printed=$(grep -Ec '^ +[0-9]+\. (from|sensed)' out)
