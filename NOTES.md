@@ -78,7 +78,7 @@ None.
 - Bytes are counted as they're sent, even if they're lost.
 - With `--short-counts`, each new restart makes a controller send all of its counts again, to each
   peer until that peer's frames show that it has the same ones. A crash makes it forget who has.
-  No frame is sent just to agree on them.
+  Zeros are left out where that's shorter. No frame is sent just to agree on the counts.
 - What stands in for the counts takes 2 bytes, and counts under restart counts. Frames may be any
   age, so its numbers never wrap: one takes another byte from the group's 512th restart, and the
   other from the receiver's 128th.

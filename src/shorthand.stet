@@ -26,10 +26,13 @@ pub fn Shorthand.note(edit self, frame: Frame, known: [Size]) {
 
 pub fn Shorthand.shorten(self, take frame: Frame) -> WireFrame {
   Frame { from, to, restarts, body } = take frame
-  counts: Counts = if restarts.all(count => count == 0) {
+  restarted = restarts.count(count => count > 0)
+  counts: Counts = if restarted == 0 {
     :zero
   } else if @peers.has(to) and restarts == @restarts {
     :agreed(restarts.sum(), receiver: restarts[to])
+  } else if 1 + 2 * restarted < restarts.size {
+    :sparse(restarts)
   } else {
     :full(restarts)
   }

@@ -32,3 +32,9 @@ test "another restart has to be agreed with each peer again" {
   shorthand.hear(2, [0, each(0, 1), 1], known: [0, 1, 1])
   expect shorthand.counts_for(1, [0, 1, 1]) == :full([0, 1, 1])
 }
+
+test "zeros are left out of the news, where that's shorter" {
+  expect Shorthand.new().counts_for(1, [0, 0, 7]) == :full([0, 0, 7])
+  expect Shorthand.new().counts_for(1, [0, 0, 7, 0]) == :sparse([0, 0, 7, 0])
+  expect Shorthand.new().counts_for(1, [1, 0, 7, 0]) == :full([1, 0, 7, 0])
+}

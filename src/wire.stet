@@ -25,7 +25,7 @@ type Kind = messages | message_receipt | records | record_receipt | question | a
 const kind_mask: u8 = 0x07
 
 // The next two bits of the kind's byte say which form the restart counts take.
-type Form = full | zero | agreed
+type Form = full | sparse | zero | agreed
 
 const form_shift = 3
 
@@ -71,6 +71,7 @@ fn kind_of(body: Body) -> Kind {
 fn flags_of(counts: Counts) -> u8 {
   match counts {
     :full(_) => Form.full.flags()
+    :sparse(_) => Form.sparse.flags()
     :zero => Form.zero.flags()
     :agreed(total, _) => Form.agreed.flags() | (u8(total % 4) << total_shift)
   }
@@ -88,6 +89,14 @@ type Writer {
 fn Writer.counts(edit self, counts: Counts) {
   match counts {
     :full(restarts) => for count in restarts { @number(count) }
+    :sparse(restarts) => {
+      @number(restarts.count(count => count > 0))
+      for id, count in restarts {
+        if count == 0 { continue }
+        @bytes.push(u8(id))
+        @number(count)
+      }
+    }
     :zero => {}
     :agreed(total, receiver) => {
       @number(total / 4)
@@ -192,11 +201,20 @@ fn Reader.frame(edit self) -> WireFrame {
 }
 
 fn Reader.counts(edit self, code: u8) -> Counts {
-  match Form.all.get((code >> form_shift) & 3) else fail Malformed {} {
+  match Form.all[(code >> form_shift) & 3] {
     :full => {
       var restarts = List<Size>()
       for _ in 0..@size { restarts.push(@number()) }
       :full(restarts)
+    }
+    :sparse => {
+      var restarts: List<Size> = List.filled(@size, 0)
+      for _ in 0..@number() {
+        id = @id()
+        restarts[id] = @number()
+      }
+
+      :sparse(restarts)
     }
     :zero => :zero
     :agreed => {

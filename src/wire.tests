@@ -29,14 +29,24 @@ test "zeros cost nothing, and agreed counts two bytes until their numbers are la
   expect cost_of(:agreed(512, receiver: 127)) == 3 and cost_of(:agreed(512, receiver: 128)) == 4
 }
 
+test "sparse counts cost two bytes for each controller that has restarted, and one more" {
+  expect cost_of(:sparse(List.filled_by(256, id => Int(id % 100 == 0)))) == 7
+}
+
 test "every frame reads back" (from: Id, to: Id, count: Size, body: Body) {
-  counts = each(Counts.full(List.filled(256, count)), :zero, :agreed(count, receiver: count / 3))
+  restarts: List<Size> = List.filled_by(256, id => if id == from or id == to { count } else { 0 })
+  counts = each(
+    Counts.full(List.filled(256, count)),
+    :sparse(restarts),
+    :zero,
+    :agreed(count, receiver: count / 3),
+  )
   sent = WireFrame { from, to, counts, body }
   expect decode(encode(sent).bytes, 256) == sent
 }
 
 test "a frame that's too short, too long or from a stranger is refused" {
-  counts = each(sample.counts, :zero, :agreed(601, receiver: 2))
+  counts = each(sample.counts, :sparse([0, 1, 0]), :zero, :agreed(601, receiver: 2))
   bytes = encode(WireFrame { ..sample, counts }).bytes
   expect decode(bytes[..each(0..bytes.size)], 3) fails Malformed {}
   expect decode(concat([bytes, "x"]), 3) fails Malformed {}

@@ -6,6 +6,8 @@ pub data WireFrame { from: Id, to: Id, counts: Counts, body: Body }
 
 pub type Counts =
   | full(List<Size>)
+  // The same, but only those that aren't zero are written, each with its address.
+  | sparse(List<Size>)
   // The sender knew of no restart.
   | zero
   // The sender had the counts that it had heard from the receiver. This is their total, and the
@@ -25,7 +27,7 @@ pub fn WireFrame.expand(take self, known: [Size]) -> Frame {
 
 pub fn Counts.read_by(take self, id: Id, known: [Size]) -> List<Size> {
   match take self {
-    :full(restarts) => restarts
+    :full(restarts) | :sparse(restarts) => restarts
 
     // A controller's counts only grow until it crashes. So if it's still in the run that had the
     // sender's counts, and their total is the same, then so is each of them.

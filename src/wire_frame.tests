@@ -2,8 +2,9 @@ fn read_by(known: [Size], take counts: Counts) -> List<Size> {
   WireFrame { from: 0, to: 1, counts, body: :question }.expand(known).restarts
 }
 
-test "a receiver reads full counts and zeros as they were sent" {
+test "a receiver reads any counts that aren't agreed as they were sent" {
   expect read_by([0, 1, 2], :full([3, 0, 0])) == [3, 0, 0]
+  expect read_by([0, 1, 2], :sparse([3, 0, 0])) == [3, 0, 0]
   expect read_by([0, 1, 2], :zero) == [0, 0, 0]
 }
 

@@ -39,6 +39,7 @@ expect_short_counts() {
 }
 
 expect_short_counts 5 200000 --floors 20 --crashes 60 --checkpoint 50
+expect_short_counts 3 20000 --floors 254 --crashes 2
 expect_all_picked_up 3000 --crashes 1000 --checkpoint 2 --short-counts
 expect_all_picked_up 5 --floors 254 --tolerate 255 --crashes 30 --short-counts
 expect_all_picked_up 6 --loss 99 --short-counts
