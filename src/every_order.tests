@@ -75,8 +75,10 @@ fn try_every_order(
   crashes: Size,
   has_timers: Bool = true,
   interval: Interval? = none,
+  has_short_counts: Bool = false,
 ) -> Tally {
-  cluster = Cluster.new(List.filled_by(size, id => Relay { id, size }), tolerance, interval)
+  programs = List.filled_by(size, id => Relay { id, size })
+  cluster = Cluster.new(programs, tolerance, interval, has_short_counts)
   world = World { cluster, readings_left: readings.reversed(), crashes_left: crashes, has_timers }
   var search = Search { tolerance }, pending = Deque<State>()
   pending.push_back(State { world, network: Network {} })
@@ -282,4 +284,30 @@ test "three controllers that take checkpoints, one reading and one crash" {
     and tally.replayed > 0
     and tally.abandoned > 0
     and tally.halts == 0
+}
+
+test "two controllers with short counts, one reading and two crashes" {
+  set_time_limit(480s)
+  tally = try_every_order(
+    size: 2,
+    tolerance: 1,
+    readings: [0],
+    crashes: 2,
+    interval: each(none, some(1)),
+    has_short_counts: true,
+  )
+  expect tally.actions > 0 and tally.replayed > 0 and tally.abandoned > 0 and tally.halts > 0
+}
+
+test "three controllers with short counts, one reading and one crash" {
+  set_time_limit(120s)
+  tally = try_every_order(
+    size: 3,
+    each(1, 2),
+    readings: [0],
+    crashes: 1,
+    has_timers: false,
+    has_short_counts: true,
+  )
+  expect tally.actions > 0 and tally.replayed > 0 and tally.abandoned > 0 and tally.halts == 0
 }
