@@ -2,6 +2,7 @@
 // one, crash it, restart it, or deliver any frame that was ever sent, again and again or never.
 // Nothing limits the crashes. The command doesn't use this: it's what guarantees.stet is about.
 import ./checkpoint { Checkpoint }
+import ./count_lemmas { counts_are_read_well, has_had, stands_for }
 import ./flash_lemmas {
   calls_forget_nothing, checkpoints_are_true, is_past, keeps_what_flash_lacks,
   news_of_checkpoints_is_true, restarts_match_flash, stays_past, taking_of, writers_are_past,
@@ -10,16 +11,20 @@ import ./flash_lemmas {
 import ./frame { Frame }
 import ./group { Group, Id, Word }
 import ./node { Action, Input, Node }
+import ./shorthand { Shorthand }
 import ./timeline {
   Cause, Event, Origin, Timeline, can_follow, can_write, has_begun, is_copy, is_origin, run_of,
 }
+import ./wire_frame { WireFrame }
 
 pub type FreeRun {
   pub readonly group: Group,
   pub readonly nodes: List<Node?>,       // A controller that's down has none.
   pub readonly starts: List<Size>,       // Each has this count in flash,
   pub readonly flash: List<Checkpoint>,  // and this checkpoint.
-  pub readonly network: List<Frame> = [],
+  pub readonly shorthands: List<Shorthand>,
+  pub readonly network: List<Frame> = [],   // Each frame as its controller wrote it,
+  pub readonly wire: List<WireFrame> = [],  // and as it travels.
 
   pub readonly timeline: ProofOnly<Timeline>,
   pub readonly origins: ProofOnly<List<Origin>>,
@@ -75,6 +80,16 @@ pub type FreeRun {
     }
   }
 
+  // Counts are only agreed with a peer that has had them.
+  claim @shorthands.size == @group.size and @wire.size == @network.size
+  claim every shorthand in @shorthands {
+    every peer: Id {
+      if shorthand.peers.has(peer) { has_had(@timeline, peer, shorthand.restarts) }
+    }
+  }
+
+  claim every at, sent in @wire { stands_for(@timeline, sent, @network[at]) }
+
   // The past is never rewritten.
   claim every method {
     @timeline.events.size >= (old @timeline).events.size
@@ -88,12 +103,16 @@ pub fn FreeRun.new(group: Group) -> FreeRun {
     nodes: List.filled(group.size, none),
     starts: List.filled(group.size, 0),
     flash: List.filled(group.size, Checkpoint.at_power_on(group.size)),
+    shorthands: List.filled(group.size, Shorthand.new()),
     timeline: proof_only(Timeline.empty(group)),
     origins: proof_only(range_list(0, group.size).map(_ => Origin { taken: -1, written: -1 })),
   }
 }
 
-pub fn FreeRun.crash(edit self, id: Id) { @nodes[id] = none }
+pub fn FreeRun.crash(edit self, id: Id) {
+  @nodes[id] = none
+  @shorthands[id] = Shorthand.new()
+}
 
 pub fn FreeRun.start(edit self, id: Id) {
   if @starts[id] == 0 {
@@ -210,18 +229,28 @@ pub fn FreeRun.retry(edit self, id: Id) {
   @note_call(node)
 }
 
-pub fn FreeRun.transmit(edit self, id: Id) {
+pub fn FreeRun.transmit(edit self, id: Id, has_short_counts: Bool) {
   var node = @node(id)
   frames = node.take_frames()
   @note_call(node)
-  @network.append(frames)
+  for frame in frames { @post(id, frame, has_short_counts) }
 }
 
-// Delivers a copy of `network[at]`.
+fn FreeRun.post(edit self, id: Id, frame: Frame, has_short_counts: Bool) {
+  proved require @timeline.has_author(frame)
+  claim identical(@timeline, old @timeline)
+
+  sent = if has_short_counts { @shorthands[id].shorten(frame) } else { WireFrame.in_full(frame) }
+  @network.push(frame)
+  @wire.push(sent)
+}
+
+// Delivers a copy of `wire[at]`, which is all that its receiver has to go on.
 pub fn FreeRun.deliver(edit self, at: Size) {
-  frame = @network[at]
-  var node = @node(frame.to)
+  var node = @node(@wire[at].to)
+  frame = (copy @wire[at]).expand(node.restarts)
   spec previous = @timeline.latest(frame.to)
+  proof counts_are_read_well(@timeline, @wire[at], @network[at], frame)
   spec cause: Cause = if node.is_stale(frame) {
     :ran(previous)
   } else {
@@ -246,6 +275,7 @@ pub fn FreeRun.deliver(edit self, at: Size) {
   }
 
   @timeline = proof_only(@timeline.with_event(Event { node, cause }))
+  @shorthands[frame.to].note(frame, node.restarts)
   @nodes[frame.to] = node
 }
 

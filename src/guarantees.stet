@@ -3,6 +3,7 @@
 part guarantee_lemmas
 
 import ./checkpoint { Checkpoint }
+import ./count_lemmas { counts_are_read_well }
 import ./flash_lemmas { keeps_what_flash_lacks }
 import ./free_run { FreeRun }
 import ./frame { Frame }
@@ -255,4 +256,20 @@ pub proof fn a_history_has_one_version(run: FreeRun, frame: Frame, excerpt: Exce
       and line.node(receiver).histories[excerpt.owner].has(position) {
     copies_agree(line, author, receiver, excerpt.owner, position)
   }
+}
+
+// Rule 16. Whenever a frame arrives, its receiver takes it for stale exactly if it is. It reads any
+// other frame just as it was written, and never hears of a restart that the sender didn't know of.
+pub proof fn short_counts_mislead_nobody(run: FreeRun, at: Size, reading: Frame) {
+  require at < run.wire.size, is_up(run, run.wire[at].to)
+  require run.nodes[run.wire[at].to] is some(node)
+    and run.wire[at].is_read_as(reading, node.restarts)
+  claim if run.nodes[run.wire[at].to] is some(node) {
+    written = run.network[at]
+    node.is_stale(reading) == node.is_stale(written)
+      and (node.is_stale(written) or reading == written)
+      and every id, count in reading.restarts { count <= written.restarts[id] }
+  }
+
+  counts_are_read_well(run.timeline, run.wire[at], run.network[at], reading)
 }

@@ -14,15 +14,48 @@ pub type Counts =
   // receiver's own count among them.
   | agreed(total: Size, receiver: Size)
 
+// Whether this is the frame, and what it says of the counts is true.
+pub spec fn WireFrame.is_form_of(self, frame: Frame) -> Bool {
+  @has_rest_of(frame) and match @counts {
+    :full(restarts) | :sparse(restarts) => restarts == frame.restarts
+    :zero => not tells_of_restarts(frame.restarts)
+    :agreed(total, receiver) => tells_of_restarts(frame.restarts)
+      and total == frame.restarts.sum()
+      and frame.restarts.get(@to) == receiver
+  }
+}
+
+pub spec fn tells_of_restarts(restarts: [Size]) -> Bool {
+  any count in restarts { count > 0 }
+}
+
+spec fn WireFrame.has_rest_of(self, frame: Frame) -> Bool {
+  @from == frame.from and @to == frame.to and identical(@body, frame.body)
+}
+
 pub fn WireFrame.in_full(take frame: Frame) -> WireFrame {
+  claim result.is_form_of(old frame) and result.counts is :full(_)
+
   Frame { from, to, restarts, body } = take frame
   WireFrame { from, to, counts: :full(restarts), body }
 }
 
 // Returns the frame as it's read by a receiver whose counts are `known`.
 pub fn WireFrame.expand(take self, known: [Size]) -> Frame {
+  claim (old self).is_read_as(result, known)
+
   WireFrame { from, to, counts, body } = take self
   Frame { from, to, restarts: counts.read_by(to, known), body }
+}
+
+pub spec fn WireFrame.is_read_as(self, frame: Frame, known: [Size]) -> Bool {
+  @has_rest_of(frame) and match @counts {
+    :full(restarts) | :sparse(restarts) => frame.restarts == restarts
+    :agreed(total, receiver) if known.get(@to) == receiver and total == known.sum() =>
+      frame.restarts == known
+    :agreed(_, _) | :zero =>
+      frame.restarts.size == known.size and not tells_of_restarts(frame.restarts)
+  }
 }
 
 pub fn Counts.read_by(take self, id: Id, known: [Size]) -> List<Size> {
