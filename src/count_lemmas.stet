@@ -38,6 +38,8 @@ pub proof fn counts_are_read_well(line: Timeline, sent: WireFrame, frame: Frame,
     then = line.events.find_where(
       event => event.node.id == frame.to and event.node.restarts == frame.restarts
     ) else -1
+
+    // If it has restarted since, its own count is now larger, so the frame is stale.
     runs_are_in_order(line, then, at)
     if line.run(then) == line.run(at) {
       a_run_only_learns(line, then, at)
