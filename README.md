@@ -4,7 +4,8 @@ An elevator's controllers recover from crashes without writing their events to f
 the order in which it handled its inputs, and attaches those records to its traffic until enough
 peers hold them. After a crash, the peers pool the records and resend the original messages, and the
 controller replays them. This is known as causal message logging. With `--checkpoint N`, each
-controller also saves its state after every N choices, so that it fits in a fixed memory.
+controller also saves its state after every N choices, so that it fits in a fixed memory. With
+`--short-counts`, frames stop repeating the restart counts that their receivers have already.
 
 The command simulates a car, a door and a controller for each landing, on a network that loses,
 repeats and reorders frames. It prints each replay and the extra bytes carried.
@@ -18,6 +19,7 @@ repeats and reorders frames. It prints each replay and the extra bytes carried.
     tmp/main --tolerate 1 --overlap 2          # more failures than it's built for
     tmp/main --floors 8 --passengers 200000 --checkpoint 50 --show summary
     tmp/main --checkpoint 4 --show flash       # each board's checkpoints and restarts
+    tmp/main --floors 254 --short-counts       # compare its restart counts row without the option
     tmp/main --help
 
 Part of the second run:
@@ -69,6 +71,29 @@ A controller then holds about N records for each controller, and keeps about N m
 each peer. On 8 floors with `--checkpoint 50`, 200,000 passengers take at most 366 records and 186
 messages. The simulator's own memory still grows, since its referee forgets nothing.
 
+With short counts (src/shorthand.stet and src/wire_frame.stet):
+- **Send no counts until you know of a restart.** Spare bits in the frame's kind byte say so.
+- **Then send a peer all of them, until it has sent you the same ones.** Leave out the zeros, if
+  that's shorter.
+- **From then on, send just their total and that peer's own count,** which take 2 bytes. Start over
+  when you hear of another restart, or crash.
+- **Take such a frame as current only if both numbers match yours.** Your counts only grow until you
+  crash, so the same total means the same counts. Your own count shows that you haven't crashed.
+
+## What `--short-counts` saves
+These are the bytes in the `restart counts` row, with `--passengers 200000 --checkpoint 50`.
+
+| `--floors` | `--crashes` | Without it | A frame | With it | A frame |
+|-:|-:|-:|-:|-:|-:|
+| 20 | 60 | 29,720,335 | 22 | 2,790,111 | 2.1 |
+| 254 | 0 | 42,089,984 | 256 | 0 | 0 |
+| 254 | 60 | 58,649,937 | 256 | 2,659,888 | 11.6 |
+
+In the first run, that's 47% of all the extra bytes. A tall building saves less than it might if
+crashes are frequent, since each pair of controllers has to agree again after each restart, and many
+pairs seldom talk. The 2 bytes become 3 after 511 restarts in all, and a controller that has itself
+restarted 128 times is sent one more.
+
 ## Limits to know before you use real boards
 - **A board that stays down stops every other board from recovering.** A restarted controller waits
   for an answer from all of the others, however long that takes, and none is ever declared dead. So
@@ -86,8 +111,8 @@ messages. The simulator's own memory still grows, since its referee forgets noth
 ## What's proved
 **For the whole group** (src/guarantees.stet), of any size and any F. The proofs are about the real
 controllers' code, under every order of calls, checkpoints, crashes and restarts, even past the
-limit. Any frame may be lost, or arrive at any later time and any number of times
-(src/free_run.stet).
+limit. Any frame may be lost, or arrive at any later time and any number of times, with
+its restart counts short or in full (src/free_run.stet).
 - Each recovery gets back every choice on which a survivor depends, in its old place or behind its
   checkpoint. A running controller's own history has no gaps after that.
 - From the moment that an action can be released or a checkpoint is written, every choice behind it,
@@ -102,6 +127,8 @@ limit. Any frame may be lost, or arrive at any later time and any number of time
   on no abandoned choice. Each record that it has is of a real choice that depends on none.
 - A controller only halts if more than F had failed at the same time.
 - A frame that's accepted never disagrees with a record that its receiver has.
+- With short counts, a receiver takes a frame for stale exactly when it is, and reads any other just
+  as it was written. It never hears of a restart that the sender didn't know of.
 
 **For one controller's steps** (src/node.stet):
 - A program's inputs follow its records in order, and it makes no new choice while one is left. A
@@ -126,6 +153,11 @@ limit. Any frame may be lost, or arrive at any later time and any number of time
 - A controller forgets the records and received messages behind its own checkpoint once it's
   written. It forgets a peer's records, and what it has sent, when an accepted frame says that it
   may.
+
+**For short counts** (src/shorthand.stet): a frame has none exactly when it tells of no restart. Any
+other has just the two numbers exactly when its sender has noted that the receiver has those counts.
+It notes that whenever a peer sends the counts that it has itself, and keeps the note until it makes
+one about other counts. How many bytes each form takes is only tested.
 
 **For the simulator** (src/cluster.stet): a restart adds one to the count in flash and starts from
 the checkpoint there. A released action makes its device act only when it has the next number and
@@ -164,9 +196,13 @@ the referee has passed it.
   | 3 | 1 | 1 | up to 2 | none | only once it's calm |
   | 3 | 1 or 2 | 1 | up to 1 | none, or after each choice | only once it's calm |
 
-- **Larger groups** get 41,700 random storms of crashes and arbitrarily late frames, within the
-  limit and past it, and 9,700 elevator runs, with and without checkpoints. Tests also act out the
-  known races by hand.
+  The first row is tried with short counts too, and so is the last, without checkpoints.
+- **Larger groups** get 82,200 random storms of crashes and arbitrarily late frames, within the
+  limit and past it, and 14,400 elevator runs, with and without checkpoints and short counts. Tests
+  also act out the known races by hand.
+- **Short counts** are compared with the sender's real ones on each frame of 1,800 more storms. With
+  no crashes they cost nothing and change nothing else, and the first run in the table of savings
+  has to stay under 5 bytes a frame.
 - **Memory and flash stay small** with checkpoints, through 300 storms in a row, and memory does in
   the run with 200,000 passengers.
 - **An action gets out** while some controllers stay down, as long as F + 1 are running. That's
@@ -174,13 +210,13 @@ the referee has passed it.
 - **It doesn't matter who has heard of which restart.** With retries alone, actions and checkpoints
   get out, messages between running controllers arrive, and then they only call on those that are
   down (src/progress.tests). That's tried with every way of hearing of two restarts in groups of up
-  to 6, after 9,000 of the storms, and from each state in the table that has a controller down.
+  to 6, after 18,000 of the storms, and from each state in the table that has a controller down.
 - The wire format, the byte counts and the elevator's own programs are only tested.
 
 ## Finding your way around the proofs
 Each method of a controller is proved to keep to the steps in src/node_steps.stet, and to write only
 frames that src/node_frames.stet allows. A free run notes each step in a timeline
-(src/timeline.stet), which says what depends on what, and which choices still stand. The four files
+(src/timeline.stet), which says what depends on what, and which choices still stand. The five files
 of lemmas reason about that timeline and the checkpoints in flash. In them, to know that a record is
 behind a checkpoint counts as holding it. A new public method that edits a `Node` needs a caller
 in src/free_run.stet too.
