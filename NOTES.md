@@ -27,8 +27,8 @@ None.
 15. With `--short-counts`, a frame spends no bytes on restart counts until its sender knows of a
     restart. Once two controllers have heard the same counts from each other, their frames spend
     only a few, whatever the number of landings or of controllers that have restarted.
-16. Short counts never make a stale frame pass for a current one, or a current one for stale. They're
-    read from the frame's bytes and the receiver's memory alone, and need no write to flash.
+16. Short counts never make a stale frame pass for a current one, or a current one for stale.
+    They're read from the frame's bytes and the receiver's memory alone, and need no write to flash.
 17. Without `--short-counts`, every frame has every count, and the option's code changes no run.
 
 ## Other rules
