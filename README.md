@@ -109,55 +109,56 @@ restarted 128 times is sent one more.
   include no checksum, so add your link's to each frame.
 
 ## What's proved
-**For the whole group** (src/guarantees.stet), of any size and any F. The proofs are about the real
-controllers' code, under every order of calls, checkpoints, crashes and restarts, even past the
-limit. Any frame may be lost, or arrive at any later time and any number of times, with
-its restart counts short or in full (src/free_run.stet).
+**For the whole group** (src/guarantees.stet), of 2 to 256 controllers and any smaller F. The proofs
+are about the real controllers' code, under every order of calls, checkpoints, crashes and restarts,
+even with more than F failed. Any frame may be lost, or arrive at any later time and any number of
+times, with its restart counts short or in full (src/free_run.stet).
 - Each recovery gets back every choice on which a survivor depends, in its old place or behind its
   checkpoint. A running controller's own history has no gaps after that.
-- From the moment that an action can be released or a checkpoint is written, every choice behind it,
-  whoever made it, is in more memories than there are crashes still allowed, or else is behind its
-  owner's written checkpoint. No recovery ever abandons one of them.
+- Once an action can be released or a checkpoint is written, no recovery abandons a choice that led
+  to it, whoever made that choice. Each one is behind its owner's written checkpoint, or else in
+  enough memories to outlast F failures at once, counting those that have already failed.
 - A controller restarts with the counts of choices, messages and actions that it had when it took
-  its checkpoint, and the same words for the messages that it keeps. Each of those actions has been
-  released. That its program's state is right too is checked on every restart, and isn't proved.
+  its checkpoint, and the messages that it keeps are unchanged. Each of those actions has been
+  released.
 - A record is only forgotten if it's behind the checkpoint in its owner's flash, and a message only
   if it's behind the one in its receiver's. That goes for the messages in a checkpoint too.
-- Each message that a controller has was really sent, with that word and in that place, and depends
-  on no abandoned choice. Each record that it has is of a real choice that depends on none.
+- Each message that a controller has received was really sent, with those contents and in that
+  order. Each record that it has is of a real choice. Neither depends on an abandoned choice.
 - A controller only halts if more than F had failed at the same time.
 - A frame that's accepted never disagrees with a record that its receiver has.
 - With short counts, a receiver takes a frame for stale exactly when it is, and reads any other just
   as it was written. It never hears of a restart that the sender didn't know of.
 
-**For one controller's steps** (src/node.stet):
-- A program's inputs follow its records in order, and it makes no new choice while one is left. A
-  message's word is the next one stored from that sender. A running controller gives an input
-  exactly when it has the one that's needed.
+**For one controller's steps** (src/node.stet), with frames as they are before any shortening:
+- A program gets its inputs in the recorded order, and each sender's messages in turn. No new choice
+  is made until the recorded ones are used up. A running controller gives its program the next input
+  as soon as it's asked and has it.
 - Every frame has the restart counts that its sender knew when it wrote it, and true copies of
   records. A message comes with every record that isn't safe and that its receiver isn't known to
   hold.
-- Every question is answered, with every record that the controller has. The answer says that it's
-  intact exactly when it's running. The asker leaves pooling exactly when everyone has answered
-  since it last heard of a restart, and then halts exactly if more than F had lost their records.
-- A peer that has restarted stops counting as a holder. A receipt makes its sender count as one.
+- A peer that gets a restarted controller's question answers with every record that it has, and says
+  whether it's running or has lost its records too.
+- The asker stops pooling exactly when everyone has answered since it last heard of a restart. It
+  then halts if more than F had lost their records, counting itself, and otherwise runs.
+- A peer stops counting as a holder when its restart is heard of. A receipt that isn't stale makes
+  its sender count as one.
 - A stale frame adds no message and no record, and makes nothing safe. A repeated frame adds no
   message twice.
 - A frame with messages, records or a question gets exactly one reply, even if it's stale, and the
   reply has the receiver's restart counts. No reply gets a reply. A controller learns of every
   restart that a frame tells of.
-- A requested action notes every record that's known at the time. The oldest action is released
-  exactly when those that it noted are safe.
-- So does a checkpoint, and the oldest can be written exactly when they're safe and no action from
-  before it is still held.
+- An action or a checkpoint waits for every record that its controller had at the time. The oldest
+  action can be released exactly when those are safe. The oldest checkpoint can be written exactly
+  when they're safe and no action from before it is still held.
 - A controller forgets the records and received messages behind its own checkpoint once it's
   written. It forgets a peer's records, and what it has sent, when an accepted frame says that it
   may.
 
-**For short counts** (src/shorthand.stet): a frame has none exactly when it tells of no restart. Any
-other has just the two numbers exactly when its sender has noted that the receiver has those counts.
-It notes that whenever a peer sends the counts that it has itself, and keeps the note until it makes
-one about other counts. How many bytes each form takes is only tested.
+**For short counts** (src/shorthand.stet):
+- A frame has no counts exactly when its sender knew of no restart.
+- Otherwise, it has just the two numbers exactly when its sender remembers getting the same counts
+  from that peer. It remembers until it crashes, or agrees on newer counts with anyone.
 
 **For the simulator** (src/cluster.stet): a restart adds one to the count in flash and starts from
 the checkpoint there. A released action makes its device act only when it has the next number and
@@ -169,12 +170,14 @@ the referee has passed it.
 - They say what never goes wrong. That a lost frame is sent again, that a message arrives, that a
   recovery finishes, that an action gets out, that each checkpoint is written and that the retries
   then stop are only tested. So is the rule that memory doesn't grow.
-- They stop at the program. That a replay gets the same words and asks for the same actions also
-  needs each program to repeat itself when its inputs do. Only the simulator's referee checks that,
-  and a controller wouldn't notice.
-- They assume that no frame is forged or damaged, and that flash and the devices keep their contents
-  through a crash. That the simulator drives the controllers in this way, through the wire format,
-  is only tested.
+- They stop at the program. A replay only sends the same messages and asks for the same actions if
+  the program repeats itself when its inputs do, and if its state was saved rightly with the
+  checkpoint. Only the simulator's referee checks those two things. A real board wouldn't notice.
+- They stop short of the bytes. That a frame is read back as it was written, short counts included,
+  and how many bytes it takes, are only tested.
+- They assume that no frame is forged or damaged, and that flash and each device's count of its
+  actions survive a crash. Each write to flash has to be whole, and finished before the controller
+  goes on. That the simulator drives the controllers in this way is only tested.
 
 ## What's tested, or checked as it runs
 - **On every run,** a referee (src/audit.stet) keeps its own account of what caused what. It checks
