@@ -112,6 +112,42 @@ test "the settings at the edges work" with scenarios {
   })
 }
 
+const tallest_overlap_run = """
+  A car, a door and 254 landings, built to survive 2 failures at once. Seed 1.
+
+  Passengers                                  1
+    picked up                                 1
+  Outside actions                             5
+  Choices made                                9
+    replayed                                  1
+    abandoned                                 1
+  Crashes                                     1
+    most failed at once                       1
+    replays completed                         1
+  Writes to flash                             1
+  Frames sent                               668
+    lost                                     64
+  Bytes of messages and their receipts       55
+  Extra bytes carried                   174,189
+    records attached to messages             50
+    records sent ahead of actions           272
+    restart counts                      171,008
+    pooling after crashes                 2,859
+
+  Every controller is running, and no rule was broken.
+
+  """
+
+test "the tallest building takes an overlap of all 256 controllers, and no more" with scenarios {
+  with_tool(() => {
+    expect run_command("--floors 254 --overlap 256 --passengers 1 --crashes 1 --show summary")
+      == CommandResult { stdout: tallest_overlap_run }
+
+    refused = run_command(each("--floors 254 --overlap 257", "--floors 253 --overlap 256"))
+    expect refused.exit_code == 2 and refused.stdout == "" and refused.stderr.contains("--overlap")
+  })
+}
+
 const no_crashes_run = """
   A car, a door and 3 landings, built to survive 2 failures at once. Seed 1.
 
