@@ -112,6 +112,23 @@ test "the settings at the edges work" with scenarios {
   })
 }
 
+test "in a building of any height, the options that count controllers go as far as it does"
+    with scenarios {
+  set_time_limit(120s)
+  with_tool(() => {
+    for floors in 1..=254 {
+      controllers = floors + 2
+      for (option, most) in [("--overlap", controllers), ("--tolerate", controllers - 1)] {
+        options = "--floors {floors} --passengers 0 --crashes 0 {option}"
+        expect run_command("{options} {most}").exit_code == 0
+
+        refused = run_command("{options} {most + 1}")
+        expect refused.exit_code == 2 and refused.stderr.starts_with("rebuild: {option} ")
+      }
+    }
+  })
+}
+
 const tallest_overlap_run = """
   A car, a door and 254 landings, built to survive 2 failures at once. Seed 1.
 
