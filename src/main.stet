@@ -3,7 +3,7 @@ import cli
 import io
 import ./audit { Violation }
 import ./building { Hazard }
-import ./elevator { Floor }
+import ./elevator { Floor, max_floors }
 import ./network { LossPercent }
 import ./report { Detail, Totals }
 import ./simulation { Settings }
@@ -14,7 +14,7 @@ data Options {
   passengers: u32 = 6,      // how many people call the elevator
   crashes: u32 = 4,         // how many crashes there are in all
   tolerate: u8 = 2,         // how many failures at once the controllers are built to survive
-  overlap: u8?,             // how many failures may overlap, if not the same as --tolerate
+  overlap: Overlap?,        // how many failures may overlap, if not the same as --tolerate
   checkpoint: Spacing?,     // have each controller write a checkpoint after every so many choices
   short_counts: Bool,       // leave out the restart counts that a frame's receiver has already
   loss: LossPercent = 10,   // the percentage of frames that are lost
@@ -22,6 +22,7 @@ data Options {
   show: Detail = :replays,  // how much to print
 }
 
+type Overlap = Int where 0 <= it <= max_floors + 2
 type Spacing = Int where 2 <= it <= 4_294_967_295
 
 Options is cli.Cli { show as "--show" }

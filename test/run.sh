@@ -52,3 +52,9 @@ tr -d , < out | grep -Eq "^  replayed +$printed\$"
 code=0
 "$PROGRAM" --tolerate 0 --overlap 1 > out || code=$?
 test "$code" = 1
+
+# Every controller of the tallest building fails at once, so the first to pool halts.
+code=0
+"$PROGRAM" --floors 254 --overlap 256 --crashes 256 --show summary > out || code=$?
+test "$code" = 1
+grep -Eq '^  most failed at once +256$' out
