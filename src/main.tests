@@ -750,3 +750,106 @@ test "runs with --short-counts, and one without it, print exactly this" with sce
 
   with_tool(() => { expect run_command(options) == CommandResult { stdout } })
 }
+
+const tall_memory_run = """
+  A car, a door and 254 landings, built to survive 2 failures at once. Seed 1.
+
+  Passengers                               200,000
+    picked up                              200,000
+  Outside actions                           24,140
+  Choices made                              38,624
+    replayed                                     0
+    abandoned                                    0
+  Crashes                                        0
+    most failed at once                          0
+    replays completed                            0
+  Writes to flash                              578
+    checkpoints                                578
+  Most records held                          9,491
+  Most messages kept                         4,845
+  Frames sent                              164,414
+    lost                                    16,400
+  Bytes of messages and their receipts     289,978
+  Extra bytes carried                   44,689,175
+    records attached to messages           412,607
+    records sent ahead of actions        1,942,002
+    restart counts                      42,089,984
+    pooling after crashes                        0
+    for checkpoints                        244,582
+
+  Every controller is running, and no rule was broken.
+
+  """
+
+const eight_floors_memory_run = """
+  A car, a door and 8 landings, built to survive 2 failures at once. Seed 1.
+
+  Passengers                               20,000
+    picked up                              20,000
+  Outside actions                          32,965
+  Choices made                             52,744
+    replayed                                    0
+    abandoned                                   0
+  Crashes                                       0
+    most failed at once                         0
+    replays completed                           0
+  Writes to flash                           1,050
+    checkpoints                             1,050
+  Most records held                           446
+  Most messages kept                          184
+  Frames sent                             222,190
+    lost                                   22,116
+  Bytes of messages and their receipts    392,236
+  Extra bytes carried                   5,958,191
+    records attached to messages          626,327
+    records sent ahead of actions       2,647,215
+    restart counts                      2,221,900
+    pooling after crashes                       0
+    for checkpoints                       462,749
+
+  Every controller is running, and no rule was broken.
+
+  """
+
+const crashes_memory_run = """
+  A car, a door and 5 landings, built to survive 2 failures at once. Seed 4.
+
+  Passengers                                30
+    picked up                               30
+  Outside actions                           70
+  Choices made                             116
+    replayed                                30
+    abandoned                                2
+  Crashes                                    6
+    most failed at once                      2
+    replays completed                        6
+  Writes to flash                           14
+    checkpoints                              8
+  Most records held                         46
+  Most messages kept                        18
+  Frames sent                              687
+    lost                                    77
+  Bytes of messages and their receipts     883
+  Extra bytes carried                   16,918
+    records attached to messages         1,236
+    records sent ahead of actions        4,571
+    restart counts                       4,809
+    pooling after crashes                5,316
+    for checkpoints                        986
+
+  Every controller is running, and no rule was broken.
+
+  """
+
+test "the most records held counts the empty places too" with scenarios {
+  set_time_limit(120s)
+  (options, stdout) = each(
+    ("--floors 254 --passengers 200000 --crashes 0 --checkpoint 50", tall_memory_run),
+    ("--floors 8 --passengers 20000 --crashes 0 --checkpoint 50", eight_floors_memory_run),
+    ("--floors 5 --passengers 30 --crashes 6 --checkpoint 10 --seed 4", crashes_memory_run),
+  )
+
+  with_tool(() => {
+    expect run_command("{options} --show summary") == CommandResult { stdout }
+  })
+}
