@@ -223,6 +223,14 @@ fn Cluster.wire_frame(self, take frame: Frame) -> WireFrame {
 }
 
 fn Peaks.measure(edit self, node: Node) {
+  // A board needs room for every position from the first that isn't forgotten to the last.
+  claim @records == max(
+    old @records,
+    node.histories.sum(history => history.records.size - history.records.forgotten),
+  )
+  claim @messages
+    == max(old @messages, node.links.sum(link => link.sent.size - link.sent.forgotten))
+
   @records = max(@records, node.histories.sum(history => history.kept_count))
   @messages = max(@messages, node.links.sum(link => link.sent.kept.size))
 }
