@@ -55,6 +55,9 @@ None.
   ones. A replay's lines keep their numbers in the whole history.
 - The "Most" rows look at a controller's memory after each frame or reading that it handles, and
   before it writes a checkpoint. They don't count what's in flash.
+- "Most records held" counts every position in each history, from the first that isn't forgotten to
+  the last that's known. That includes the empty place of a record that became safe elsewhere.
+  "Most messages kept" counts those that a controller has sent, and not those that it has received.
 - Records that are sent ahead of a checkpoint count as sent ahead of actions. The bytes "for
   checkpoints" are the counts of what can be forgotten, on whichever frame they ride.
 - Devices skip an action number that they've already carried out.

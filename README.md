@@ -68,8 +68,9 @@ With checkpoints (src/node_checkpoints.stet):
 - **After a crash, start from it.** Pool as usual, and replay only the later choices.
 
 A controller then holds about N records for each controller, and keeps about N messages at most for
-each peer. On 8 floors with `--checkpoint 50`, 200,000 passengers take at most 366 records and 186
-messages. The simulator's own memory still grows, since its referee forgets nothing.
+each peer. On 8 floors with `--checkpoint 50`, 200,000 passengers take at most 446 records and 186
+messages. That counts the empty place that's kept for each record that became safe elsewhere. The
+simulator's own memory still grows, since its referee forgets nothing.
 
 With short counts (src/shorthand.stet and src/wire_frame.stet):
 - **Send no counts until you know of a restart.** Spare bits in the frame's kind byte say so.
@@ -162,7 +163,8 @@ times, with its restart counts short or in full (src/free_run.stet).
 
 **For the simulator** (src/cluster.stet): a restart adds one to the count in flash and starts from
 the checkpoint there. A released action makes its device act only when it has the next number and
-the referee has passed it.
+the referee has passed it. A measurement for the "Most" rows counts every position that isn't
+forgotten, in each history and among the messages sent. When it's taken is only tested.
 
 ### Where the proofs stop
 - They cover calls that return. That a controller never panics is only tested, though one that did

@@ -231,7 +231,7 @@ fn Peaks.measure(edit self, node: Node) {
   claim @messages
     == max(old @messages, node.links.sum(link => link.sent.size - link.sent.forgotten))
 
-  @records = max(@records, node.histories.sum(history => history.kept_count))
+  @records = max(@records, node.histories.sum(history => history.records.kept.size))
   @messages = max(@messages, node.links.sum(link => link.sent.kept.size))
 }
 

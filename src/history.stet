@@ -56,14 +56,12 @@ pub type History {
 
   // There's a gap wherever a record became safe without passing through here.
   pub readonly records: Tail<Choice?> = Tail.new(),
-  pub readonly kept_count: Size = 0,  // How many records are in memory.
   pub readonly safe: Size = 0,
 
   // Controller c is known to hold each record before `reach[c]`, unless that record is safe.
   pub readonly reach: List<Size>,
 }
   claim @keeper < @reach.size <= 256
-  claim @kept_count == @records.kept.count(record => record is not none)
   // Every record that still has to be passed along is here.
   claim @records.forgotten <= @safe <= @records.size
   claim every at in @safe..@records.size { @has(at) }
@@ -143,7 +141,6 @@ pub fn History.forget(edit self, count: Size) {
 
   if count <= @records.forgotten { return }
   @records.forget(count)
-  @kept_count = @records.kept.count(record => record is not none)
   @safe = max(@safe, count)
 }
 
@@ -154,7 +151,6 @@ pub fn History.append(edit self, choice: Choice) {
   claim @safe == old @safe or @is_spread(@safe)
 
   @records.push(choice)
-  @kept_count += 1
   @note_holder(@keeper, @records.size)
 }
 
@@ -193,7 +189,6 @@ pub fn History.absorb(edit self, excerpt: Excerpt) {
       if held != choice { panic("a history has two versions") }
     } else {
       @records.set(position, choice)
-      @kept_count += 1
     }
   }
 

@@ -623,7 +623,7 @@ const short_checkpoints_run = """
     replays completed                         0
   Writes to flash                            50
     checkpoints                              50
-  Most records held                         679
+  Most records held                         917
   Most messages kept                        437
   Frames sent                            14,087
     lost                                  1,400
