@@ -18,3 +18,18 @@ if ((both > 3 * (passengers + crashes))); then
   echo "the passengers take $passengers ms and the crashes $crashes ms, but both take $both ms"
   exit 1
 fi
+
+# In any building, a run that's 16 times as long takes less than three times that much longer.
+status=0
+for shape in '--floors 1 --checkpoint 2 --tolerate 1' \
+  '--floors 8 --checkpoint 50 --short-counts' \
+  '--floors 20 --checkpoint 10 --tolerate 3 --loss 40'; do
+  short=$(time_of $shape --passengers 10000 --crashes 400)
+  long=$(time_of $shape --passengers 160000 --crashes 6400)
+  if ((long > 3 * 16 * short)); then
+    echo "$shape takes $short ms, but $long ms for 16 times the length"
+    status=1
+  fi
+done
+
+exit $status
