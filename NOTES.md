@@ -41,6 +41,7 @@ None.
 - Flash may hold a restart count and one checkpoint. It never holds a write for each event. Without
   checkpoints, a replay starts from power-on, and memory and the time that a recovery takes grow
   with the history.
+- With checkpoints, the time that a run takes to simulate grows in proportion to its length.
 - A write to flash is instant and whole, and a checkpoint replaces the last one. A crash loses any
   that's unwritten, and the controller takes it again when it reaches that choice.
 - Like an action, a checkpoint waits for every record that its controller had when it took it. In a

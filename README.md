@@ -188,7 +188,10 @@ forgotten, in each history and among the messages sent. When it's taken is only 
   replay from power-on. The building refuses an unsafe or repeated command, and the run has to end
   with everyone picked up and every checkpoint written, unless it halts.
 - **The referee** isn't proved. Tests tell it of runs that break each rule, and sabotage a cluster
-  to see that it's asked.
+  to see that it's asked. It doesn't go back over what's behind a checkpoint, so its verdicts on
+  2,000 random runs' recoveries are compared with a search of the whole run.
+- **With checkpoints, time grows in proportion to a run's length,** once each controller has written
+  one. test/soak.sh times short runs against long ones.
 - **Every order** of frames, crashes and restarts is tried in the smallest groups, with the referee
   watching (src/every_order.tests). From each state, the group also has to come to rest once the
   network is calm, unless it went past the limit and halted.

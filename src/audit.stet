@@ -1,5 +1,6 @@
 // A referee that sees every controller and forgets nothing. It keeps its own account of what each
-// program did and what caused it, and takes no controller's word for what's safe.
+// program did and what caused it, and takes no controller's word for what's safe. It doesn't go
+// back over the steps behind a checkpoint, so that a crash costs no more late in a run than early.
 import ./group { Choice, Id, Word }
 import ./node { Action, Input, Node }
 import ./program { Effect, Program }
@@ -30,24 +31,23 @@ data Account {
   exposed: Size = 0,  // How many of the steps some released action or written checkpoint rests on.
   saved: Size = 0,    // How many of them are behind the checkpoint in flash.
 
+  // How many messages the saved steps took, by sender.
+  saved_taken: Map<Id, Int> = Map(),
+
   // How far the present run has come.
   handled: Size = 0,
   taken: Map<Id, Int> = Map(),  // By sender.
 }
 
-// How many messages the saved steps took, by sender.
-fn Account.saved_taken(self) -> Map<Id, Int> {
-  var taken = Map<Id, Int>()
-  for step in @steps[..@saved] {
-    if step.input is :message(from, _) { taken.increment(from) }
-  }
-
-  taken
+// How many of an account's outputs came from its first `steps` steps.
+fn count_from(outputs: [Output], steps: Size) -> Size {
+  outputs.partition_point(output => output.cause.at < steps)
 }
 
-fn Account.saved_words(self, outputs: [Output]) -> List<Word> {
-  outputs.filter(output => output.cause.at < @saved).map(output => output.word)
-}
+// The referee's own copy of a program, which replays its history from power-on, and never crashes.
+pub type Witness<P> { program: P, handled: Size = 0 }
+
+pub fn Witness.new<P>(take program: P) -> Witness<P> { Witness { program } }
 
 pub type Audit { tolerance: Size, accounts: List<Account>, serial: Size = 0 }
 
@@ -103,26 +103,41 @@ pub fn Audit.note_action(edit self, id: Id, action: Action, nodes: [Node?]) {
 pub fn Audit.note_checkpoint(edit self, id: Id, count: Size, nodes: [Node?]) {
   step = @accounts[id].steps.get(count - 1)?.id else fail Violation.checkpoint_differs
   @expose(step, nodes) catch _ { fail Violation.checkpoint_at_risk }
-  @accounts[id].saved = count
+
+  edit account = @accounts[id]
+  if count < account.saved { fail Violation.checkpoint_differs }
+  for saved in account.steps[account.saved..count] {
+    if saved.input is :message(from, _) { account.saved_taken.increment(from) }
+  }
+
+  account.saved = count
 }
 
 // Checks a controller that has just restarted, and its program, against a replay from power-on of
 // the steps behind its last checkpoint.
-pub fn Audit.check_restart<P: Program + Equal>(self, node: Node, program: P, take fresh: P) {
+pub fn Audit.check_restart<P: Program + Equal>(
+  self,
+  node: Node,
+  program: P,
+  edit witness: Witness<P>,
+) {
   account = @accounts[node.id]
-  for step in account.steps[..account.saved] { _ = fresh.react(step.input) }
-  if program != fresh
+  for step in account.steps[witness.handled..account.saved] {
+    _ = witness.program.react(step.input)
+  }
+
+  witness.handled = account.saved
+  if program != witness.program
       or node.handled != account.saved
-      or node.action_count != account.saved_words(account.actions).size {
+      or node.action_count != count_from(account.actions, account.saved) {
     fail Violation.checkpoint_differs
   }
 
-  taken = account.saved_taken()
   for peer, link in node.links {
-    sent = account.saved_words(account.messages.get(peer) else [])
-    if link.taken != (taken.get(peer) else 0)
-        or link.sent.size != sent.size
-        or link.sent.kept != sent[link.sent.forgotten..] {
+    sent: [Output] = account.messages.get(peer) else []
+    if link.taken != (account.saved_taken.get(peer) else 0)
+        or link.sent.size != count_from(sent, account.saved)
+        or link.sent.kept != sent[link.sent.forgotten..link.sent.size].map(output => output.word) {
       fail Violation.checkpoint_differs
     }
   }
@@ -149,10 +164,10 @@ pub fn Audit.note_recovery(edit self, id: Id, count: Size, nodes: [Node?]) {
   if count > account.steps.size { fail Violation.replay_differs }
   if count < account.exposed { fail Violation.action_at_risk }
   account.steps.truncate(count)
-  for _, edit messages in account.messages { messages.retain(message => message.cause.at < count) }
-  account.actions.retain(action => action.cause.at < count)
+  for _, edit messages in account.messages { messages.truncate(count_from(messages, count)) }
+  account.actions.truncate(count_from(account.actions, count))
   account.handled = account.saved
-  account.taken = account.saved_taken()
+  account.taken = account.saved_taken
 
   for owner, other in @accounts {
     // This controller no longer counts as failed, so it has to hold its share again.
@@ -162,7 +177,9 @@ pub fn Audit.note_recovery(edit self, id: Id, count: Size, nodes: [Node?]) {
 
     // A failed controller's history is checked when it recovers, since it may be abandoned too.
     if has_failed(nodes[owner]) { continue }
-    if other.steps.any(step => step.cause is some(cause) and not @stands(cause)) {
+
+    // An exposed step's cause is exposed too, and so can't have been abandoned.
+    if other.steps[other.exposed..].any(step => step.cause is some(cause) and not @stands(cause)) {
       fail if owner == id { Violation.abandoned_message } else { Violation.survivor_orphaned }
     }
   }

@@ -1,6 +1,7 @@
 // These tests tell the referee of runs that break each rule.
 // A test that expects an objection should give only one reason for it, or that check could go
 // blind.
+import random
 import ./checkpoint { Checkpoint }
 import ./frame { Frame }
 import ./group { Group }
@@ -184,4 +185,101 @@ test "nor while a replay is unfinished" {
   audit.note_step(0, :reading(5), [])
   audit.note_recovery(0, 1, three_nodes())
   expect not audit.is_settled([0, 0, 0])
+}
+
+test "a checkpoint can't take the place of a later one" {
+  var audit = Audit.new(3, tolerance: 0), nodes = three_nodes()
+  nodes[2] = none
+  for word in 0..2 { audit.note_step(0, :reading(Word(word)), []) }
+  audit.note_checkpoint(0, 2, nodes)
+  expect audit.note_checkpoint(0, 1, nodes) fails :checkpoint_differs
+}
+
+fn Audit.objection(edit self, id: Id, count: Size, nodes: [Node?]) -> Violation? {
+  @note_recovery(id, count, nodes) catch e { return e }
+  none
+}
+
+// The same, found by going over every step since power-on.
+fn Audit.slow_objection(self, id: Id, count: Size, nodes: [Node?]) -> Violation? {
+  if count < @accounts[id].exposed { return :action_at_risk }
+  for owner, account in @accounts {
+    if has_failed(nodes[owner]) { continue }
+    for step in account.steps {
+      cause = step.cause else continue
+      if owner == id and step.id.at >= count { continue }
+      if not @stands(cause) or (cause.owner == id and cause.at >= count) {
+        return if owner == id { :abandoned_message } else { :survivor_orphaned }
+      }
+    }
+  }
+
+  none
+}
+
+// The account's outputs and its count of messages taken are what its steps add up to.
+fn Account.expect_to_match_its_steps(self) {
+  for peer in 0..3 {
+    senders = @steps.filter(step => step.effects[0] is :send(to, _) and to == peer)
+    messages: [Output] = @messages.get(peer) else []
+    expect messages.map(message => message.cause) == senders.map(step => step.id)
+    expect (@taken.get(peer) else 0)
+      == @steps[..@handled].count(step => step.input is :message(from, _) and from == peer)
+  }
+
+  expect @actions.map(action => action.cause) == @steps.map(step => step.id)
+}
+
+// Controller `id` takes a message from `from` if there is one, and otherwise a reading.
+fn Audit.take_a_step(edit self, id: Id, from: Id, to: Id) {
+  sent = @accounts[from].messages.get(id)?.size else 0
+  has_message = (@accounts[id].taken.get(from) else 0) < sent
+  @note_step(id, if has_message { :message(from, 7) } else { :reading(5) }, [:send(to, 7), :act(6)])
+}
+
+test "it objects to a recovery exactly when a search of the whole run would" {
+  var objections = Set<Violation>(), from_checkpoints = 0
+  for seed in 0..2000 {
+    // A fourth controller is always down, which is past the limit, so no choice needs any copies.
+    var audit = Audit.new(4, tolerance: 0), rng = random.new(seed)
+    var nodes: List<Node?> = three_nodes() + [none]
+    for _ in 0..100 {
+      (id, roll) = (rng.below(3), rng.below(20))
+      made = audit.step_count(id)
+      if nodes[id] is not none {
+        match roll {
+          0 => nodes[id] = none
+          1..=3 if made > 0 => {
+            // These may rest on an abandoned choice, by way of a controller that's down.
+            action = Action { number: made - 1, word: 6 }
+            audit.note_action(id, action, nodes) catch :action_unfounded { break }
+            if roll > 1 { audit.note_checkpoint(id, made, nodes) }
+          }
+          else => audit.take_a_step(
+            id,
+            from: (id + rng.between(1, 2)) % 3,
+            to: (id + rng.between(1, 2)) % 3,
+          )
+        }
+      } else if roll < 5 {
+        nodes[id] = Node.new(three, id)
+        count = max(made - rng.below(3), 0)
+        expected = audit.slow_objection(id, count, nodes)
+        expect audit.objection(id, count, nodes) == expected
+        if expected is some(objection) {
+          objections.add(objection)
+          break
+        }
+
+        audit.accounts[id].expect_to_match_its_steps()
+        from_checkpoints += Int(audit.accounts[id].saved > 0)
+        for step in copy audit.accounts[id].steps[audit.accounts[id].saved..] {
+          audit.note_step(id, step.input, step.effects)
+        }
+      }
+    }
+  }
+
+  expect objections == Set.of([Violation.action_at_risk, :abandoned_message, :survivor_orphaned])
+  expect from_checkpoints > 0
 }

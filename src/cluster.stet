@@ -1,6 +1,6 @@
 // The controllers, each with its program, its flash and its devices, under the referee's eye.
 // The caller plays the network, the timers and the crashes, and may order them as it likes.
-import ./audit { Audit, Violation, has_failed }
+import ./audit { Audit, Violation, Witness, has_failed }
 import ./checkpoint { Checkpoint }
 import ./frame { Frame }
 import ./group { Group, Id, Word }
@@ -45,12 +45,12 @@ pub type Cluster<P: Program + Copy + Equal> {
   shorthands: List<Shorthand>?,     // With none, every frame has its restart counts in full.
   programs: List<P>,
   snapshots: List<Deque<P>>,  // Each program as it was at its unwritten checkpoints.
-  fresh_programs: List<P>,
   saved: List<Saved<P>>,
   hardware: List<Hardware>,
   replays: Map<Id, Replay> = Map(),      // Those that are under way.
   pub readonly peaks: Peaks = Peaks {},  // They're only measured if there are checkpoints.
   audit: Audit,
+  witnesses: List<Witness<P>>,
   frames: List<WireFrame> = [],
   notices: List<Notice> = [],
 }
@@ -69,13 +69,13 @@ pub fn Cluster.new<P: Program + Copy + Equal>(
     shorthands: if has_short_counts { List.filled(group.size, Shorthand.new()) } else { none },
     programs: copy programs,
     snapshots: List.filled(group.size, Deque()),
-    fresh_programs: copy programs,
     saved: programs.map(program => Saved {
       checkpoint: Checkpoint.at_power_on(group.size),
       program,
     }),
     hardware: List.filled(group.size, Hardware {}),
     audit: Audit.new(group.size, tolerance),
+    witnesses: programs.map(program => Witness.new(program)),
   }
 }
 
@@ -130,7 +130,7 @@ pub fn Cluster.restart(edit self, id: Id) {
 
   @hardware[id].restarts += 1
   @nodes[id] = Node.restarted(@group, id, @hardware[id].restarts, @saved[id].checkpoint)
-  @audit.check_restart(@node(id), @saved[id].program, @fresh_programs[id])
+  @audit.check_restart(@node(id), @saved[id].program, edit @witnesses[id])
   @notify(id, :restarted(@saved[id].checkpoint.choices))
   @run(id)
 }

@@ -492,8 +492,15 @@ test "a checkpoint that's written too soon is caught, before it reaches flash" {
   expect cluster.saved[0].checkpoint.choices == 0
 }
 
-test "a checkpoint that differs from its history is caught" {
+test "a checkpoint that differs from its history is caught, at the first restart or a later one" {
   var storm = Storm.new(2, tolerance: 1, seed: 0, interval: 2)
+  for _ in 0..each(0, 2) {
+    for word in 0..20 { storm.cluster.sense(word % 2, Word(word)) }
+    storm.calm_down()
+    storm.cluster.crash(0)
+    storm.calm_down()
+  }
+
   for word in 0..20 { storm.cluster.sense(word % 2, Word(word)) }
   storm.calm_down()
   edit saved = storm.cluster.saved[0]
