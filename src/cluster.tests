@@ -397,6 +397,88 @@ test "when a storm ends with some down for good, the rest finish their work and 
   expect disagreements > 0 and actions > 0
 }
 
+// Six controllers with F = 2. Controller 5 is down, and 0 has asked for an action and a checkpoint.
+fn cluster_with_a_bad_board(take peers: List<Id>, has_short_counts: Bool) -> Cluster<Herald> {
+  var cluster =
+    Cluster.new(List.filled(6, Herald { peers }), tolerance: 2, interval: 1, has_short_counts)
+  cluster.crash(5)
+  cluster.sense(0, 5)
+  cluster
+}
+
+test "an action gets out though a board restarts each time that its receipts are on their way" {
+  var cluster = cluster_with_a_bad_board(peers: [], has_short_counts: each(false, true))
+  for _ in 0..2 {
+    cluster.retry(0)
+    for sent in cluster.take_frames() { cluster.deliver(sent) }
+    receipts = cluster.take_frames()
+
+    cluster.restart(5)
+    questions = cluster.take_frames()
+    cluster.crash(5)
+    for sent in questions + receipts { cluster.deliver(sent) }
+  }
+
+  expect cluster.take_notices().filter(notice => notice.id == 0).map(notice => notice.news)
+    == [:acted(5), :wrote_checkpoint(1)]
+}
+
+// A network that loses nothing, and takes `delay_ms` to `delay_ms + 10` over each frame.
+type TimedRun {
+  cluster: Cluster<Herald>,
+  delay_ms: Size,
+  rng: random.Rng,
+  now: Size = 0,
+  arrivals: Map<Size, List<WireFrame>> = Map(),  // By time.
+}
+
+// Lets that many milliseconds go by.
+fn TimedRun.wait(edit self, ms: Size) {
+  for _ in 0..ms {
+    for sent in @cluster.take_frames() {
+      @arrivals.get_or_insert(@now + @delay_ms + @rng.between(0, 10), []).push(sent)
+    }
+
+    @now += 1
+    for sent in @arrivals.swap_remove(@now) else [] { @cluster.deliver(sent) }
+    for id in 0..@cluster.nodes.size {
+      if @now % 30 == 0 and @cluster.is_waiting(id) { @cluster.retry(id) }
+    }
+  }
+}
+
+// Controller 5 restarts, lives for `life_ms`, and is due to restart 90 to 110 ms after it last did.
+fn TimedRun.flicker(edit self, life_ms: Size) {
+  @cluster.restart(5)
+  @wait(life_ms)
+  @cluster.crash(5)
+  rest_ms = @rng.between(90, 110) - life_ms
+  @wait(rest_ms)
+}
+
+test "a board that restarts every 100 ms holds up nothing, and recovers once it stays up" {
+  set_time_limit(120s)
+  (delay_ms, life_ms) = (each(1, 30, 60, 130), each(0, 80))
+  cluster = cluster_with_a_bad_board(peers: [1], has_short_counts: each(false, true))
+  var run = TimedRun { cluster, delay_ms, rng: random.new(each(0..5)) }
+
+  // Each reading leads to an action, a message and two checkpoints, all within six restarts.
+  for reading in 1..=100 {
+    if reading > 1 { run.cluster.sense(0, 5) }
+    for _ in 0..6 { run.flicker(life_ms) }
+    notices = run.cluster.take_notices()
+    expect notices.has(Notice { id: 0, news: :acted(5) })
+    for id in 0..2 {
+      expect notices.has(Notice { id, news: :wrote_checkpoint(reading) })
+    }
+  }
+
+  // A recovery takes one round trip.
+  run.cluster.restart(5)
+  run.wait(2 * (run.delay_ms + 10))
+  expect run.cluster.is_settled()
+}
+
 test "a replay can't pass a message whose sender died before resending it, until that one is back" {
   var programs = List.filled(4, Herald { peers: [] })
   programs[3] = Herald { peers: [0] }
