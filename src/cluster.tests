@@ -3,7 +3,7 @@
 import random
 import ./link { Link, Mark }
 import ./program { Effect }
-import ./progress { expect_progress }
+import ./progress { expect_progress, expect_progress_despite_restarts }
 
 // A program whose every effect depends on the order of all that it has been given.
 data Gossip { id: Id, size: Size, digest: u64 = 0 }
@@ -395,6 +395,42 @@ test "when a storm ends with some down for good, the rest finish their work and 
   }
 
   expect disagreements > 0 and actions > 0
+}
+
+test "after any storm, those that keep restarting hold up no others, and then can recover" {
+  set_time_limit(120s)
+  (size, tolerance) = each((3, 1), (4, 1), (4, 2), (5, 2), (6, 2), (6, 3))
+  interval = each(intervals)
+  has_short_counts = each(false, true)
+  var actions = 0, recoveries = 0, abandoned = 0
+  for seed in 0..300 {
+    var storm = Storm.new(size, tolerance, seed, interval, has_short_counts)
+    storm.rage(steps: 150, overlap: tolerance)
+
+    // The bad boards are those that have failed, and one more if the limit allows.
+    for id in 0..size {
+      if storm.cluster.nodes[id]?.phase is some(:pooling(_)) { storm.cluster.crash(id) }
+    }
+
+    victim = storm.rng.below(size)
+    if storm.cluster.can_crash(victim, tolerance) { storm.cluster.crash(victim) }
+    _ = storm.cluster.take_notices()
+    for _ in 0..2 {
+      for id in 0..size { storm.cluster.sense(id, Word(storm.rng.below(64))) }
+      expect_progress_despite_restarts(edit storm.cluster, rounds: 2 * size, edit storm.rng)
+    }
+
+    for notice in storm.cluster.take_notices() {
+      actions += Int(notice.news is :acted(_))
+      recoveries += Int(notice.news is :pooled(_, _))
+      if notice.news is :pooled(_, count) { abandoned += count }
+    }
+
+    storm.calm_down()
+    expect storm.cluster.is_settled()
+  }
+
+  expect actions > 0 and recoveries > 0 and abandoned > 0
 }
 
 // Six controllers with F = 2. Controller 5 is down, and 0 has asked for an action and a checkpoint.

@@ -1,5 +1,8 @@
-// What has to happen from any state once no more frames are lost, even if nobody ever restarts.
+// What has to happen from any state once no more frames are lost between running controllers,
+// whether the others never restart or never stop restarting.
+import random
 import ./cluster { Cluster }
+import ./group { Id, Word }
 import ./node { Node }
 import ./program { Program }
 import ./wire_frame { WireFrame }
@@ -8,8 +11,7 @@ import ./wire_frame { WireFrame }
 pub fn expect_progress<P: Program + Copy + Equal>(edit cluster: Cluster<P>, rounds: Size) {
   for _ in 0..rounds { _ = retry_and_deliver(edit cluster) }
 
-  running =
-    cluster.nodes.filter_map(slot => if slot?.phase is some(:running) { slot } else { none })
+  running = running_nodes(cluster)
   for sender in running {
     for receiver in running { expect has_all_messages(receiver, sender) }
   }
@@ -22,6 +24,10 @@ pub fn expect_progress<P: Program + Copy + Equal>(edit cluster: Cluster<P>, roun
   if running.all(has_nothing_held) {
     for sent in retry_and_deliver(edit cluster) { expect cluster.is_down(sent.to) }
   }
+}
+
+fn running_nodes<P: Program + Copy + Equal>(cluster: Cluster<P>) -> List<Node> {
+  cluster.nodes.filter_map(slot => if slot?.phase is some(:running) { slot } else { none })
 }
 
 fn has_nothing_held(node: Node) -> Bool { node.held.is_empty() and node.unwritten.is_empty() }
@@ -48,4 +54,57 @@ fn retry_and_deliver<P: Program + Copy + Equal>(edit cluster: Cluster<P>) -> Lis
     for sent in frames { cluster.deliver(sent) }
     delivered.append(frames)
   }
+}
+
+// Those that are down restart and die again while each frame between the others is on its way.
+// The work that's outstanding now has to get done in `rounds` such hops, though they may add more.
+pub fn expect_progress_despite_restarts<P: Program + Copy + Equal>(
+  edit cluster: Cluster<P>,
+  rounds: Size,
+  edit rng: random.Rng,
+) {
+  before = running_nodes(cluster)
+  bad_boards = List.filled_by(cluster.nodes.size, id => Id(id)).filter(id => cluster.is_down(id))
+  for _ in 0..rounds {
+    for node in before {
+      if cluster.is_waiting(node.id) { cluster.retry(node.id) }
+    }
+
+    for sent in flicker(edit cluster, bad_boards, edit rng) { cluster.deliver(sent) }
+  }
+
+  after = running_nodes(cluster)
+  expect after.map(node => node.id) == before.map(node => node.id)
+  for at, node in after {
+    for sender in before { expect has_all_messages(node, sender) }
+    if after.size > node.group.tolerance {
+      expect node.held.all(held => held.action.number >= before[at].action_count)
+      expect node.unwritten.all(held => held.choices > before[at].handled)
+    }
+  }
+}
+
+// Some of the bad boards restart, and live for a few quick exchanges, which may be enough for them
+// to recover and make choices. Only some may hear them. Returns the frames that are still to arrive.
+fn flicker<P: Program + Copy + Equal>(
+  edit cluster: Cluster<P>,
+  bad_boards: [Id],
+  edit rng: random.Rng,
+) -> List<WireFrame> {
+  alive = rng.sample(bad_boards, rng.between(1, bad_boards.size))
+  for id in alive { cluster.restart(id) }
+
+  var slow = List<WireFrame>()
+  late_percent = 40 * rng.below(2)
+  for _ in 0..rng.between(1, 6) {
+    for sent in cluster.take_frames() {
+      is_quick = alive.has(sent.from) or alive.has(sent.to)
+      if is_quick and rng.below(100) >= late_percent { cluster.deliver(sent) } else { slow.push(sent) }
+    }
+
+    for id in alive { cluster.sense(id, Word(rng.below(64))) }
+  }
+
+  for id in alive { cluster.crash(id) }
+  slow + cluster.take_frames()
 }
