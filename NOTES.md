@@ -10,11 +10,13 @@ None.
 4. A crash never makes a device act twice, skip an action, or act on a history that's then changed.
 5. While failures stay within the limit, every controller recovers and every passenger is picked up.
 6. Past the limit, controllers stop rather than guess, so rules 1 to 4 still hold.
-7. Controllers that are down hold up no running controller's action, as long as F + 1 are running,
-   counting itself, and their frames can get through. F is the stated number of crashes. This covers
-   the actions that a program has asked for since its last restart, and its checkpoints too.
+7. Controllers that are down, or that keep restarting, hold up no running controller's action, as
+   long as F + 1 are running, counting itself, and their frames can get through. F is the stated
+   number of crashes. This covers the actions that a program has asked for since its last restart,
+   and its checkpoints too.
 8. A message from one running controller reaches another that's running. This and rule 7 hold
-   whichever restarts each has heard of, and need no new reading to set things going.
+   whichever restarts each has heard of, and however often others restart, with or without
+   `--short-counts`. They need no new reading to set things going.
 9. When nothing is left to do, the controllers fall silent.
 10. A controller that's rebuilt from a checkpoint is in the state that a replay of its whole history
     would give, and still owes each action and message that was outstanding.
@@ -62,7 +64,10 @@ None.
 - Records that are sent ahead of a checkpoint count as sent ahead of actions. The bytes "for
   checkpoints" are the counts of what can be forgotten, on whichever frame they ride.
 - Devices skip an action number that they've already carried out.
-- A recovery waits for every controller's answer. No controller is ever declared dead.
+- A frame is stale if it missed a restart of its own sender or receiver. An answer is stale if it
+  missed anyone's.
+- A recovery waits for every controller's answer. No controller is ever declared dead. So one that
+  keeps restarting can hold up another's recovery, as one that stays down does.
 - A controller with blank flash can't take another's place in a running group.
 - Detecting damaged frames is the link's job. Frames have no checksum, and the byte counts include
   none.

@@ -53,11 +53,15 @@ They're in src/node.stet, and know nothing of elevators. F is the number given t
 - **Hold each outside action** until all the records that you had at the time are safe. Send them to
   F peers at once, rather than wait for a message to carry them. If that isn't enough, try the next
   F, since some may be down.
-- **Put the restart counts on each frame,** and drop a frame whose sender hadn't heard of a restart
-  that you know of. If it had messages or records, reply with your counts, so that the sender's
-  next try gets through. Stop counting a restarted peer as a holder, and resend its messages.
+- **Put the restart counts on each frame,** and drop it as *stale* if they show that you or its
+  sender have restarted since. If it had messages or records, reply with your counts, so that the
+  sender's next try gets through. Take a frame that has only missed other controllers' restarts, so
+  that a board that keeps restarting holds up nobody.
+- **Stop counting a restarted peer as a holder,** even if a late frame names it, and resend its
+  messages.
 - **After a crash, ask everyone for all their records,** and ask again if you hear of another
-  restart. Then replay your own, and keep the rest. If more than F have lost theirs, halt.
+  restart. An answer is stale if it has missed any restart that you know of. Then replay your own
+  records, and keep the rest. If more than F have lost theirs, halt.
 
 With checkpoints (src/node_checkpoints.stet):
 - **Take one after every N choices, and hold it as you would an action.** Write it to flash once its

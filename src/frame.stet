@@ -21,7 +21,7 @@ pub type Body =
   | question
   // `arrivals` says which of the asker's messages the peer has, which needn't be sent again.
   | answer(is_intact: Bool, arrivals: Arrivals, excerpts: List<Excerpt>)
-  // Takes the place of a receipt, if the sender had missed a restart. The frame's counts say which.
+  // Takes the place of a receipt, if the frame was stale. The counts say who has restarted.
   | restart_news
 
 // Says that the sender has the first `count` records of `owner`, apart from safe ones.

@@ -154,8 +154,9 @@ pub fn History.append(edit self, choice: Choice) {
   @note_holder(@keeper, @records.size)
 }
 
-// Adds the records that a peer sent, and what it knew of them.
-pub fn History.absorb(edit self, excerpt: Excerpt) {
+// Adds the records that a peer sent, and what it knew of them. It didn't know that the holders in
+// `restarted` have lost their copies.
+pub fn History.absorb(edit self, excerpt: Excerpt, restarted: [Id] = []) {
   require excerpt.first <= max(excerpt.safe, @records.size), excerpt.forgotten <= excerpt.safe
   claim @keeps_records_of(old self)
   claim @records.forgotten == max(old @records.forgotten, excerpt.forgotten)
@@ -168,9 +169,9 @@ pub fn History.absorb(edit self, excerpt: Excerpt) {
     @accounts_for(at) == ((old self).accounts_for(at) or excerpt.covers(at))
   }
 
-  // It counts on itself, and on the holders that the peer named.
+  // It counts on itself, and on the holders that the peer named and that haven't restarted.
   claim every holder, held in @reach {
-    is_named = any named in excerpt.holders { named == holder }
+    is_named = any named in excerpt.holders { named == holder and not restarted.has(named) }
     held >= (old @reach)[holder]
       and (held == (old @reach)[holder]
         or (holder == @keeper and held <= @records.size)
@@ -193,7 +194,9 @@ pub fn History.absorb(edit self, excerpt: Excerpt) {
   }
 
   @note_holder(@keeper, @records.size)
-  for holder in excerpt.holders { @note_holder(holder, excerpt.end()) }
+  for holder in excerpt.holders {
+    if not restarted.has(holder) { @note_holder(holder, excerpt.end()) }
+  }
 }
 
 // Returns the records to attach to traffic for `peer`.

@@ -80,7 +80,7 @@ test "a replay that's under way at a halt is printed as far as it got" with scen
     lines = run_command(options).stdout.lines()
     halt = lines.find_where(line => line.contains(" halts: ")) else panic("nobody halted")
     expect lines[halt + 1..halt + 4] == [
-      "   4.669s  landing 2 is cut short after replaying 1 choice",
+      "   4.654s  landing 2 is cut short after replaying 1 choice",
       "             1. sensed: button pressed at floor 2",
       "",
     ]
@@ -395,14 +395,14 @@ test "runs without a stale frame print exactly this" with scenarios {
 }
 
 const flash_without_checkpoints = """
-  A car, a door and 3 landings, built to survive 2 failures at once. Seed 2.
+  A car, a door and 3 landings, built to survive 2 failures at once. Seed 13.
 
   Controller  Choices  Checkpoints  Restarts  Longest replay
-  car             935            0         2             926
-  door            943            0         2             362
-  landing 1       222            0         2             167
-  landing 2       210            0         2             142
-  landing 3       196            0         1             154
+  car             948            0         2             562
+  door            957            0         3             845
+  landing 1       204            0         1              43
+  landing 2       208            0         2             208
+  landing 3       226            0         1             196
 
   Every controller is running, and no rule was broken.
 
@@ -410,7 +410,7 @@ const flash_without_checkpoints = """
 
 test "--show flash prints a row for each controller, and nothing else" with scenarios {
   with_tool(() => {
-    expect run_command("--floors 3 --passengers 700 --crashes 9 --seed 2 --show flash")
+    expect run_command("--floors 3 --passengers 700 --crashes 9 --seed 13 --show flash")
       == CommandResult { stdout: flash_without_checkpoints }
     expect run_command("--floors 1 --passengers 2000 --crashes 0 --show flash").stdout.lines()[4]
       == "door          3,756            0         0               0"
@@ -693,30 +693,30 @@ const short_checkpoint_flash = """
   """
 
 const full_counts_run = """
-  A car, a door and 5 landings, built to survive 2 failures at once. Seed 9.
+  A car, a door and 5 landings, built to survive 2 failures at once. Seed 12.
 
   Passengers                                30
     picked up                               30
-  Outside actions                           69
-  Choices made                             115
-    replayed                                43
-    abandoned                                2
+  Outside actions                           59
+  Choices made                              98
+    replayed                                26
+    abandoned                                1
   Crashes                                    6
     most failed at once                      2
     replays completed                        6
-  Writes to flash                           14
-    checkpoints                              8
-  Most records held                         46
-  Most messages kept                        17
-  Frames sent                              683
-    lost                                    78
-  Bytes of messages and their receipts     944
-  Extra bytes carried                   16,679
-    records attached to messages         1,083
-    records sent ahead of actions        4,482
-    restart counts                       4,784
-    pooling after crashes                5,350
-    for checkpoints                        980
+  Writes to flash                           12
+    checkpoints                              6
+  Most records held                         42
+  Most messages kept                        15
+  Frames sent                              608
+    lost                                    63
+  Bytes of messages and their receipts     729
+  Extra bytes carried                   15,192
+    records attached to messages           941
+    records sent ahead of actions        3,768
+    restart counts                       4,256
+    pooling after crashes                5,345
+    for checkpoints                        882
 
   Every controller is running, and no rule was broken.
 
@@ -743,7 +743,7 @@ test "runs with --short-counts, and one without it, print exactly this" with sce
       short_checkpoint_flash,
     ),
     (
-      "--floors 5 --passengers 30 --crashes 6 --checkpoint 10 --seed 9 --show summary",
+      "--floors 5 --passengers 30 --crashes 6 --checkpoint 10 --seed 12 --show summary",
       full_counts_run,
     ),
   )

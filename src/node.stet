@@ -288,9 +288,14 @@ spec fn Node.are_safe(self, needs: [Size]) -> Bool {
   every owner, count in needs { owner < @histories.size and @histories[owner].safe >= count }
 }
 
-// Whether the frame left before its sender knew of a restart that's known here.
+// Whether the frame is from a run or for a run that's known here to have ended. An answer is also
+// stale if it left before its sender knew of any other restart that's known here.
 pub spec fn Node.is_stale(self, frame: Frame) -> Bool {
-  any id, count in @restarts { id < frame.restarts.size and frame.restarts[id] < count }
+  any id, count in @restarts {
+    id < frame.restarts.size
+      and frame.restarts[id] < count
+      and (id == frame.from or id == @id or frame.body is :answer(_, _, _))
+  }
 }
 
 spec fn Node.has_learned_nothing_since(self, earlier: Node) -> Bool {
@@ -385,13 +390,9 @@ pub fn Node.receive(edit self, frame: Frame) {
   claim @follows(old self, (old self).accepted(frame))
   claim @forgets_only(old self, (old self).accepted(frame))
 
-  // A frame that left before its sender knew of some crash may come from an abandoned run, or pass
-  // on records from one, or count on a holder that has since forgotten. So it's dropped, and its
-  // sender tries again. A question carries none of those, and its sender needs the news.
   @learn_of_restarts(frame.restarts)
-  if frame.restarts != @restarts and frame.body is not :question {
-    // The restarted controller may have died again, so the sender can't wait to hear it from there.
-    // A stale reply needs none, since the next try is this controller's, and will carry the news.
+  if @has_to_drop(frame) {
+    // A stale reply needs no news, since the next try is this controller's, and will carry it.
     if frame.body is :messages(_, _, _) | :records(_) { @reply(frame.from, :restart_news) }
     return
   }
@@ -400,7 +401,7 @@ pub fn Node.receive(edit self, frame: Frame) {
     :messages(first, words, excerpts) => {
       // The records and the messages are stored together, so nothing here can come to depend on a
       // choice that might be lost.
-      holdings = @absorb(excerpts)
+      holdings = @absorb(excerpts, frame.restarts)
       @links[frame.from].store(first, words)
       @reply(frame.from, :message_receipt(@links[frame.from].arrivals(), holdings))
     }
@@ -409,7 +410,7 @@ pub fn Node.receive(edit self, frame: Frame) {
       @note_holdings(frame.from, holdings)
     }
     :records(excerpts) => {
-      holdings = @absorb(excerpts)
+      holdings = @absorb(excerpts, frame.restarts)
       @reply(frame.from, :record_receipt(holdings))
     }
     :record_receipt(holdings) => @note_holdings(frame.from, holdings)
@@ -418,11 +419,24 @@ pub fn Node.receive(edit self, frame: Frame) {
       @reply(frame.from, :answer(@phase is :running, @links[frame.from].arrivals(), excerpts))
     }
     :answer(is_intact, arrivals, excerpts) => {
-      _ = @absorb(excerpts)
+      _ = @absorb(excerpts, frame.restarts)
       @links[frame.from].acknowledge(arrivals)
       @note_answer(frame.from, is_intact)
     }
     :restart_news => {}  // It has been learned, and the next retry won't be stale.
+  }
+}
+
+// A frame from an earlier run may rest on abandoned choices, and one for an earlier run leaves out
+// what that run had. A third controller's restart does no such harm. If the frame has its old
+// records, then it gets them back from the sender, or else hears of the sender's crash and asks
+// everyone again. So only answers have to agree on every restart.
+fn Node.has_to_drop(self, frame: Frame) -> Bool {
+  match frame.body {
+    :question => false  // It carries nothing, and its sender needs the news.
+    :answer(_, _, _) => frame.restarts != @restarts
+    else =>
+      frame.restarts[frame.from] < @restarts[frame.from] or frame.restarts[@id] < @restarts[@id]
   }
 }
 
@@ -485,7 +499,9 @@ fn Node.note_answer(edit self, peer: Id, is_intact: Bool) {
   }
 }
 
-fn Node.absorb(edit self, excerpts: [Excerpt]) -> List<Holding> {
+// `restarts` are the counts of the frame that brought the excerpts.
+fn Node.absorb(edit self, excerpts: [Excerpt], restarts: [Size]) -> List<Holding> {
+  require restarts.size == @restarts.size
   claim every excerpt in excerpts { @has_stored(excerpt) }
   claim @has_holdings(result)
   claim every owner, history in @histories {
@@ -510,14 +526,15 @@ fn Node.absorb(edit self, excerpts: [Excerpt]) -> List<Holding> {
     every holder, held in history.reach {
       held == (old @histories)[owner].reach[holder]
         or (holder == @id and held <= history.records.size)
-        or says_held(excerpts, owner, holder, held)
+        or (says_held(excerpts, owner, holder, held) and restarts[holder] == @restarts[holder])
     }
   }
 
   for at, excerpt in excerpts {
     invariant every done in excerpts[..at] { @has_stored(done) }
 
-    @histories[excerpt.owner].absorb(excerpt)
+    restarted = excerpt.holders.filter(holder => restarts[holder] != @restarts[holder])
+    @histories[excerpt.owner].absorb(excerpt, restarted)
   }
 
   excerpts.map(excerpt => Holding { owner: excerpt.owner, count: excerpt.end() })

@@ -158,8 +158,9 @@ test "a message from an abandoned run is dropped when it turns up" {
   expect nodes[1].next_input() is none and nodes[1].histories[0].records.size == 0
 }
 
-test "an abandoned choice can't come back through a second controller that crashes" {
-  var nodes = nodes_of(3, tolerance: 2)
+// Controller 0 has crashed after a choice that led 1 to send a message to 2. That has answered 0
+// without it, and 1 has crashed too. Returns 1's late frame, and 0's question for 1.
+fn crash_behind_a_late_frame(edit nodes: [Node]) -> (Frame, Frame) {
   nodes[0].press(5)
   nodes[0].send(1, 7)
   exchange(edit nodes, nodes[0].only_frame())
@@ -167,17 +168,39 @@ test "an abandoned choice can't come back through a second controller that crash
   nodes[1].send(2, 8)
   late = nodes[1].only_frame()
 
-  // Controller 2 answers first, and only then gets the frame. Controller 1 answers with nothing.
   nodes[0].crash()
   [to_1, to_2] = nodes[0].take_frames() else panic("expected two questions")
   exchange(edit nodes, to_2)
   nodes[1].crash()
   _ = nodes[1].take_frames()
+  (late, to_1)
+}
+
+test "a choice that reaches a peer after it has answered is still recovered" {
+  var nodes = nodes_of(3, tolerance: 2)
+  (late, question) = crash_behind_a_late_frame(edit nodes)
   nodes[2].receive(late)
-  exchange(edit nodes, to_1)
+  expect nodes[2].next_input() == :message(1, 8)
+
+  // Controller 1 answers with nothing, but the news of its crash voids 2's answer.
+  exchange(edit nodes, question)
   expect nodes[0].phase is :pooling(_)
 
   recover(edit nodes)
+  expect nodes[0].next_input() == :reading(5)
+  nodes[0].send(1, 7)
+  settle(edit nodes)
+  expect nodes[1].next_input() == :message(0, 7)
+}
+
+test "an abandoned choice can't come back through a second controller that crashes" {
+  var nodes = nodes_of(3, tolerance: 2)
+  (late, question) = crash_behind_a_late_frame(edit nodes)
+  exchange(edit nodes, question)
+  expect nodes[0].phase is :pooling(_)
+
+  recover(edit nodes)
+  nodes[2].receive(late)
   expect nodes[0].is_caught_up() and nodes[0].handled == 0
   expect nodes[2].next_input() is none
 }
@@ -209,6 +232,21 @@ test "a receipt from a holder that has since restarted releases nothing" {
   nodes[0].receive(question)
   nodes[0].receive(late)
   expect nodes[0].release_action() is none
+}
+
+test "a frame that missed a third controller's restart is taken, but that one isn't a holder" {
+  var nodes = nodes_of(4, tolerance: 2)
+  nodes[0].press(5)
+  nodes[0].send(1, 7)
+  exchange(edit nodes, nodes[0].only_frame())
+  nodes[1].send(2, 8)
+  late = nodes[1].only_frame()
+
+  nodes[0].crash()
+  nodes[2].receive(nodes[0].take_frames()[1])
+  nodes[2].receive(late)
+  expect nodes[2].next_input() == :message(1, 8)
+  expect nodes[2].histories[0].reach == [0, 1, 1, 0] and nodes[2].histories[0].safe == 0
 }
 
 test "after more crashes than it can survive, a controller halts" {

@@ -24,12 +24,16 @@ pub spec fn excerpts_in(heard: Frame?) -> [Excerpt] {
   if heard is some(frame) { frame.excerpts() } else { [] }
 }
 
-// No restart is forgotten, and an accepted frame's sender knew of exactly the same ones.
+// No restart is forgotten. An accepted frame tells of none that isn't known now, and isn't stale.
 pub spec fn Node.restarts_follow(self, earlier: Node, heard: Frame?) -> Bool {
   require @group == earlier.group
 
   (every id, count in @restarts { count >= earlier.restarts[id] })
-    and if heard is some(frame) { frame.restarts == @restarts }
+    and if heard is some(frame) {
+      frame.restarts.size == @restarts.size
+        and (every id, count in @restarts { frame.restarts[id] <= count })
+        and not @is_stale(frame)
+    }
 }
 
 // Whether it has added one record to its own history, without hearing of it from anyone.
@@ -68,8 +72,8 @@ pub spec fn Node.safety_follows(self, earlier: Node, heard: Frame?) -> Bool {
   }
 }
 
-// It only counts on itself, on holders that the frame vouches for, and on those that it already
-// counted on and that haven't restarted.
+// It only counts on itself, and on holders that the frame vouches for or that it already counted
+// on. Those mustn't have restarted since.
 pub spec fn Node.holders_follow(self, earlier: Node, heard: Frame?) -> Bool {
   require @group == earlier.group
 
@@ -77,7 +81,9 @@ pub spec fn Node.holders_follow(self, earlier: Node, heard: Frame?) -> Bool {
     every holder, held in history.reach {
       held == 0
         or (holder == @id and held <= history.records.size)
-        or (heard is some(frame) and frame.vouches_for(owner, holder, held))
+        or (heard is some(frame)
+          and frame.vouches_for(owner, holder, held)
+          and frame.restarts.get(holder) == @restarts[holder])
         or (held == earlier.histories[owner].reach[holder]
           and @restarts[holder] == earlier.restarts[holder])
     }
