@@ -82,8 +82,9 @@ With short counts (src/shorthand.stet and src/wire_frame.stet):
   that's shorter.
 - **From then on, send just their total and that peer's own count,** which take 2 bytes. Start over
   when you hear of another restart, or crash.
-- **Take such a frame as current only if both numbers match yours.** Your counts only grow until you
-  crash, so the same total means the same counts. Your own count shows that you haven't crashed.
+- **Read such a frame from your own memory.** It's stale if its count for you isn't your own.
+  Otherwise you've had its counts in this run, and they've only grown. So remember what your total
+  was when each count last changed: the frame has missed just the changes after its own total.
 
 ## What `--short-counts` saves
 These are the bytes in the `restart counts` row, with `--passengers 200000 --checkpoint 50`.

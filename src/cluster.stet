@@ -42,7 +42,8 @@ pub type Cluster<P: Program + Copy + Equal> {
   group: Group,
   interval: Interval?,              // With none, there are no checkpoints.
   pub readonly nodes: List<Node?>,  // A controller that's down has none.
-  shorthands: List<Shorthand>?,     // With none, every frame has its restart counts in full.
+  has_short_counts: Bool,
+  shorthands: List<Shorthand?>,  // With short counts, each controller that's up has one.
   programs: List<P>,
   snapshots: List<Deque<P>>,  // Each program as it was at its unwritten checkpoints.
   saved: List<Saved<P>>,
@@ -62,11 +63,13 @@ pub fn Cluster.new<P: Program + Copy + Equal>(
   has_short_counts: Bool = false,
 ) -> Cluster<P> {
   group = Group { size: programs.size, tolerance }
+  shorthand = if has_short_counts { some(Shorthand.new(List.filled(group.size, 0))) } else { none }
   Cluster {
     group,
     interval,
     nodes: List.filled_by(group.size, id => some(Node.new(group, id))),
-    shorthands: if has_short_counts { List.filled(group.size, Shorthand.new()) } else { none },
+    has_short_counts,
+    shorthands: List.filled(group.size, shorthand),
     programs: copy programs,
     snapshots: List.filled(group.size, Deque()),
     saved: programs.map(program => Saved {
@@ -110,7 +113,7 @@ pub fn Cluster.crash(edit self, id: Id) {
 
   @end_replay(id, is_complete: false)
   @nodes[id] = none
-  if edit @shorthands is some(shorthands) { shorthands[id] = Shorthand.new() }
+  @shorthands[id] = none
   @programs[id] = @saved[id].program
   @snapshots[id].clear()
   @notify(id, :crashed)
@@ -130,6 +133,7 @@ pub fn Cluster.restart(edit self, id: Id) {
 
   @hardware[id].restarts += 1
   @nodes[id] = Node.restarted(@group, id, @hardware[id].restarts, @saved[id].checkpoint)
+  if @has_short_counts { @shorthands[id] = Shorthand.new(@node(id).restarts) }
   @audit.check_restart(@node(id), @saved[id].program, edit @witnesses[id])
   @notify(id, :restarted(@saved[id].checkpoint.choices))
   @run(id)
@@ -152,11 +156,12 @@ pub fn Cluster.retry(edit self, id: Id) {
 
 pub fn Cluster.deliver(edit self, take sent: WireFrame) {
   id = sent.to
-  edit node = @nodes[id] else return
+  if @is_down(id) { return }
+  frame = @read(sent)
+  edit node = @nodes[id] else panic("the controller is down")
   was_pooling = node.phase is :pooling(_)
-  frame = sent.expand(node.restarts)
   node.receive(frame)
-  if edit @shorthands is some(shorthands) { shorthands[id].note(frame, node.restarts) }
+  if edit @shorthands[id] is some(shorthand) { shorthand.note(frame, node.restarts) }
   if was_pooling {
     match node.phase {
       :pooling(_) => {}
@@ -218,8 +223,16 @@ fn Cluster.run(edit self, id: Id) {
 }
 
 fn Cluster.wire_frame(self, take frame: Frame) -> WireFrame {
-  shorthands = @shorthands else return WireFrame.in_full(frame)
-  shorthands[frame.from].shorten(frame)
+  shorthand = @shorthands[frame.from] else return WireFrame.in_full(frame)
+  shorthand.shorten(frame)
+}
+
+// Returns the frame as its receiver would read it now.
+pub fn Cluster.read(self, take sent: WireFrame) -> Frame {
+  require not @is_down(sent.to)
+
+  shorthand = @shorthands[sent.to] else return sent.into_frame()
+  shorthand.expand(sent)
 }
 
 fn Peaks.measure(edit self, node: Node) {

@@ -238,7 +238,7 @@ test "short counts are sent whenever they may be, and are never misread, however
   set_time_limit(120s)
   (size, tolerance) = each((2, 1), (3, 2), (5, 2))
   interval = each(intervals)
-  var agreed = 0, lookalikes = 0
+  var agreed = 0, lookalikes = 0, outdated = 0
   for seed in 0..200 {
     var cluster = Storm.new(size, tolerance, seed, interval, has_short_counts: true).cluster
     var rng = random.new(seed), network = List<Witnessed>()
@@ -259,11 +259,18 @@ test "short counts are sent whenever they may be, and are never misread, however
           recent = network.last_items(if roll < 45 { network.size } else { 6 })
           Witnessed { sent, restarts } = rng.choice(recent) else continue
           known = cluster.nodes[sent.to]?.restarts else continue
-          reading = sent.expand(known).restarts
-          if reading != restarts {
-            expect any peer, count in known { restarts[peer] < count }
+          reading = cluster.read(sent).restarts
+          if reading != restarts and restarts[sent.to] < known[sent.to] {
             expect reading.all(count => count == 0)
             lookalikes += Int(restarts.sum() == known.sum())
+          } else if reading != restarts {
+            expect reading == List.filled_by(size, peer => if restarts[peer] < known[peer] {
+              0
+            } else {
+              restarts[peer]
+            })
+
+            outdated += 1
           }
 
           heard[sent.to].add((sent.from, restarts))
@@ -285,7 +292,7 @@ test "short counts are sent whenever they may be, and are never misread, however
   }
 
   // Some frames have to reach a restarted controller that has other counts with the same total.
-  expect agreed > 0 and lookalikes > 0
+  expect agreed > 0 and lookalikes > 0 and outdated > 0
 }
 
 // A program that acts on each reading, and tells some of its peers of it.

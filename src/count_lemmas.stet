@@ -1,6 +1,7 @@
 // Why a receiver can read short counts from its own memory, however late the frame is.
 import ./frame { Frame }
 import ./pooling_lemmas { a_run_only_learns, runs_are_in_order }
+import ./shorthand { Shorthand }
 import ./timeline { Timeline }
 import ./wire_frame { WireFrame }
 
@@ -28,9 +29,15 @@ pub spec fn is_read_well(line: Timeline, at: Int, frame: Frame, reading: Frame) 
       and every count in reading.restarts { count == 0 })
 }
 
-pub proof fn counts_are_read_well(line: Timeline, sent: WireFrame, frame: Frame, reading: Frame) {
+pub proof fn counts_are_read_well(
+  line: Timeline,
+  shorthand: Shorthand,
+  sent: WireFrame,
+  frame: Frame,
+  reading: Frame,
+) {
   require stands_for(line, sent, frame), line.latest(frame.to) >= 0
-  require sent.is_read_as(reading, line.node(line.latest(frame.to)).restarts)
+  require shorthand.reads_as(sent, reading)
   claim is_read_well(line, line.latest(frame.to), frame, reading)
 
   at = line.latest(frame.to)

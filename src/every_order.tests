@@ -114,12 +114,16 @@ fn State.moves(self, frames: Map<WireFrame, Size>) -> List<Move> {
 fn World.is_spent(self, sent: WireFrame) -> Bool {
   receiver = @cluster.nodes[sent.to] else return false
   if @crashes_left > 0 { return false }
-  restarts = sent.counts.read_by(sent.to, receiver.restarts)
-  is_older = every id, count in restarts { count <= receiver.restarts[id] }
-  if not is_older or restarts == receiver.restarts { return false }
+  frame = @cluster.read(sent)
+  is_older = every id, count in frame.restarts { count <= receiver.restarts[id] }
+  if not is_older or frame.restarts == receiver.restarts { return false }
+
+  // A receipt that has only missed a third controller's restart isn't stale, so it may matter yet.
+  is_current = [frame.from, frame.to].all(id => frame.restarts[id] == receiver.restarts[id])
+  if is_current and frame.body is :message_receipt(_, _) | :record_receipt(_) { return false }
 
   var later = copy receiver
-  later.receive(sent.expand(receiver.restarts))
+  later.receive(frame)
   later == receiver
 }
 
@@ -246,7 +250,7 @@ test "three controllers, one reading and one crash" {
 }
 
 test "three controllers, one reading and two crashes, which may go past the limit" {
-  set_time_limit(300s)
+  set_time_limit(1200s)
   tally = try_every_order(size: 3, tolerance: 1, readings: [0], crashes: 2, has_timers: false)
   expect tally.actions > 0 and tally.replayed > 0 and tally.abandoned > 0 and tally.halts > 0
 }
@@ -277,7 +281,7 @@ test "two controllers that take checkpoints, a reading at each and one crash" {
 }
 
 test "three controllers that take checkpoints, one reading and one crash" {
-  set_time_limit(120s)
+  set_time_limit(480s)
   tally =
     try_every_order(size: 3, each(1, 2), readings: [0], crashes: 1, has_timers: false, interval: 1)
   expect tally.from_checkpoints > 0

@@ -103,16 +103,13 @@ pub fn FreeRun.new(group: Group) -> FreeRun {
     nodes: List.filled(group.size, none),
     starts: List.filled(group.size, 0),
     flash: List.filled(group.size, Checkpoint.at_power_on(group.size)),
-    shorthands: List.filled(group.size, Shorthand.new()),
+    shorthands: List.filled(group.size, Shorthand.new([])),
     timeline: proof_only(Timeline.empty(group)),
     origins: proof_only(range_list(0, group.size).map(_ => Origin { taken: -1, written: -1 })),
   }
 }
 
-pub fn FreeRun.crash(edit self, id: Id) {
-  @nodes[id] = none
-  @shorthands[id] = Shorthand.new()
-}
+pub fn FreeRun.crash(edit self, id: Id) { @nodes[id] = none }
 
 pub fn FreeRun.start(edit self, id: Id) {
   if @starts[id] == 0 {
@@ -147,6 +144,7 @@ fn FreeRun.note_start(edit self, take node: Node, cause: ProofOnly<Cause>) {
   @starts[node.id] += 1
   @timeline = proof_only(@timeline.with_event(Event { node, cause }))
   @origins = proof_only(@origins.with_item_at(node.id, Origin { taken: at, written: at }))
+  @shorthands[node.id] = Shorthand.new(node.restarts)
   @nodes[node.id] = node
 }
 
@@ -248,9 +246,9 @@ fn FreeRun.post(edit self, id: Id, frame: Frame, has_short_counts: Bool) {
 // Delivers a copy of `wire[at]`, which is all that its receiver has to go on.
 pub fn FreeRun.deliver(edit self, at: Size) {
   var node = @node(@wire[at].to)
-  frame = (copy @wire[at]).expand(node.restarts)
+  frame = @shorthands[node.id].expand(@wire[at])
   spec previous = @timeline.latest(frame.to)
-  proof counts_are_read_well(@timeline, @wire[at], @network[at], frame)
+  proof counts_are_read_well(@timeline, @shorthands[node.id], @wire[at], @network[at], frame)
   spec cause: Cause = if node.is_stale(frame) {
     :ran(previous)
   } else {

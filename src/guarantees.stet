@@ -262,8 +262,7 @@ pub proof fn a_history_has_one_version(run: FreeRun, frame: Frame, excerpt: Exce
 // other frame just as it was written, and never hears of a restart that the sender didn't know of.
 pub proof fn short_counts_mislead_nobody(run: FreeRun, at: Size, reading: Frame) {
   require at < run.wire.size, is_up(run, run.wire[at].to)
-  require run.nodes[run.wire[at].to] is some(node)
-    and run.wire[at].is_read_as(reading, node.restarts)
+  require run.shorthands[run.wire[at].to].reads_as(run.wire[at], reading)
   claim if run.nodes[run.wire[at].to] is some(node) {
     written = run.network[at]
     node.is_stale(reading) == node.is_stale(written)
@@ -271,5 +270,11 @@ pub proof fn short_counts_mislead_nobody(run: FreeRun, at: Size, reading: Frame)
       and every id, count in reading.restarts { count <= written.restarts[id] }
   }
 
-  counts_are_read_well(run.timeline, run.wire[at], run.network[at], reading)
+  counts_are_read_well(
+    run.timeline,
+    run.shorthands[run.wire[at].to],
+    run.wire[at],
+    run.network[at],
+    reading,
+  )
 }

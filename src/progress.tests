@@ -85,7 +85,8 @@ pub fn expect_progress_despite_restarts<P: Program + Copy + Equal>(
 }
 
 // Some of the bad boards restart, and live for a few quick exchanges, which may be enough for them
-// to recover and make choices. Only some may hear them. Returns the frames that are still to arrive.
+// to recover and make choices. Only some may hear them. Returns the frames that are still to
+// arrive.
 fn flicker<P: Program + Copy + Equal>(
   edit cluster: Cluster<P>,
   bad_boards: [Id],
@@ -99,7 +100,11 @@ fn flicker<P: Program + Copy + Equal>(
   for _ in 0..rng.between(1, 6) {
     for sent in cluster.take_frames() {
       is_quick = alive.has(sent.from) or alive.has(sent.to)
-      if is_quick and rng.below(100) >= late_percent { cluster.deliver(sent) } else { slow.push(sent) }
+      if is_quick and rng.below(100) >= late_percent {
+        cluster.deliver(sent)
+      } else {
+        slow.push(sent)
+      }
     }
 
     for id in alive { cluster.sense(id, Word(rng.below(64))) }

@@ -1,17 +1,23 @@
-// Shortens the restart counts on one controller's frames, for peers that have them already.
+// Shortens the restart counts on one controller's frames, for peers that have them already, and
+// reads the counts that they've shortened.
 //
-// It's kept in memory beside the Node, and starts afresh with it. The main loop has it `note` each
-// frame that the Node has received, and `shorten` each that the Node sends.
+// It's kept in memory beside the Node, and starts afresh with it. The main loop has it `expand`
+// each frame that arrives, `note` it once the Node has received it, and `shorten` each that the
+// Node sends.
 import ./frame { Frame }
 import ./group { Id }
 import ./wire_frame { Counts, WireFrame, tells_of_restarts }
 
 pub type Shorthand {
-  pub readonly restarts: List<Size> = [],
+  pub readonly restarts: List<Size>,    // The controller's own counts.
+  pub readonly since: List<Size>,       // What they added up to when each of them last changed.
   pub readonly peers: Set<Id> = Set(),  // Those that have sent a frame with exactly those counts.
 }
+  claim @since.size == @restarts.size
 
-pub fn Shorthand.new() -> Shorthand { Shorthand {} }
+pub fn Shorthand.new(restarts: [Size]) -> Shorthand {
+  Shorthand { restarts: copy restarts, since: List.filled(restarts.size, 0) }
+}
 
 pub spec fn Shorthand.has_agreed(self, peer: Id, restarts: [Size]) -> Bool {
   @peers.has(peer) and @restarts == restarts
@@ -19,22 +25,29 @@ pub spec fn Shorthand.has_agreed(self, peer: Id, restarts: [Size]) -> Bool {
 
 // `known` is the controller's own counts, now that it has received the frame.
 pub fn Shorthand.note(edit self, frame: Frame, known: [Size]) {
-  // It agrees with a peer on the counts exactly when that peer has sent them.
-  claim if frame.restarts == known {
-    @restarts == known and every peer: Id {
-      @peers.has(peer) == (peer == frame.from or (old self).has_agreed(peer, known))
-    }
-  } else {
-    identical(self, old self)
+  require known.size == @restarts.size
+  claim @restarts == known
+  claim every id, total in @since {
+    total == if known[id] == (old @restarts)[id] { (old @since)[id] } else { known.sum() }
   }
 
-  if frame.restarts != known { return }
+  // It agrees with a peer on the counts exactly when that peer has sent them.
+  claim every peer: Id {
+    @peers.has(peer)
+      == ((peer == frame.from and frame.restarts == known) or (old self).has_agreed(peer, known))
+  }
+
   if @restarts != known {
+    total = known.sum()
+    for id, count in known {
+      if count != @restarts[id] { @since[id] = total }
+    }
+
     @restarts = copy known
     @peers.clear()
   }
 
-  @peers.add(frame.from)
+  if frame.restarts == known { @peers.add(frame.from) }
 }
 
 pub fn Shorthand.shorten(self, take frame: Frame) -> WireFrame {
@@ -56,4 +69,37 @@ pub fn Shorthand.shorten(self, take frame: Frame) -> WireFrame {
   }
 
   WireFrame { from, to, counts, body }
+}
+
+// Returns the frame as this controller reads it.
+pub fn Shorthand.expand(self, take sent: WireFrame) -> Frame {
+  claim @reads_as(old sent, result)
+
+  WireFrame { from, to, counts, body } = take sent
+  restarts: List<Size> = match take counts {
+    :full(written) | :sparse(written) => written
+
+    // This run has had the sender's counts, and they've only grown. So their total shows which are
+    // still the same. A zero says that one of the others is out of date, which is all that matters.
+    :agreed(total, receiver) if receiver == @restarts[to] =>
+      List.filled_by(@restarts.size, id => if @since[id] <= total { @restarts[id] } else { 0 })
+
+    // Agreed counts for an earlier run are stale. Zeros say just that, and tell of no restart.
+    :agreed(_, _) | :zero => List.filled(@restarts.size, 0)
+  }
+
+  Frame { from, to, restarts, body }
+}
+
+pub spec fn Shorthand.reads_as(self, sent: WireFrame, frame: Frame) -> Bool {
+  sent.has_rest_of(frame) and match sent.counts {
+    :full(restarts) | :sparse(restarts) => frame.restarts == restarts
+    :agreed(total, receiver) if @restarts.get(sent.to) == receiver => frame.restarts.size
+        == @restarts.size
+      and every id, count in @restarts {
+        frame.restarts[id] == if @since[id] <= total { count } else { 0 }
+      }
+    :agreed(_, _) | :zero =>
+      frame.restarts.size == @restarts.size and not tells_of_restarts(frame.restarts)
+  }
 }

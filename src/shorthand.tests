@@ -8,11 +8,11 @@ fn Shorthand.counts_for(self, to: Id, restarts: [Size]) -> Counts {
 }
 
 test "no counts are sent before the first restart, even to a peer that hasn't been heard from" {
-  expect Shorthand.new().counts_for(1, [0, 0, 0]) == :zero
+  expect Shorthand.new([0, 0, 0]).counts_for(1, [0, 0, 0]) == :zero
 }
 
 test "the counts go in full to each peer until it has sent the same ones" {
-  var shorthand = Shorthand.new()
+  var shorthand = Shorthand.new([0, 0, 0])
   shorthand.hear(1, [0, 1, 2], known: [0, 1, 2])
   shorthand.hear(2, [0, 0, 2], known: [0, 1, 2])
   expect shorthand.counts_for(1, [0, 1, 2]) == :agreed(3, receiver: 1)
@@ -20,21 +20,50 @@ test "the counts go in full to each peer until it has sent the same ones" {
 }
 
 test "a late frame doesn't undo an agreement" {
-  var shorthand = Shorthand.new()
+  var shorthand = Shorthand.new([0, 0, 0])
   shorthand.hear(1, [0, 1, 2], known: [0, 1, 2])
   shorthand.hear(1, [0, 1, 0], known: [0, 1, 2])
   expect shorthand.counts_for(1, [0, 1, 2]) == :agreed(3, receiver: 1)
 }
 
 test "another restart has to be agreed with each peer again" {
-  var shorthand = Shorthand.new()
+  var shorthand = Shorthand.new([0, 0, 0])
   shorthand.hear(1, [0, 1, 0], known: [0, 1, 0])
   shorthand.hear(2, [0, each(0, 1), 1], known: [0, 1, 1])
   expect shorthand.counts_for(1, [0, 1, 1]) == :full([0, 1, 1])
 }
 
 test "zeros are left out of the news, where that's shorter" {
-  expect Shorthand.new().counts_for(1, [0, 0, 7]) == :full([0, 0, 7])
-  expect Shorthand.new().counts_for(1, [0, 0, 7, 0]) == :sparse([0, 0, 7, 0])
-  expect Shorthand.new().counts_for(1, [1, 0, 7, 0]) == :full([1, 0, 7, 0])
+  expect Shorthand.new([0, 0, 7]).counts_for(1, [0, 0, 7]) == :full([0, 0, 7])
+  expect Shorthand.new([0, 0, 7, 0]).counts_for(1, [0, 0, 7, 0]) == :sparse([0, 0, 7, 0])
+  expect Shorthand.new([1, 0, 7, 0]).counts_for(1, [1, 0, 7, 0]) == :full([1, 0, 7, 0])
+}
+
+fn Shorthand.read(self, take counts: Counts) -> List<Size> {
+  @expand(WireFrame { from: 1, to: 0, counts, body: :question }).restarts
+}
+
+test "a receiver reads any counts that aren't agreed as they were sent" {
+  shorthand = Shorthand.new([1, 0, 2])
+  expect shorthand.read(:full([0, 3, 0])) == [0, 3, 0]
+  expect shorthand.read(:sparse([0, 3, 0])) == [0, 3, 0]
+  expect shorthand.read(:zero) == [0, 0, 0]
+}
+
+test "agreed counts are the receiver's own, apart from those that have changed since" {
+  var shorthand = Shorthand.new([1, 4, 2])
+  expect shorthand.read(:agreed(7, receiver: 1)) == [1, 4, 2]
+
+  shorthand.hear(2, [0, 0, 3], known: [1, 4, 3])
+  expect shorthand.read(:agreed(7, receiver: 1)) == [1, 4, 0]
+
+  shorthand.hear(1, [0, 5, 0], known: [1, 5, 3])
+  expect shorthand.read(:agreed(7, receiver: 1)) == [1, 0, 0]
+  expect shorthand.read(:agreed(8, receiver: 1)) == [1, 0, 3]
+  expect shorthand.read(:agreed(9, receiver: 1)) == [1, 5, 3]
+}
+
+test "a receiver that has restarted isn't fooled by having the same total" {
+  // It had [1, 0, 2], but its flash only had one of controller 2's restarts.
+  expect Shorthand.new([2, 0, 1]).read(:agreed(3, receiver: 1)) == [0, 0, 0]
 }

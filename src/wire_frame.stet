@@ -29,7 +29,7 @@ pub spec fn tells_of_restarts(restarts: [Size]) -> Bool {
   any count in restarts { count > 0 }
 }
 
-spec fn WireFrame.has_rest_of(self, frame: Frame) -> Bool {
+pub spec fn WireFrame.has_rest_of(self, frame: Frame) -> Bool {
   @from == frame.from and @to == frame.to and identical(@body, frame.body)
 }
 
@@ -40,33 +40,9 @@ pub fn WireFrame.in_full(take frame: Frame) -> WireFrame {
   WireFrame { from, to, counts: :full(restarts), body }
 }
 
-// Returns the frame as it's read by a receiver whose counts are `known`.
-pub fn WireFrame.expand(take self, known: [Size]) -> Frame {
-  claim (old self).is_read_as(result, known)
-
+// Undoes `in_full`. Only a Shorthand can read short counts.
+pub fn WireFrame.into_frame(take self) -> Frame {
   WireFrame { from, to, counts, body } = take self
-  Frame { from, to, restarts: counts.read_by(to, known), body }
-}
-
-pub spec fn WireFrame.is_read_as(self, frame: Frame, known: [Size]) -> Bool {
-  @has_rest_of(frame) and match @counts {
-    :full(restarts) | :sparse(restarts) => frame.restarts == restarts
-    :agreed(total, receiver) if known.get(@to) == receiver and total == known.sum() =>
-      frame.restarts == known
-    :agreed(_, _) | :zero =>
-      frame.restarts.size == known.size and not tells_of_restarts(frame.restarts)
-  }
-}
-
-pub fn Counts.read_by(take self, id: Id, known: [Size]) -> List<Size> {
-  match take self {
-    :full(restarts) | :sparse(restarts) => restarts
-
-    // A controller's counts only grow until it crashes. So if it's still in the run that had the
-    // sender's counts, and their total is the same, then so is each of them.
-    :agreed(total, receiver) if receiver == known[id] and total == known.sum() => copy known
-
-    // Otherwise the sender had missed a restart. Zeros say just that, and tell of no other.
-    :agreed(_, _) | :zero => List.filled(known.size, 0)
-  }
+  :full(restarts) = take counts else panic("the counts are in full")
+  Frame { from, to, restarts, body }
 }
