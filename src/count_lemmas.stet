@@ -1,8 +1,9 @@
 // Why a receiver can read short counts from its own memory, however late the frame is.
 import ./frame { Frame }
-import ./pooling_lemmas { a_run_only_learns, runs_are_in_order }
+import ./node { Node }
+import ./pooling_lemmas { runs_are_in_order }
 import ./shorthand { Shorthand }
-import ./timeline { Timeline }
+import ./timeline { Timeline, run_of }
 import ./wire_frame { WireFrame }
 
 // Whether the controller has ever had exactly these counts.
@@ -17,14 +18,59 @@ pub spec fn stands_for(line: Timeline, sent: WireFrame, frame: Frame) -> Bool {
     and if sent.counts is :agreed(_, _) { has_had(line, frame.to, frame.restarts) }
 }
 
-// The receiver reads the frame just as it was written, unless it's stale. Then it may read a frame
-// that's stale too, and that tells of no restart.
-pub spec fn is_read_well(line: Timeline, at: Int, frame: Frame, reading: Frame) -> Bool {
-  require line.has(at)
+// Whether the total of these counts tells the shorthand which of them are still its own.
+pub spec fn can_date(shorthand: Shorthand, counts: [Size]) -> Bool {
+  opaque
 
-  identical(reading, frame)
-    or (line.node(at).is_stale(frame)
-      and line.node(at).is_stale(reading)
+  counts.size == shorthand.restarts.size and every id, count in counts {
+    count <= shorthand.restarts[id]
+      and (count == shorthand.restarts[id]) == (shorthand.since[id] <= counts.sum())
+  }
+}
+
+// Whether the shorthand has the node's counts, and can date all that it has had in this run.
+pub spec fn keeps_up_with(line: Timeline, shorthand: Shorthand, node: Node) -> Bool {
+  shorthand.restarts == node.restarts and every event in line.events {
+    if event.node.id == node.id and run_of(event.node) == run_of(node) {
+      can_date(shorthand, event.node.restarts)
+    }
+  }
+}
+
+pub proof fn first_counts_are_dated(shorthand: Shorthand) {
+  require every total in shorthand.since { total == 0 }
+  claim can_date(shorthand, shorthand.restarts)
+}
+
+pub proof fn counts_stay_dated(shorthand: Shorthand, earlier: Shorthand, counts: [Size]) {
+  require shorthand.has_dated_changes_since(earlier)
+  require every id, count in earlier.restarts { count <= shorthand.restarts[id] }
+  require can_date(earlier, counts), can_date(earlier, earlier.restarts)
+  claim can_date(shorthand, counts) and can_date(shorthand, shorthand.restarts)
+
+  unfold can_date(earlier, counts)
+  a_total_shows_any_growth(counts, shorthand.restarts)
+  a_total_shows_any_growth(earlier.restarts, shorthand.restarts)
+}
+
+// Whether `reading` is the frame, but that a count that's out of date at `node` may be lower still.
+pub spec fn is_as_good(node: Node, frame: Frame, reading: Frame) -> Bool {
+  reading.from == frame.from
+    and reading.to == frame.to
+    and identical(reading.body, frame.body)
+    and reading.restarts.size == node.restarts.size
+    and frame.restarts.size == node.restarts.size
+    and every id, count in frame.restarts {
+      reading.restarts[id] == count or reading.restarts[id] < count < node.restarts[id]
+    }
+}
+
+// The receiver reads the frame as good as it was written, unless it's stale. Then it may read a
+// frame that's stale too, and that tells of no restart.
+pub spec fn is_read_well(node: Node, frame: Frame, reading: Frame) -> Bool {
+  is_as_good(node, frame, reading)
+    or (node.is_stale(frame)
+      and node.is_stale(reading)
       and reading.restarts.size == frame.restarts.size
       and every count in reading.restarts { count == 0 })
 }
@@ -37,8 +83,9 @@ pub proof fn counts_are_read_well(
   reading: Frame,
 ) {
   require stands_for(line, sent, frame), line.latest(frame.to) >= 0
+  require keeps_up_with(line, shorthand, line.node(line.latest(frame.to)))
   require shorthand.reads_as(sent, reading)
-  claim is_read_well(line, line.latest(frame.to), frame, reading)
+  claim is_read_well(line.node(line.latest(frame.to)), frame, reading)
 
   at = line.latest(frame.to)
   if sent.counts is :agreed(_, _) {
@@ -49,10 +96,17 @@ pub proof fn counts_are_read_well(
     // If it has restarted since, its own count is now larger, so the frame is stale.
     runs_are_in_order(line, then, at)
     if line.run(then) == line.run(at) {
-      a_run_only_learns(line, then, at)
-      a_total_shows_any_growth(frame.restarts, line.node(at).restarts)
+      prove can_date(shorthand, frame.restarts)
+      unfold can_date(shorthand, frame.restarts)
     }
   }
+}
+
+// So whatever a controller does with the reading, it could have done with the frame.
+pub proof fn readings_do_the_same(node: Node, earlier: Node, frame: Frame, reading: Frame) {
+  require is_as_good(earlier, frame, reading)
+  require node.follows(earlier, reading), node.forgets_only(earlier, reading)
+  claim node.follows(earlier, frame) and node.forgets_only(earlier, frame)
 }
 
 proof fn a_total_shows_any_growth(before: [Size], after: [Size]) {

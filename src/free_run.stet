@@ -2,7 +2,10 @@
 // one, crash it, restart it, or deliver any frame that was ever sent, again and again or never.
 // Nothing limits the crashes. The command doesn't use this: it's what guarantees.stet is about.
 import ./checkpoint { Checkpoint }
-import ./count_lemmas { counts_are_read_well, has_had, stands_for }
+import ./count_lemmas {
+  can_date, counts_are_read_well, counts_stay_dated, first_counts_are_dated, has_had, keeps_up_with,
+  readings_do_the_same, stands_for,
+}
 import ./flash_lemmas {
   calls_forget_nothing, checkpoints_are_true, is_past, keeps_what_flash_lacks,
   news_of_checkpoints_is_true, restarts_match_flash, stays_past, taking_of, writers_are_past,
@@ -88,6 +91,10 @@ pub type FreeRun {
     }
   }
 
+  claim every id, slot in @nodes {
+    if slot is some(node) { keeps_up_with(@timeline, @shorthands[id], node) }
+  }
+
   claim every at, sent in @wire { stands_for(@timeline, sent, @network[at]) }
 
   // The past is never rewritten.
@@ -145,6 +152,7 @@ fn FreeRun.note_start(edit self, take node: Node, cause: ProofOnly<Cause>) {
   @timeline = proof_only(@timeline.with_event(Event { node, cause }))
   @origins = proof_only(@origins.with_item_at(node.id, Origin { taken: at, written: at }))
   @shorthands[node.id] = Shorthand.new(node.restarts)
+  proof first_counts_are_dated(@shorthands[node.id])
   @nodes[node.id] = node
 }
 
@@ -246,20 +254,27 @@ fn FreeRun.post(edit self, id: Id, frame: Frame, has_short_counts: Bool) {
 // Delivers a copy of `wire[at]`, which is all that its receiver has to go on.
 pub fn FreeRun.deliver(edit self, at: Size) {
   var node = @node(@wire[at].to)
-  frame = @shorthands[node.id].expand(@wire[at])
+  reading = @shorthands[node.id].expand(@wire[at])
+  spec frame = @network[at]
   spec previous = @timeline.latest(frame.to)
-  proof counts_are_read_well(@timeline, @shorthands[node.id], @wire[at], @network[at], frame)
-  spec cause: Cause = if node.is_stale(frame) {
+  proof counts_are_read_well(@timeline, @shorthands[node.id], @wire[at], frame, reading)
+  spec cause: Cause = if node.is_stale(reading) {
     :ran(previous)
   } else {
     :heard(previous, @timeline.author_of(frame), frame)
   }
 
   spec before = node
-  node.receive(frame)
+  node.receive(reading)
+  prove if not before.is_stale(reading) {
+    node.follows(before, frame) and node.forgets_only(before, frame)
+  } by {
+    readings_do_the_same(node, before, frame, reading)
+  }
+
   proof stays_past(node, before, @flash[frame.to])
   prove keeps_what_flash_lacks(node, @flash) by {
-    if before.is_stale(frame) {
+    if before.is_stale(reading) {
       calls_forget_nothing(node, before, @flash)
     } else {
       news_of_checkpoints_is_true(
@@ -272,9 +287,19 @@ pub fn FreeRun.deliver(edit self, at: Size) {
     }
   }
 
+  spec earlier = @shorthands[node.id]
+  var shorthand = copy @shorthands[node.id]
+  shorthand.note(reading, node.restarts)
+  proof counts_stay_dated(shorthand, earlier, earlier.restarts)
+  prove every event in @timeline.events {
+    if can_date(earlier, event.node.restarts) { can_date(shorthand, event.node.restarts) }
+  } by {
+    counts_stay_dated(shorthand, earlier, event.node.restarts)
+  }
+
   @timeline = proof_only(@timeline.with_event(Event { node, cause }))
-  @shorthands[frame.to].note(frame, node.restarts)
-  @nodes[frame.to] = node
+  @shorthands[node.id] = shorthand
+  @nodes[node.id] = node
 }
 
 fn FreeRun.node(self, id: Id) -> Node { @nodes[id] else panic("the controller is down") }

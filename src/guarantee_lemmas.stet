@@ -264,7 +264,7 @@ proof fn halts_have_a_cause(line: Timeline, at: Int) {
 }
 
 proof fn copies_agree(line: Timeline, at: Int, other: Int, owner: Int, position: Int) {
-  require line.has(at), is_current(line, other), knows_as_much(line, at, other)
+  require line.has(at), is_current(line, other), not is_outlived(line, at, other)
   require 0 <= owner < line.group.size
   require line.node(at).histories[owner].has(position),
     line.node(other).histories[owner].has(position)
@@ -283,7 +283,8 @@ proof fn copies_agree(line: Timeline, at: Int, other: Int, owner: Int, position:
       if is_choice_at(line, own, owner, position) and line.holds(at, own) { own == choice }
     } by {
       holders_are_informed(line, at, own)
-      live_choices_agree(line, at, own, choice)
+      if own < choice { live_choices_arent_replaced(line, other, own, choice) }
+      if choice < own { live_choices_arent_replaced(line, at, choice, own) }
     }
   }
 }

@@ -3,7 +3,7 @@
 part guarantee_lemmas
 
 import ./checkpoint { Checkpoint }
-import ./count_lemmas { counts_are_read_well }
+import ./count_lemmas { counts_are_read_well, is_as_good }
 import ./flash_lemmas { keeps_what_flash_lacks }
 import ./free_run { FreeRun }
 import ./frame { Frame }
@@ -16,7 +16,7 @@ import ./pooling_lemmas {
   runs_are_in_order, spread_records_are_pooled, standings_at, survivors_records_are_pooled,
 }
 import ./record_lemmas {
-  held_records_are_true, holders_are_informed, is_choice_at, knows_as_much, live_choices_agree,
+  held_records_are_true, holders_are_informed, is_choice_at, live_choices_arent_replaced,
   records_are_real, records_follow_their_effects, safe_choices_are_spread, safe_records_are_spread,
 }
 import ./timeline { Origin, Timeline, can_follow, can_write, is_origin }
@@ -259,14 +259,15 @@ pub proof fn a_history_has_one_version(run: FreeRun, frame: Frame, excerpt: Exce
 }
 
 // Rule 16. Whenever a frame arrives, its receiver takes it for stale exactly if it is. It reads any
-// other frame just as it was written, and never hears of a restart that the sender didn't know of.
+// other frame just as it was written, apart from counts that it knows to be out of date, and never
+// hears of a restart that the sender didn't know of.
 pub proof fn short_counts_mislead_nobody(run: FreeRun, at: Size, reading: Frame) {
   require at < run.wire.size, is_up(run, run.wire[at].to)
   require run.shorthands[run.wire[at].to].reads_as(run.wire[at], reading)
   claim if run.nodes[run.wire[at].to] is some(node) {
     written = run.network[at]
     node.is_stale(reading) == node.is_stale(written)
-      and (node.is_stale(written) or reading == written)
+      and (node.is_stale(written) or is_as_good(node, written, reading))
       and every id, count in reading.restarts { count <= written.restarts[id] }
   }
 
@@ -277,4 +278,23 @@ pub proof fn short_counts_mislead_nobody(run: FreeRun, at: Size, reading: Frame)
     run.network[at],
     reading,
   )
+}
+
+// Toward rules 7 and 8. Whoever else restarts, and however often, a frame from one controller's
+// present run to another's isn't taken for stale, unless it's an answer.
+pub proof fn others_restarts_drop_no_frame(run: FreeRun, at: Size, reading: Frame) {
+  require at < run.wire.size, is_up(run, run.wire[at].to)
+  require run.shorthands[run.wire[at].to].reads_as(run.wire[at], reading)
+  require is_between_present_runs(run, run.network[at]), reading.body is not :answer(_, _, _)
+  claim if run.nodes[run.wire[at].to] is some(node) { not node.is_stale(reading) }
+
+  short_counts_mislead_nobody(run, at, reading)
+}
+
+spec fn is_between_present_runs(run: FreeRun, frame: Frame) -> Bool {
+  every id in [frame.from, frame.to] {
+    frame.restarts.get(id) is some(count)
+      and run.starts.get(id) is some(starts)
+      and count + 1 == starts
+  }
 }

@@ -184,6 +184,13 @@ pub fn History.absorb(edit self, excerpt: Excerpt, restarted: [Id] = []) {
   while @records.size < max(excerpt.safe, excerpt.end()) { @records.push(none) }
   @safe = max(@safe, excerpt.safe)
   for at, choice in excerpt.choices {
+    invariant every place in 0..@records.size {
+      @accounts_for(place)
+        == ((old self).accounts_for(place)
+          or place < excerpt.forgotten
+          or excerpt.first <= place < excerpt.first + at)
+    }
+
     position = excerpt.first + at
     if position < @records.forgotten { continue }
     if @records.get(position) is some(some(held)) {

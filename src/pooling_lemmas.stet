@@ -167,8 +167,8 @@ proof fn answers_come_later(line: Timeline, recovery: Int, at: Int, outlived: In
 }
 
 // A recovery gets every old record that a surviving run ever holds, even one that reaches that run
-// after it has answered. Followed back, the record passed through some controller that hadn't yet
-// heard of all the restarts, and so hadn't answered.
+// after it has answered. Followed back, the record was taken from a run that has crashed, by a
+// controller that hadn't yet heard of that, and so hadn't answered.
 pub proof fn survivors_records_are_pooled(
   line: Timeline,
   recovery: Int,
@@ -198,7 +198,8 @@ pub proof fn survivors_records_are_pooled(
     // If it came from flash instead, the recovery had heard of this run, and had its answer.
     unfold can_follow(line.events, at, line.events[at])
     if line.heard(at) is not none {
-      prove line.node(at).restarts == line.node(source).restarts
+      prove line.node(at).restarts[line.id(source)] == line.run(source)
+      prove line.node(source).restarts[line.id(at)] == line.run(at)
       answers_come_later(line, recovery, source, source)
     }
   }

@@ -90,10 +90,9 @@ pub proof fn records_are_real(line: Timeline, at: Int, owner: Int, position: Int
 pub spec fn is_live(line: Timeline, choice: Int, at: Int) -> Bool {
   require line.has(at), line.has(choice)
 
-  knows_as_much(line, at, choice)
-    and (line.is_spread(choice) or any held in 0..line.events.size {
-      line.holds(held, choice) and not is_outlived(line, held, at)
-    })
+  line.is_spread(choice) or any held in 0..line.events.size {
+    line.holds(held, choice) and not is_outlived(line, held, at)
+  }
 }
 
 proof fn live_choices_are_pooled(line: Timeline, at: Int, choice: Int, recovery: Int) {
@@ -112,7 +111,7 @@ proof fn live_choices_are_pooled(line: Timeline, at: Int, choice: Int, recovery:
 }
 
 // A position is only used again after a recovery that abandoned it.
-proof fn live_choices_arent_replaced(line: Timeline, at: Int, choice: Int, later: Int) {
+pub proof fn live_choices_arent_replaced(line: Timeline, at: Int, choice: Int, later: Int) {
   require line.has(at), line.is_choice(choice), line.is_choice(later)
   require choice < later and line.id(choice) == line.id(later)
   require is_live(line, choice, at), knows_as_much(line, at, later)
@@ -140,6 +139,7 @@ pub proof fn live_choices_agree(line: Timeline, at: Int, one: Int, other: Int) {
     line.is_choice(one),
     is_choice_at(line, other, line.id(one), line.position(one))
   require is_live(line, one, at), is_live(line, other, at)
+  require knows_as_much(line, at, one), knows_as_much(line, at, other)
   claim one == other
 
   if one < other { live_choices_arent_replaced(line, at, one, other) }
@@ -198,7 +198,8 @@ pub spec fn is_settled(line: Timeline, at: Int, owner: Int, position: Int) -> Bo
 // A state that has reached a live choice's position either holds that very choice, or needn't.
 proof fn same_position_same_choice(line: Timeline, at: Int, choice: Int, held: Int) {
   require line.has(at), line.has(held), line.is_choice(choice), is_live(line, choice, at)
-  require knows_as_much(line, at, held), not is_outlived(line, held, at)
+  require knows_as_much(line, at, choice), knows_as_much(line, at, held)
+  require not is_outlived(line, held, at)
   require line.node(held).histories[line.id(choice)].accounts_for(line.position(choice))
     or is_settled(line, held, line.id(choice), line.position(choice))
   claim line.holds(held, choice) or line.is_spread(choice)

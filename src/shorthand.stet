@@ -16,6 +16,9 @@ pub type Shorthand {
   claim @since.size == @restarts.size
 
 pub fn Shorthand.new(restarts: [Size]) -> Shorthand {
+  claim result.restarts == restarts and result.peers.is_empty()
+  claim every total in result.since { total == 0 }
+
   Shorthand { restarts: copy restarts, since: List.filled(restarts.size, 0) }
 }
 
@@ -23,13 +26,17 @@ pub spec fn Shorthand.has_agreed(self, peer: Id, restarts: [Size]) -> Bool {
   @peers.has(peer) and @restarts == restarts
 }
 
+// Whether each count that has changed since `earlier` is marked with the new total, and no other.
+pub spec fn Shorthand.has_dated_changes_since(self, earlier: Shorthand) -> Bool {
+  @restarts.size == earlier.restarts.size and every id, count in @restarts {
+    @since[id] == if count == earlier.restarts[id] { earlier.since[id] } else { @restarts.sum() }
+  }
+}
+
 // `known` is the controller's own counts, now that it has received the frame.
 pub fn Shorthand.note(edit self, frame: Frame, known: [Size]) {
   require known.size == @restarts.size
-  claim @restarts == known
-  claim every id, total in @since {
-    total == if known[id] == (old @restarts)[id] { (old @since)[id] } else { known.sum() }
-  }
+  claim @restarts == known and @has_dated_changes_since(old self)
 
   // It agrees with a peer on the counts exactly when that peer has sent them.
   claim every peer: Id {
@@ -94,12 +101,16 @@ pub fn Shorthand.expand(self, take sent: WireFrame) -> Frame {
 pub spec fn Shorthand.reads_as(self, sent: WireFrame, frame: Frame) -> Bool {
   sent.has_rest_of(frame) and match sent.counts {
     :full(restarts) | :sparse(restarts) => frame.restarts == restarts
-    :agreed(total, receiver) if @restarts.get(sent.to) == receiver => frame.restarts.size
-        == @restarts.size
-      and every id, count in @restarts {
-        frame.restarts[id] == if @since[id] <= total { count } else { 0 }
-      }
+    :agreed(total, receiver) if @restarts.get(sent.to) == receiver =>
+      @are_counts_at(total, frame.restarts)
     :agreed(_, _) | :zero =>
       frame.restarts.size == @restarts.size and not tells_of_restarts(frame.restarts)
+  }
+}
+
+// Whether `counts` has each count that hasn't changed since they added up to `total`, and no other.
+spec fn Shorthand.are_counts_at(self, total: Int, counts: [Size]) -> Bool {
+  counts.size == @restarts.size and every id, count in @restarts {
+    counts[id] == if @since[id] <= total { count } else { 0 }
   }
 }
