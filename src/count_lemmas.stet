@@ -48,9 +48,8 @@ pub proof fn counts_stay_dated(shorthand: Shorthand, earlier: Shorthand, counts:
   require can_date(earlier, counts), can_date(earlier, earlier.restarts)
   claim can_date(shorthand, counts) and can_date(shorthand, shorthand.restarts)
 
-  unfold can_date(earlier, counts)
+  // A count that has just changed is marked with a larger total than any that came before.
   a_total_shows_any_growth(counts, shorthand.restarts)
-  a_total_shows_any_growth(earlier.restarts, shorthand.restarts)
 }
 
 // Whether `reading` is the frame, but that a count that's out of date at `node` may be lower still.
@@ -95,10 +94,9 @@ pub proof fn counts_are_read_well(
 
     // If it has restarted since, its own count is now larger, so the frame is stale.
     runs_are_in_order(line, then, at)
-    if line.run(then) == line.run(at) {
-      prove can_date(shorthand, frame.restarts)
-      unfold can_date(shorthand, frame.restarts)
-    }
+
+    // Otherwise their total shows which of them are out of date.
+    prove if line.run(then) == line.run(at) { can_date(shorthand, frame.restarts) }
   }
 }
 

@@ -26,6 +26,8 @@ proof fn spread_choices_stand(line: Timeline, choice: Int) {
     }
   } by {
     a_recovery_outlives_earlier_choices(line, choice, later)
+
+    // One of its holders gave it back.
     spread_records_are_pooled(line, later, choice, choice)
     held_records_are_true(line, later, choice)
   }
@@ -41,6 +43,8 @@ proof fn survivors_choices_stand(line: Timeline, at: Int, choice: Int) {
     }
   } by {
     a_recovery_outlives_earlier_choices(line, choice, later)
+
+    // The survivor's copy was pooled, even if it came after the survivor's answer.
     survivors_records_are_pooled(line, later, at, choice, choice)
     held_records_are_true(line, later, choice)
   }
@@ -282,7 +286,6 @@ proof fn copies_agree(line: Timeline, at: Int, other: Int, owner: Int, position:
     prove every own in 0..=at {
       if is_choice_at(line, own, owner, position) and line.holds(at, own) { own == choice }
     } by {
-      holders_are_informed(line, at, own)
       if own < choice { live_choices_arent_replaced(line, other, own, choice) }
       if choice < own { live_choices_arent_replaced(line, at, choice, own) }
     }

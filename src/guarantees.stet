@@ -210,10 +210,6 @@ pub proof fn nothing_needed_is_forgotten(run: FreeRun, id: Id, peer: Id) {
   claim run.flash[id].links[peer].sent.forgotten <= run.flash[peer].links[id].taken
 
   line = run.timeline
-  if is_up(run, id) {
-    unfold keeps_what_flash_lacks(line.node(line.latest(id)), run.flash)
-  }
-
   if run.starts[id] > 0 {
     origin = run.origins[id]
     unfold can_write(line.node(origin.written), run.flash[id], line.node(origin.taken))
