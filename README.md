@@ -91,9 +91,9 @@ These are the bytes in the `restart counts` row, with `--passengers 200000 --che
 
 | `--floors` | `--crashes` | Without it | A frame | With it | A frame |
 |-:|-:|-:|-:|-:|-:|
-| 20 | 60 | 29,720,335 | 22 | 2,790,111 | 2.1 |
+| 20 | 60 | 29,630,128 | 22 | 2,782,701 | 2.1 |
 | 254 | 0 | 42,089,984 | 256 | 0 | 0 |
-| 254 | 60 | 58,649,937 | 256 | 2,659,888 | 11.6 |
+| 254 | 60 | 59,153,408 | 256 | 2,639,173 | 11.4 |
 
 In the first run, that's 47% of all the extra bytes. A tall building saves less than it might if
 crashes are frequent, since each pair of controllers has to agree again after each restart, and many
@@ -105,7 +105,8 @@ restarted 128 times is sent one more.
   for an answer from all of the others, however long that takes, and none is ever declared dead. So
   while one board is dead, any other that crashes stays out of service too. So does one that's
   replaying, if it still needs a message from the dead board, since only the sender keeps a copy.
-  Memory can grow meanwhile, even with checkpoints, as its messages wait for it.
+  Memory can grow meanwhile, even with checkpoints, as its messages wait for it. A board that keeps
+  restarting can do all of this too.
 - **You can't swap in a new board while the group is running.** With blank flash, it doesn't know
   how often the old one restarted, and takes itself for the original at first power-on. Nothing
   detects that. The others may silently drop its messages as repeats, or panic on records that
@@ -133,8 +134,11 @@ times, with its restart counts short or in full (src/free_run.stet).
   order. Each record that it has is of a real choice. Neither depends on an abandoned choice.
 - A controller only halts if more than F had failed at the same time.
 - A frame that's accepted never disagrees with a record that its receiver has.
-- With short counts, a receiver takes a frame for stale exactly when it is, and reads any other just
-  as it was written. It never hears of a restart that the sender didn't know of.
+- With short counts, a receiver takes a frame for stale exactly when it is. It reads any other just
+  as it was written, but that a count that it knows to be out of date may be read as lower. It never
+  hears of a restart that the sender didn't know of.
+- However often others restart, a frame from one controller's present run to another's is never
+  taken for stale, unless it's an answer.
 
 **For one controller's steps** (src/node.stet), with frames as they are before any shortening:
 - A program gets its inputs in the recorded order, and each sender's messages in turn. No new choice
@@ -147,10 +151,10 @@ times, with its restart counts short or in full (src/free_run.stet).
   whether it's running or has lost its records too.
 - The asker stops pooling exactly when everyone has answered since it last heard of a restart. It
   then halts if more than F had lost their records, counting itself, and otherwise runs.
-- A peer stops counting as a holder when its restart is heard of. A receipt that isn't stale makes
-  its sender count as one.
-- A stale frame adds no message and no record, and makes nothing safe. A repeated frame adds no
-  message twice.
+- A peer stops counting as a holder when its restart is heard of, and no frame that missed that
+  restart makes it count again. A receipt that isn't stale makes its sender count as one.
+- A stale frame adds no message and no record, and makes nothing safe. Any other frame's messages
+  and records are stored. A repeated frame adds no message twice.
 - A frame with messages, records or a question gets exactly one reply, even if it's stale, and the
   reply has the receiver's restart counts. No reply gets a reply. A controller learns of every
   restart that a frame tells of.
@@ -164,7 +168,7 @@ times, with its restart counts short or in full (src/free_run.stet).
 **For short counts** (src/shorthand.stet):
 - A frame has no counts exactly when its sender knew of no restart.
 - Otherwise, it has just the two numbers exactly when its sender remembers getting the same counts
-  from that peer. It remembers until it crashes, or agrees on newer counts with anyone.
+  from that peer. It remembers until it crashes, or hears of another restart.
 
 **For the simulator** (src/cluster.stet): a restart adds one to the count in flash and starts from
 the checkpoint there. A released action makes its device act only when it has the next number and
@@ -210,7 +214,7 @@ forgotten, in each history and among the messages sent. When it's taken is only 
   | 3 | 1 or 2 | 1 | up to 1 | none, or after each choice | only once it's calm |
 
   The first row is tried with short counts too, and so is the last, without checkpoints.
-- **Larger groups** get 82,200 random storms of crashes and arbitrarily late frames, within the
+- **Larger groups** get 93,000 random storms of crashes and arbitrarily late frames, within the
   limit and past it, and 14,400 elevator runs, with and without checkpoints and short counts. Tests
   also act out the known races by hand.
 - **Short counts** are compared with the sender's real ones on each frame of 1,800 more storms. With
@@ -224,6 +228,11 @@ forgotten, in each history and among the messages sent. When it's taken is only 
   get out, messages between running controllers arrive, and then they only call on those that are
   down (src/progress.tests). That's tried with every way of hearing of two restarts in groups of up
   to 6, after 18,000 of the storms, and from each state in the table that has a controller down.
+- **Boards that keep restarting hold up nobody who's running.** After 10,800 of the storms, the failed
+  boards restart during each hop of the others' frames, and may recover and make choices before they
+  die again. Messages, actions and checkpoints get through, with and without short counts, and the
+  boards recover once they stay up. That's also tried with a clock, for a board that restarts every
+  100 ms, and frames that take up to 140 ms.
 - The wire format, the byte counts and the elevator's own programs are only tested.
 
 ## Finding your way around the proofs
