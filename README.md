@@ -114,6 +114,19 @@ restarted 128 times is sent one more.
 - **Your link has to detect damaged frames, and drop them.** Frames have no checksum, so a damaged
   one may be believed, or make its receiver panic. A dropped one is just sent again. The byte counts
   include no checksum, so add your link's to each frame.
+- **A power cut to the whole building halts it,** even with checkpoints, since that's more than F
+  failures at once. It stays halted until the whole group is started afresh.
+- **Every board needs the same tolerance, and a program that repeats itself** when its inputs do.
+  Nothing detects otherwise. One board with a smaller F can let another release an action whose
+  history is then lost, and a replay that sends something else leaves its peers with the original.
+- **Each write to flash must be whole and finished before the controller goes on,** and that
+  includes the restart count. After a lost write, a board may hang in its replay, or panic.
+  **Devices must keep their counts of actions through a power loss,** or a replay repeats old ones.
+- **Your link has to split large frames.** An answer is one frame, with every record that its sender
+  has. Without checkpoints, it grows with the history.
+- **Retries never slow down, and the memory figures need a link that mostly works.** Nothing caps
+  the choices that aren't safe yet. The run above that holds 446 records holds 3,000 with
+  `--loss 99`, and a tall building at that loss sends tens of millions of frames.
 
 ## What's proved
 **For the whole group** (src/guarantees.stet), of 2 to 256 controllers and any smaller F. The proofs
