@@ -241,11 +241,11 @@ forgotten, in each history and among the messages sent. When it's taken is only 
   get out, messages between running controllers arrive, and then they only call on those that are
   down (src/progress.tests). That's tried with every way of hearing of two restarts in groups of up
   to 6, after 18,000 of the storms, and from each state in the table that has a controller down.
-- **Boards that keep restarting hold up nobody who's running.** After 10,800 of the storms, the failed
-  boards restart during each hop of the others' frames, and may recover and make choices before they
-  die again. Messages, actions and checkpoints get through, with and without short counts, and the
-  boards recover once they stay up. That's also tried with a clock, for a board that restarts every
-  100 ms, and frames that take up to 140 ms.
+- **Boards that keep restarting hold up nobody who's running.** After 10,800 of the storms, the
+  failed boards restart during each hop of the others' frames, and may recover and make choices
+  before they die again. Messages, actions and checkpoints get through, with and without short
+  counts, and the boards recover once they stay up. That's also tried with a clock, for a board that
+  restarts every 100 ms, and frames that take up to 140 ms.
 - The wire format, the byte counts and the elevator's own programs are only tested.
 
 ## Finding your way around the proofs

@@ -6,7 +6,11 @@ set -euo pipefail
 # Prints the milliseconds that a run takes. It has to finish with no rule broken.
 time_of() {
   local TIMEFORMAT=%3U seconds
-  seconds=$({ time "$PROGRAM" --show summary "$@" > out; } 2>&1) || { echo "$*: $seconds" >&2; exit 1; }
+  if ! seconds=$({ time "$PROGRAM" --show summary "$@" > out; } 2>&1); then
+    echo "$*: $seconds" >&2
+    exit 1
+  fi
+
   echo $((10#${seconds//[.,]/}))
 }
 
