@@ -10,28 +10,27 @@ None.
 4. A crash never makes a device act twice, skip an action, or act on a history that's then changed.
 5. While failures stay within the limit, every controller recovers and every passenger is picked up.
 6. Past the limit, controllers stop rather than guess, so rules 1 to 4 still hold.
-7. Controllers that are down, or that keep restarting, hold up no running controller's action, as
-   long as F + 1 are running, counting itself, and their frames can get through. F is the stated
-   number of crashes. This covers the actions that a program has asked for since its last restart,
-   and its checkpoints too.
-8. A message from one running controller reaches another that's running. This and rule 7 hold
-   whichever restarts each has heard of, and however often others restart, with or without
-   `--short-counts`. They need no new reading to set things going.
-9. When nothing is left to do, the controllers fall silent.
-10. A controller that's rebuilt from a checkpoint is in the state that a replay of its whole history
-    would give, and still owes each action and message that was outstanding.
-11. No written checkpoint rests on a choice that's later abandoned.
-12. Nothing is forgotten that a recovery within the limit could still need.
-13. With checkpoints, nothing in a controller's memory or flash grows with the length of the run,
+7. Controllers that are down, or that keep restarting, hold up nothing between running controllers
+   whose frames can get through. A message from one of them reaches another. As long as F + 1 are
+   running, counting itself, so that its records can become safe, each gets out its checkpoints and
+   the actions that its program has asked for since its last restart. F is the stated number of
+   crashes. This needs no new reading to set things going, and holds whichever restarts each has
+   heard of, with or without `--short-counts`.
+8. When nothing is left to do, the controllers fall silent.
+9. A controller that's rebuilt from a checkpoint is in the state that a replay of its whole history
+   would give, and still owes each action and message that was outstanding.
+10. No written checkpoint rests on a choice that's later abandoned.
+11. Nothing is forgotten that a recovery within the limit could still need.
+12. With checkpoints, nothing in a controller's memory or flash grows with the length of the run,
     apart from counters, as long as crashed controllers come back.
-14. Each checkpoint is written once, in order, as soon as every choice behind it is safe. That needs
+13. Each checkpoint is written once, in order, as soon as every choice behind it is safe. That needs
     no further input, and holds up no input or action. A finished run has written them all.
-15. With `--short-counts`, a frame spends no bytes on restart counts until its sender knows of a
-    restart. Once two controllers have heard the same counts from each other, their frames spend
-    only a few, whatever the number of landings or of controllers that have restarted.
-16. Short counts never make a stale frame pass for a current one, or a current one for stale.
+14. Without `--short-counts`, every frame has every restart count. With it, a frame spends no bytes
+    on them until its sender knows of a restart. Once two controllers have heard the same counts
+    from each other, their frames spend only a few, whatever the number of landings or of
+    controllers that have restarted.
+15. Short counts never make a stale frame pass for a current one, or a current one for stale.
     They're read from the frame's bytes and the receiver's memory alone, and need no write to flash.
-17. Without `--short-counts`, every frame has every count, and the option's code changes no run.
 
 ## Other rules
 - Controllers fail only by crashing. In the command they always restart, and a frame may be any
@@ -43,7 +42,8 @@ None.
 - Flash may hold a restart count and one checkpoint. It never holds a write for each event. Without
   checkpoints, a replay starts from power-on, and memory and the time that a recovery takes grow
   with the history.
-- With checkpoints, the time that a run takes to simulate grows in proportion to its length.
+- With checkpoints, the time that a run takes to simulate grows in proportion to its length once the
+  answers have stopped growing. In a tall building, that's well after the first checkpoints.
 - A write to flash is instant and whole, and a checkpoint replaces the last one. A crash loses any
   that's unwritten, and the controller takes it again when it reaches that choice.
 - Like an action, a checkpoint waits for every record that its controller had when it took it. In a

@@ -153,7 +153,7 @@ pub proof fn no_record_is_from_an_abandoned_run(run: FreeRun, id: Id, owner: Id,
   }
 }
 
-// Rule 10. A controller restarts just as it was when it took its checkpoint. It has the same words
+// Rule 9. A controller restarts just as it was when it took its checkpoint. It has the same words
 // for the messages that it keeps, and each action that it had asked for has been released.
 pub proof fn a_restart_is_from_a_past_state(run: FreeRun, at: Int) {
   require run.timeline.has(at)
@@ -173,7 +173,7 @@ pub proof fn a_restart_is_from_a_past_state(run: FreeRun, at: Int) {
   }
 }
 
-// Rule 11. From the moment that a checkpoint is written, and for ever after, each choice behind it
+// Rule 10. From the moment that a checkpoint is written, and for ever after, each choice behind it
 // can survive the stated number of crashes, and no recovery abandons it. FreeRun claims that
 // whatever is in flash has such an origin.
 pub proof fn a_checkpoints_history_survives(
@@ -197,7 +197,7 @@ pub proof fn a_checkpoints_history_survives(
   spread_choices_survive(run, choice)
 }
 
-// Rule 12. If `peer` restarted now, its replay would begin after each of its records and each of
+// Rule 11. If `peer` restarted now, its replay would begin after each of its records and each of
 // its messages that the controller has forgotten.
 pub proof fn nothing_needed_is_forgotten(run: FreeRun, id: Id, peer: Id) {
   require id < run.group.size, peer < run.group.size
@@ -254,7 +254,7 @@ pub proof fn a_history_has_one_version(run: FreeRun, frame: Frame, excerpt: Exce
   }
 }
 
-// Rule 16. Whenever a frame arrives, its receiver takes it for stale exactly if it is. It reads any
+// Rule 15. Whenever a frame arrives, its receiver takes it for stale exactly if it is. It reads any
 // other frame just as it was written, apart from counts that it knows to be out of date, and never
 // hears of a restart that the sender didn't know of.
 pub proof fn short_counts_mislead_nobody(run: FreeRun, at: Size, reading: Frame) {
@@ -276,8 +276,8 @@ pub proof fn short_counts_mislead_nobody(run: FreeRun, at: Size, reading: Frame)
   )
 }
 
-// Toward rules 7 and 8. Whoever else restarts, and however often, a frame from one controller's
-// present run to another's isn't taken for stale, unless it's an answer.
+// Toward rule 7. Whoever else restarts, and however often, a frame from one controller's present
+// run to another's isn't taken for stale, unless it's an answer.
 pub proof fn others_restarts_drop_no_frame(run: FreeRun, at: Size, reading: Frame) {
   require at < run.wire.size, is_up(run, run.wire[at].to)
   require run.shorthands[run.wire[at].to].reads_as(run.wire[at], reading)
