@@ -1,4 +1,5 @@
-// These tests run the real main on a simulated machine.
+// These tests run the real main on a simulated machine. They're grouped by behavior: the options,
+// runs and their replays, halts, checkpoints, the flash table and short counts.
 import server/scenarios { CommandResult, run_command }
 
 const printouts: [(Str, Str)] = embed "printouts/"
@@ -10,45 +11,17 @@ fn printout(name: Str) -> Str {
 
 fn with_tool(scene: fn()) { scenarios.run(main, autostart: false, scene) }
 
-test "a run prints each replay and the extra bytes" with scenarios {
+// Expects exactly that output and exit code, and nothing on standard error.
+fn expect_run(options: Str, stdout: Str, exit_code: u8 = 0) {
   with_tool(() => {
-    expect run_command("--floors 2 --passengers 1 --crashes 2 --seed 3 --show actions")
-      == CommandResult { stdout: printout("two_crashes") }
+    expect run_command(options) == CommandResult { exit_code, stdout }
   })
 }
 
-test "less detail only leaves lines out" with scenarios {
-  with_tool(() => {
-    options = "--floors 2 --passengers 1 --crashes 2 --seed 3"
-    lines = printout("two_crashes").lines()
-    expect run_command(options).stdout.lines() == lines.filter(line => not line.contains(" acts: "))
+// The run in printouts/two_crashes.txt, which several tests vary.
+const two_crashes = "--floors 2 --passengers 1 --crashes 2 --seed 3"
 
-    totals = lines.find_where(line => line.starts_with("Passengers")) else panic("no totals")
-    expect run_command("{options} --show summary").stdout.lines() == lines[..2] + lines[totals..]
-  })
-}
-
-test "failures past the limit end the run with 1" with scenarios {
-  with_tool(() => {
-    ended = run_command("--tolerate 0 --overlap 1")
-    expect ended.exit_code == 1 and ended.stderr == ""
-    expect ended.stdout.contains("halts: too many controllers have lost their records at once\n")
-    expect ended.stdout.ends_with("a controller halted rather than guess.\n")
-  })
-}
-
-test "a replay that's under way at a halt is printed as far as it got" with scenarios {
-  with_tool(() => {
-    options = "--floors 2 --passengers 2 --tolerate 1 --overlap 2 --crashes 6 --loss 30 --seed 5595"
-    lines = run_command(options).stdout.lines()
-    halt = lines.find_where(line => line.contains(" halts: ")) else panic("nobody halted")
-    expect lines[halt + 1..halt + 4] == [
-      "   4.654s  landing 2 is cut short after replaying 1 choice",
-      "             1. sensed: button pressed at floor 2",
-      "",
-    ]
-  })
-}
+// The options
 
 test "settings that can't work are refused with 2" with scenarios {
   (options, message) = each(
@@ -102,125 +75,101 @@ test "the tallest building takes an overlap of all 256 controllers, and no more"
   })
 }
 
-// No frame in these runs is stale when it arrives, so what a controller does about stale frames
-// mustn't change them.
-test "runs without a stale frame print exactly this" with scenarios {
-  (options, exit_code, stdout) = each(
-    ("--floors 3 --passengers 2 --crashes 0 --seed 1 --show actions", 0, printout("no_crashes")),
-    (
-      "--floors 6 --passengers 40 --crashes 0 --tolerate 3 --loss 60 --seed 1 --show summary",
-      0,
-      printout("heavy_loss"),
-    ),
-    ("--floors 2 --passengers 2 --crashes 1 --seed 5 --show actions", 0, printout("one_crash")),
-    (
-      "--floors 2 --passengers 3 --crashes 3 --tolerate 1 --loss 0 --seed 211 --show actions",
-      0,
-      printout("repeated_crashes"),
-    ),
-    (
-      "--floors 1 --passengers 1 --crashes 1 --tolerate 0 --overlap 1 --seed 1 --show actions",
-      1,
-      printout("halt_with_no_tolerance"),
-    ),
+test "less detail only leaves lines out" with scenarios {
+  with_tool(() => {
+    lines = printout("two_crashes").lines()
+    expect run_command(two_crashes).stdout.lines()
+      == lines.filter(line => not line.contains(" acts: "))
+
+    totals = lines.find_where(line => line.starts_with("Passengers")) else panic("no totals")
+    expect run_command("{two_crashes} --show summary").stdout.lines()
+      == lines[..2] + lines[totals..]
+  })
+}
+
+// Runs and their replays
+
+test "with no crashes, records still cost bytes, and pooling and flash cost none" with scenarios {
+  expect_run(
+    "--floors 3 --passengers 2 --crashes 0 --seed 1 --show actions",
+    printout("no_crashes"),
   )
-
-  with_tool(() => {
-    expect run_command(options) == CommandResult { exit_code, stdout }
-  })
 }
 
-test "--show flash prints a row for each controller, and nothing else" with scenarios {
-  with_tool(() => {
-    expect run_command("--floors 3 --passengers 700 --crashes 9 --seed 13 --show flash")
-      == CommandResult { stdout: printout("flash_without_checkpoints") }
-    expect run_command("--floors 1 --passengers 2000 --crashes 0 --show flash").stdout.lines()[4]
-      == "door          3,756            0         0               0"
-  })
-}
-
-test "--show flash counts the checkpoints that each controller wrote" with scenarios {
-  (options, exit_code, stdout) = each(
-    (
-      "--floors 1 --passengers 1 --crashes 0 --checkpoint 2",
-      0,
-      printout("flash_one_checkpoint_each"),
-    ),
-    (
-      "--floors 3 --passengers 8 --crashes 0 --seed 3 --checkpoint 4",
-      0,
-      printout("flash_uneven_work"),
-    ),
-    (
-      "--floors 2 --passengers 6 --crashes 2 --seed 8 --checkpoint 4",
-      0,
-      printout("flash_two_restarts"),
-    ),
-    (
-      "--floors 2 --passengers 6 --crashes 1 --seed 4 --checkpoint 3",
-      0,
-      printout("flash_nothing_to_replay"),
-    ),
-    (
-      "--floors 1 --passengers 1 --crashes 1 --tolerate 0 --overlap 1 --seed 4 --checkpoint 3",
-      1,
-      printout("flash_halt"),
-    ),
+test "retries get everyone picked up, though most frames are lost" with scenarios {
+  expect_run(
+    "--floors 6 --passengers 40 --crashes 0 --tolerate 3 --loss 60 --seed 1 --show summary",
+    printout("heavy_loss"),
   )
+}
 
+test "a crashed controller replays its choices in order, and repeats no action" with scenarios {
+  expect_run("--floors 2 --passengers 2 --crashes 1 --seed 5 --show actions", printout("one_crash"))
+}
+
+test "two controllers that are down at once both get their choices back" with scenarios {
+  expect_run("{two_crashes} --show actions", printout("two_crashes"))
+}
+
+test "a controller that crashes again and again replays the same choices each time" with scenarios {
+  expect_run(
+    "--floors 2 --passengers 3 --crashes 3 --tolerate 1 --loss 0 --seed 211 --show actions",
+    printout("repeated_crashes"),
+  )
+}
+
+// Halts
+
+test "failures past the limit end the run with 1" with scenarios {
   with_tool(() => {
-    expect run_command("{options} --show flash") == CommandResult { exit_code, stdout }
+    ended = run_command("--tolerate 0 --overlap 1")
+    expect ended.exit_code == 1 and ended.stderr == ""
+    expect ended.stdout.contains("halts: too many controllers have lost their records at once\n")
+    expect ended.stdout.ends_with("a controller halted rather than guess.\n")
   })
 }
 
-const unreached_checkpoint_run = """
-  A car, a door and 2 landings, built to survive 2 failures at once. Seed 3.
+test "a controller that halts replays nothing, and the summary is still printed" with scenarios {
+  expect_run(
+    "--floors 1 --passengers 1 --crashes 1 --tolerate 0 --overlap 1 --seed 1 --show actions",
+    printout("halt_with_no_tolerance"),
+    exit_code: 1,
+  )
+}
 
-     4.085s  door crashes
-     4.246s  car crashes
-     4.319s  door restarts, and asks for everyone's records
-     4.355s  car restarts, and asks for everyone's records
-     4.393s  door gets back 2 choices, and abandons 1 that no survivor knew of
-     4.402s  car gets back 2 choices
-     4.402s  car has replayed 2 choices
-               1. from landing 2: call to floor 2
-               2. sensed: car stopped at floor 2
-     4.405s  door has replayed 2 choices
-               1. from car: let passengers in at floor 2
-               2. sensed: door open at floor 2
-
-  Passengers                              1
-    picked up                             1
-  Outside actions                         5
-  Choices made                           10
-    replayed                              4
-    abandoned                             1
-  Crashes                                 2
-    most failed at once                   2
-    replays completed                     2
-  Writes to flash                         2
-    checkpoints                           0
-  Most records held                       9
-  Most messages kept                      2
-  Frames sent                            52
-    lost                                  4
-  Bytes of messages and their receipts   72
-  Extra bytes carried                   740
-    records attached to messages         56
-    records sent ahead of actions       204
-    restart counts                      208
-    pooling after crashes               272
-    for checkpoints                       0
-
-  Every controller is running, and no rule was broken.
-
-  """
-
-test "a checkpoint that nobody reaches only adds four rows" with scenarios {
+test "a replay that's under way at a halt is printed as far as it got" with scenarios {
   with_tool(() => {
-    expect run_command("--floors 2 --passengers 1 --crashes 2 --seed 3 --checkpoint 1000")
-      == CommandResult { stdout: unreached_checkpoint_run }
+    options = "--floors 2 --passengers 2 --tolerate 1 --overlap 2 --crashes 6 --loss 30 --seed 5595"
+    lines = run_command(options).stdout.lines()
+    halt = lines.find_where(line => line.contains(" halts: ")) else panic("nobody halted")
+    expect lines[halt + 1..halt + 4] == [
+      "   4.654s  landing 2 is cut short after replaying 1 choice",
+      "             1. sensed: button pressed at floor 2",
+      "",
+    ]
+  })
+}
 
+// Checkpoints
+
+test "a checkpoint that nobody reaches adds four rows, which measure the whole run's memory"
+    with scenarios {
+  lines = printout("two_crashes").split('\n').filter(line => not line.contains(" acts: "))
+  frames = lines.find_where(line => line.starts_with("Frames sent")) else panic("no such row")
+  pooling = lines.find_where(line => line.starts_with("  pooling")) else panic("no such row")
+  memory_rows = [
+    "  checkpoints                           0",
+    "Most records held                       9",
+    "Most messages kept                      2",
+  ]
+  last_row = "  for checkpoints                       0"
+  expected =
+    lines[..frames] + memory_rows + lines[frames..=pooling] + [last_row] + lines[pooling + 1..]
+  expect_run("{two_crashes} --checkpoint 1000", expected.join("\n"))
+}
+
+test "a checkpoint that nobody reaches changes no other line, through many crashes" with scenarios {
+  with_tool(() => {
     options = "--passengers 20 --crashes 12 --seed {each(1..5)} --show actions"
     labels = ["  checkpoints", "Most records held", "Most messages kept", "  for checkpoints"]
     lines = run_command("{options} --checkpoint 4294967295").stdout.lines()
@@ -252,50 +201,97 @@ test "writes and restarts from checkpoints are told of, and replays keep their n
   })
 }
 
-test "runs with --short-counts, and one without it, print exactly this" with scenarios {
-  (options, stdout) = each(
-    (
-      "--floors 2 --passengers 1 --crashes 0 --show actions --short-counts",
-      printout("short_counts_no_crashes"),
-    ),
-    (
-      "--floors 20 --passengers 2000 --crashes 0 --checkpoint 50 --show summary --short-counts",
-      printout("short_counts_checkpoints"),
-    ),
-    (
-      "--floors 254 --passengers 30 --crashes 0 --tolerate 3 --loss 40 --seed 7"
-        + " --show summary --short-counts",
-      printout("short_counts_tallest"),
-    ),
-    (
-      "--floors 3 --passengers 0 --crashes 3 --tolerate 1 --seed 2 --show flash --short-counts",
-      printout("short_counts_flash_idle"),
-    ),
-    (
-      "--floors 2 --passengers 1 --crashes 1 --checkpoint 2 --seed 4 --show flash --short-counts",
-      printout("short_counts_flash_restart"),
-    ),
-    (
-      "--floors 5 --passengers 30 --crashes 6 --checkpoint 10 --seed 12 --show summary",
-      printout("full_counts"),
-    ),
-  )
-
-  with_tool(() => { expect run_command(options) == CommandResult { stdout } })
-}
-
 test "the most records held counts the empty places too" with scenarios {
   set_time_limit(120s)
-  (options, stdout) = each(
-    ("--floors 254 --passengers 200000 --crashes 0 --checkpoint 50", printout("memory_tallest")),
-    ("--floors 8 --passengers 20000 --crashes 0 --checkpoint 50", printout("memory_eight_floors")),
+  (options, name) = each(
+    // Nearly half of the 9,491 places are empty.
+    ("--floors 254 --passengers 200000 --crashes 0 --checkpoint 50", "memory_tallest"),
+    // The controllers write 1,050 checkpoints, and hold as many records as README.md's longer run.
+    ("--floors 8 --passengers 20000 --crashes 0 --checkpoint 50", "memory_eight_floors"),
+    // Here the histories are also rebuilt by pooling.
+    ("--floors 5 --passengers 30 --crashes 6 --checkpoint 10 --seed 4", "memory_with_crashes"),
+  )
+
+  expect_run("{options} --show summary", printout(name))
+}
+
+// The flash table
+
+test "--show flash prints a row for each controller, and nothing else" with scenarios {
+  expect_run(
+    "--floors 3 --passengers 700 --crashes 9 --seed 13 --show flash",
+    printout("flash_without_checkpoints"),
+  )
+}
+
+test "--show flash puts commas in large counts" with scenarios {
+  with_tool(() => {
+    expect run_command("--floors 1 --passengers 2000 --crashes 0 --show flash").stdout.lines()[4]
+      == "door          3,756            0         0               0"
+  })
+}
+
+test "--show flash counts a checkpoint for every N choices that a controller made" with scenarios {
+  (options, name) = each(
+    // The car's and the landing's come at their very last choices, and are still written.
+    ("--floors 1 --passengers 1 --crashes 0 --checkpoint 2", "flash_one_checkpoint_each"),
+    // Landing 3 makes too few choices to write any.
+    ("--floors 3 --passengers 8 --crashes 0 --seed 3 --checkpoint 4", "flash_uneven_work"),
+  )
+
+  expect_run("{options} --show flash", printout(name))
+}
+
+test "--show flash counts only the choices after a checkpoint as a replay" with scenarios {
+  (options, name) = each(
+    // The door has made 16 choices, and replays 3.
+    ("--floors 2 --passengers 6 --crashes 2 --seed 8 --checkpoint 4", "flash_two_restarts"),
+    // The door gets back nothing that's after its checkpoint.
+    ("--floors 2 --passengers 6 --crashes 1 --seed 4 --checkpoint 3", "flash_nothing_to_replay"),
+  )
+
+  expect_run("{options} --show flash", printout(name))
+}
+
+test "--show flash prints its table after a halt, which a checkpoint doesn't prevent"
+    with scenarios {
+  options = "--floors 1 --passengers 1 --crashes 1 --tolerate 0 --overlap 1 --seed 4 --checkpoint 3"
+  expect_run("{options} --show flash", printout("flash_halt"), exit_code: 1)
+}
+
+// Short counts
+
+test "with no crashes, short counts take no bytes" with scenarios {
+  (options, name) = each(
+    // The timeline is printed too.
+    ("--floors 2 --passengers 1 --show actions", "short_counts_no_crashes"),
+    // News of checkpoints shares the kind's byte with the form of the counts.
+    ("--floors 20 --passengers 2000 --checkpoint 50 --show summary", "short_counts_checkpoints"),
+    // Full counts would take 256 bytes on each frame, and on each retry.
     (
-      "--floors 5 --passengers 30 --crashes 6 --checkpoint 10 --seed 4",
-      printout("memory_with_crashes"),
+      "--floors 254 --passengers 30 --tolerate 3 --loss 40 --seed 7 --show summary",
+      "short_counts_tallest",
     ),
   )
 
-  with_tool(() => {
-    expect run_command("{options} --show summary") == CommandResult { stdout }
-  })
+  expect_run("{options} --crashes 0 --short-counts", printout(name))
+}
+
+test "controllers recover with short counts" with scenarios {
+  (options, name) = each(
+    // The door restarts three times, with no messages to help the group agree on the counts.
+    ("--floors 3 --passengers 0 --crashes 3 --tolerate 1 --seed 2", "short_counts_flash_idle"),
+    // The door restarts from a checkpoint.
+    ("--floors 2 --passengers 1 --crashes 1 --checkpoint 2 --seed 4", "short_counts_flash_restart"),
+  )
+
+  expect_run("{options} --show flash --short-counts", printout(name))
+}
+
+// Its 608 frames have 7 counts each, which makes 4,256 bytes.
+test "without --short-counts, every frame has every count, even after restarts" with scenarios {
+  expect_run(
+    "--floors 5 --passengers 30 --crashes 6 --checkpoint 10 --seed 12 --show summary",
+    printout("full_counts"),
+  )
 }
