@@ -23,6 +23,15 @@ const two_crashes = "--floors 2 --passengers 1 --crashes 2 --seed 3"
 
 // The options
 
+test "--help gives each option with its range and its default" with scenarios {
+  expect_run("--help", printout("help"))
+}
+
+test "with no options, it prints the replays of four crashes in a building of four floors"
+    with scenarios {
+  expect_run("", printout("defaults"))
+}
+
 test "settings that can't work are refused with 2" with scenarios {
   (options, message) = each(
     ("--tolerate 6", "--tolerate must be less than the 6 controllers"),
@@ -118,6 +127,13 @@ test "a controller that crashes again and again replays the same choices each ti
   )
 }
 
+test "a replay that a crash cuts short is printed, and doesn't count as completed" with scenarios {
+  expect_run(
+    "--floors 2 --passengers 2 --crashes 6 --loss 40 --seed 4530",
+    printout("replay_cut_short_by_crash"),
+  )
+}
+
 // Halts
 
 test "failures past the limit end the run with 1" with scenarios {
@@ -138,16 +154,19 @@ test "a controller that halts replays nothing, and the summary is still printed"
 }
 
 test "a replay that's under way at a halt is printed as far as it got" with scenarios {
-  with_tool(() => {
-    options = "--floors 2 --passengers 2 --tolerate 1 --overlap 2 --crashes 6 --loss 30 --seed 5595"
-    lines = run_command(options).stdout.lines()
-    halt = lines.find_where(line => line.contains(" halts: ")) else panic("nobody halted")
-    expect lines[halt + 1..halt + 4] == [
-      "   4.654s  landing 2 is cut short after replaying 1 choice",
-      "             1. sensed: button pressed at floor 2",
-      "",
-    ]
-  })
+  expect_run(
+    "--floors 2 --passengers 2 --tolerate 1 --overlap 2 --crashes 6 --loss 30 --seed 5595",
+    printout("replay_cut_short_by_halt"),
+    exit_code: 1,
+  )
+}
+
+test "failures past the limit halt nobody, if one finishes pooling before it hears of the other"
+    with scenarios {
+  expect_run(
+    "--floors 2 --passengers 2 --crashes 2 --tolerate 1 --overlap 2 --seed 708",
+    printout("past_the_limit_unnoticed"),
+  )
 }
 
 // Checkpoints
@@ -176,6 +195,14 @@ test "a checkpoint that nobody reaches changes no other line, through many crash
     expect lines.filter(line => not labels.any(label => line.starts_with(label)))
       == run_command(options).stdout.lines()
   })
+}
+
+test "a checkpoint is written after the actions before it, and a restart starts from it"
+    with scenarios {
+  expect_run(
+    "--floors 2 --passengers 3 --crashes 2 --seed 8 --checkpoint 4 --show actions",
+    printout("checkpoints_and_restarts"),
+  )
 }
 
 test "writes and restarts from checkpoints are told of, and replays keep their numbers"
@@ -286,6 +313,15 @@ test "controllers recover with short counts" with scenarios {
   )
 
   expect_run("{options} --show flash --short-counts", printout(name))
+}
+
+test "short counts still work past 511 restarts, when their total takes another byte"
+    with scenarios {
+  set_time_limit(120s)
+  expect_run(
+    "--floors 8 --passengers 2000 --crashes 1500 --checkpoint 20 --short-counts --show summary",
+    printout("short_counts_many_restarts"),
+  )
 }
 
 // Its 608 frames have 7 counts each, which makes 4,256 bytes.
