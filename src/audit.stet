@@ -45,14 +45,22 @@ fn count_from(outputs: [Output], steps: Size) -> Size {
 }
 
 // The referee's own copy of a program, which replays its history from power-on, and never crashes.
-pub type Witness<P> { program: P, handled: Size = 0 }
+data Witness<P> { program: P, handled: Size = 0 }
 
-pub fn Witness.new<P>(take program: P) -> Witness<P> { Witness { program } }
+pub type Audit<P: Program + Copy + Equal> {
+  tolerance: Size,
+  accounts: List<Account>,      // By controller.
+  witnesses: List<Witness<P>>,  // By controller.
+  serial: Size = 0,
+}
 
-pub type Audit { tolerance: Size, accounts: List<Account>, serial: Size = 0 }
-
-pub fn Audit.new(size: Size, tolerance: Size) -> Audit {
-  Audit { tolerance, accounts: List.filled(size, Account {}) }
+// `programs` are the controllers' programs at power-on.
+pub fn Audit.new<P: Program + Copy + Equal>(programs: [P], tolerance: Size) -> Audit<P> {
+  Audit {
+    tolerance,
+    accounts: List.filled(programs.size, Account {}),
+    witnesses: programs.map(program => Witness { program }),
+  }
 }
 
 // How many choices have been made, including abandoned ones.
@@ -115,13 +123,9 @@ pub fn Audit.note_checkpoint(edit self, id: Id, count: Size, nodes: [Node?]) {
 
 // Checks a controller that has just restarted, and its program, against a replay from power-on of
 // the steps behind its last checkpoint.
-pub fn Audit.check_restart<P: Program + Equal>(
-  self,
-  node: Node,
-  program: P,
-  edit witness: Witness<P>,
-) {
+pub fn Audit.check_restart(edit self, node: Node, program: P) {
   account = @accounts[node.id]
+  edit witness = @witnesses[node.id]
   for step in account.steps[witness.handled..account.saved] {
     _ = witness.program.react(step.input)
   }

@@ -9,6 +9,17 @@ import ./history { Excerpt }
 
 const three = Group { size: 3, tolerance: 1 }
 
+// The tests make up each step's effects, so the program doesn't matter.
+data Idle {}
+
+Idle is Program {
+  fn react(edit self, _input: Input) -> List<Effect> { [] }
+}
+
+fn audit_of(size: Size, tolerance: Size) -> Audit<Idle> {
+  Audit.new(List.filled(size, Idle {}), tolerance)
+}
+
 fn three_nodes() -> List<Node?> { List.filled_by(3, id => some(Node.new(three, id))) }
 
 // Puts the first choice of `owner` in the memories of `holders`.
@@ -21,8 +32,8 @@ fn give_copies(edit nodes: [Node?], holders: [Id], owner: Id, choice: Choice) {
 }
 
 // Controller 0 has handled a reading, and sent a message to controller 1.
-fn after_one_step() -> Audit {
-  var audit = Audit.new(3, tolerance: 1)
+fn after_one_step() -> Audit<Idle> {
+  var audit = audit_of(3, tolerance: 1)
   audit.note_step(0, :reading(5), [:send(1, 7), :act(6)])
   audit
 }
@@ -84,7 +95,7 @@ const first_action = Action { number: 0, word: 6 }
 
 test "an action needs exactly one more copy than there may be crashes" {
   (tolerance, copies) = (each(0..3), each(0..=3))
-  var audit = Audit.new(3, tolerance), nodes = three_nodes()
+  var audit = audit_of(3, tolerance), nodes = three_nodes()
   audit.note_step(0, :reading(5), [:act(6)])
   give_copies(edit nodes, List.filled_by(copies, id => Id(id)), owner: 0, :reading(5))
   if copies > tolerance {
@@ -131,7 +142,7 @@ test "an action is at risk if any one choice in the chain behind it is" {
 }
 
 test "an action depends on its controller's earlier choices too" {
-  var audit = Audit.new(3, tolerance: 1), nodes = three_nodes()
+  var audit = audit_of(3, tolerance: 1), nodes = three_nodes()
   audit.note_step(0, :reading(4), [])
   audit.note_step(0, :reading(5), [:act(6)])
   second = Excerpt { owner: 0, safe: 1, first: 1, choices: [:reading(5)], holders: [] }
@@ -152,7 +163,7 @@ test "an action can't rest on a message whose sender's choice was abandoned" {
 }
 
 // Controller 0 has also released its action, and controllers 0 and 1 hold its choice.
-fn after_one_action() -> (Audit, List<Node?>) {
+fn after_one_action() -> (Audit<Idle>, List<Node?>) {
   var audit = after_one_step(), nodes = three_nodes()
   give_copies(edit nodes, [0, 1], owner: 0, :reading(5))
   audit.note_action(0, first_action, nodes)
@@ -181,14 +192,14 @@ test "a run isn't settled while a message or an action is outstanding" {
 }
 
 test "nor while a replay is unfinished" {
-  var audit = Audit.new(3, tolerance: 1)
+  var audit = audit_of(3, tolerance: 1)
   audit.note_step(0, :reading(5), [])
   audit.note_recovery(0, 1, three_nodes())
   expect not audit.is_settled([0, 0, 0])
 }
 
 test "a checkpoint can't take the place of a later one" {
-  var audit = Audit.new(3, tolerance: 0), nodes = three_nodes()
+  var audit = audit_of(3, tolerance: 0), nodes = three_nodes()
   nodes[2] = none
   for word in 0..2 { audit.note_step(0, :reading(Word(word)), []) }
   audit.note_checkpoint(0, 2, nodes)
@@ -241,7 +252,7 @@ test "it objects to a recovery exactly when a search of the whole run would" {
   var objections = Set<Violation>(), from_checkpoints = 0
   for seed in 0..2000 {
     // A fourth controller is always down, which is past the limit, so no choice needs any copies.
-    var audit = Audit.new(4, tolerance: 0), rng = random.new(seed)
+    var audit = audit_of(4, tolerance: 0), rng = random.new(seed)
     var nodes: List<Node?> = three_nodes() + [none]
     for _ in 0..100 {
       (id, roll) = (rng.below(3), rng.below(20))

@@ -1,6 +1,6 @@
 // The controllers, each with its program, its flash and its devices, under the referee's eye.
 // The caller plays the network, the timers and the crashes, and may order them as it likes.
-import ./audit { Audit, Violation, Witness, has_failed }
+import ./audit { Audit, Violation, has_failed }
 import ./checkpoint { Checkpoint }
 import ./frame { Frame }
 import ./group { Group, Id, Word }
@@ -50,8 +50,7 @@ pub type Cluster<P: Program + Copy + Equal> {
   hardware: List<Hardware>,
   replays: Map<Id, Replay> = Map(),      // Those that are under way.
   pub readonly peaks: Peaks = Peaks {},  // They're only measured if there are checkpoints.
-  audit: Audit,
-  witnesses: List<Witness<P>>,
+  audit: Audit<P>,
   frames: List<WireFrame> = [],
   notices: List<Notice> = [],
 }
@@ -77,8 +76,7 @@ pub fn Cluster.new<P: Program + Copy + Equal>(
       program,
     }),
     hardware: List.filled(group.size, Hardware {}),
-    audit: Audit.new(group.size, tolerance),
-    witnesses: programs.map(program => Witness.new(program)),
+    audit: Audit.new(programs, tolerance),
   }
 }
 
@@ -134,7 +132,7 @@ pub fn Cluster.restart(edit self, id: Id) {
   @hardware[id].restarts += 1
   @nodes[id] = Node.restarted(@group, id, @hardware[id].restarts, @saved[id].checkpoint)
   if @has_short_counts { @shorthands[id] = Shorthand.new(@node(id).restarts) }
-  @audit.check_restart(@node(id), @saved[id].program, edit @witnesses[id])
+  @audit.check_restart(@node(id), @saved[id].program)
   @notify(id, :restarted(@saved[id].checkpoint.choices))
   @run(id)
 }

@@ -580,7 +580,7 @@ fn echo_cluster() -> Cluster<Echo> {
 
 test "an action that's released too soon is caught, before its device acts" {
   var cluster = Cluster.new([Echo {}, Echo {}], tolerance: 0)
-  cluster.audit = Audit.new(2, tolerance: 1)
+  cluster.audit = Audit.new(cluster.programs, tolerance: 1)
   expect cluster.sense(0, 5) fails :action_at_risk
   expect cluster.take_notices().is_empty()
 }
@@ -612,7 +612,7 @@ test "an action that would reach its device out of turn is caught" {
 
 test "a checkpoint that's written too soon is caught, before it reaches flash" {
   var cluster = Cluster.new(List.filled(2, Gossip { id: 0, size: 2 }), tolerance: 0, interval: 1)
-  cluster.audit = Audit.new(2, tolerance: 1)
+  cluster.audit = Audit.new(cluster.programs, tolerance: 1)
   expect cluster.sense(0, 0) fails :checkpoint_at_risk
   expect cluster.saved[0].checkpoint.choices == 0
 }
