@@ -1,6 +1,7 @@
 // A referee that sees every controller and forgets nothing. It keeps its own account of what each
 // program did and what caused it, and takes no controller's word for what's safe. It doesn't go
 // back over the steps behind a checkpoint, so that a crash costs no more late in a run than early.
+import ./board { Board }
 import ./group { Choice, Id, Word }
 import ./node { Action, Input, Node }
 import ./program { Effect, Program }
@@ -100,17 +101,17 @@ fn Audit.take_message(edit self, from: Id, to: Id, word: Word) -> StepId {
   message.cause
 }
 
-// Notes that an action was released. `nodes` has none for a controller that's down.
-pub fn Audit.note_action(edit self, id: Id, action: Action, nodes: [Node?]) {
+// Notes that an action was released.
+pub fn Audit.note_action(edit self, id: Id, action: Action, boards: [Board<P>]) {
   asked = @accounts[id].actions.get(action.number) else fail Violation.action_unfounded
   if asked.word != action.word { fail Violation.action_unfounded }
-  @expose(asked.cause, nodes)
+  @expose(asked.cause, boards)
 }
 
 // Notes that a checkpoint after `count` choices is being written.
-pub fn Audit.note_checkpoint(edit self, id: Id, count: Size, nodes: [Node?]) {
+pub fn Audit.note_checkpoint(edit self, id: Id, count: Size, boards: [Board<P>]) {
   step = @accounts[id].steps.get(count - 1)?.id else fail Violation.checkpoint_differs
-  @expose(step, nodes) catch _ { fail Violation.checkpoint_at_risk }
+  @expose(step, boards) catch _ { fail Violation.checkpoint_at_risk }
 
   edit account = @accounts[id]
   if count < account.saved { fail Violation.checkpoint_differs }
@@ -148,14 +149,15 @@ pub fn Audit.check_restart(edit self, node: Node, program: P) {
 }
 
 // Notes that nothing behind the step can be taken back, so all of it has to be able to survive.
-fn Audit.expose(edit self, latest: StepId, nodes: [Node?]) {
+fn Audit.expose(edit self, latest: StepId, boards: [Board<P>]) {
+  crashes_left = @crashes_left(boards)
   var causes: List<StepId> = [latest]
   while causes.pop() is some(cause) {
     if not @stands(cause) { fail Violation.action_unfounded }
     edit account = @accounts[cause.owner]
     while account.exposed <= cause.at {
       step = account.steps[account.exposed]
-      if not can_survive(step, @tolerance, nodes) { fail Violation.action_at_risk }
+      if not can_survive(step, crashes_left, boards) { fail Violation.action_at_risk }
       if step.cause is some(earlier) { causes.push(earlier) }
       account.exposed += 1
     }
@@ -163,7 +165,7 @@ fn Audit.expose(edit self, latest: StepId, nodes: [Node?]) {
 }
 
 // Notes that a restarted controller will keep `count` choices in all, and abandon the rest.
-pub fn Audit.note_recovery(edit self, id: Id, count: Size, nodes: [Node?]) {
+pub fn Audit.note_recovery(edit self, id: Id, count: Size, boards: [Board<P>]) {
   edit account = @accounts[id]
   if count > account.steps.size { fail Violation.replay_differs }
   if count < account.exposed { fail Violation.action_at_risk }
@@ -173,14 +175,15 @@ pub fn Audit.note_recovery(edit self, id: Id, count: Size, nodes: [Node?]) {
   account.handled = account.saved
   account.taken = account.saved_taken
 
+  crashes_left = @crashes_left(boards)
   for owner, other in @accounts {
     // This controller no longer counts as failed, so it has to hold its share again.
     for step in other.steps[other.saved..other.exposed] {
-      if not can_survive(step, @tolerance, nodes) { fail Violation.action_at_risk }
+      if not can_survive(step, crashes_left, boards) { fail Violation.action_at_risk }
     }
 
     // A failed controller's history is checked when it recovers, since it may be abandoned too.
-    if has_failed(nodes[owner]) { continue }
+    if boards[owner].has_failed() { continue }
 
     // An exposed step's cause is exposed too, and so can't have been abandoned.
     if other.steps[other.exposed..].any(step => step.cause is some(cause) and not @stands(cause)) {
@@ -204,22 +207,29 @@ pub fn Audit.is_settled(self, done: [Size]) -> Bool {
   true
 }
 
-// A failure lasts from the crash until the controller has pooled the records.
-pub fn has_failed(node: Node?) -> Bool { not (node is some(up) and up.phase is :running) }
+// How many more failures the group is built to survive. Past the limit, this is negative.
+fn Audit.crashes_left(self, boards: [Board<P>]) -> Int {
+  @tolerance - boards.count(board => board.has_failed())
+}
 
-// Whether some memory would still hold the step's choice, however many more crashes are allowed.
-fn can_survive(step: Step, tolerance: Size, nodes: [Node?]) -> Bool {
+// Whether some memory would still hold the step's choice after that many more crashes.
+fn can_survive<P: Program + Copy + Equal>(
+  step: Step,
+  crashes_left: Int,
+  boards: [Board<P>],
+) -> Bool {
   choice: Choice = match step.input {
     :message(from, _) => :message(from)
     :reading(word) => :reading(word)
   }
 
-  crashes_left = tolerance - nodes.count(node => has_failed(node))
-  holders = nodes.count(node => {
-    not has_failed(node)
-      and node is some(up)
-      and up.histories[step.id.owner].records.get(step.id.at) == some(some(choice))
-  })
+  var holders = 0
+  for board in boards {
+    if holders > crashes_left { break }
+    if board.has_failed() { continue }
+    record = board.node().histories[step.id.owner].records.get(step.id.at)
+    if record == some(some(choice)) { holders += 1 }
+  }
 
   holders > crashes_left
 }

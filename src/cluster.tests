@@ -52,7 +52,7 @@ fn Storm.new(
 fn Storm.rage(edit self, steps: Size, overlap: Size) {
   crash_rate = @rng.between(1, 6)
   for _ in 0..steps {
-    id = @rng.below(@cluster.nodes.size)
+    id = @rng.below(@cluster.size())
     match @rng.below(100) {
       0..=5 => @cluster.sense(id, Word(@rng.below(64)))
       6..=11 => @cluster.retry(id)
@@ -79,7 +79,7 @@ fn Storm.move_a_frame(edit self) {
 
 // Restarts everyone, and delivers everything until there's nothing left to say.
 fn Storm.calm_down(edit self) {
-  for id in 0..@cluster.nodes.size {
+  for id in 0..@cluster.size() {
     if @cluster.is_down(id) { @cluster.restart(id) }
   }
 
@@ -89,7 +89,7 @@ fn Storm.calm_down(edit self) {
 // Delivers everything, but leaves any controller that's down as it is.
 fn Storm.keep_retrying(edit self) {
   for _ in 0..10 {
-    for id in 0..@cluster.nodes.size { @cluster.retry(id) }
+    for id in 0..@cluster.size() { @cluster.retry(id) }
     loop {
       @in_flight.append(@cluster.take_frames())
       if @in_flight.is_empty() { break }
@@ -103,18 +103,19 @@ const intervals: List<Interval?> = [none, 2, 7]
 
 // Each controller writes each of its checkpoints once and in order, and restarts from the latest.
 fn Storm.expect_each_checkpoint_once(self, notices: [Notice]) {
-  var written = List.filled(@cluster.nodes.size, 0)
+  interval = @cluster.boards[0].firmware.interval
+  var written = List.filled(@cluster.size(), 0)
   for notice in notices {
     if notice.news is :restarted(from) { expect from == written[notice.id] }
     if notice.news is :wrote_checkpoint(choices) {
-      expect @cluster.interval == choices - written[notice.id]
+      expect interval == choices - written[notice.id]
       written[notice.id] = choices
     }
   }
 
-  interval = @cluster.interval else return
+  spacing = interval else return
   for id, choices in written {
-    expect choices / interval == @cluster.history_size(id) / interval
+    expect choices / spacing == @cluster.history_size(id) / spacing
   }
 }
 
@@ -181,13 +182,13 @@ test "with checkpoints, memory and flash stay small through one storm after anot
 
     // The last news that a peer had of a checkpoint may be from the start of a storm.
     limit = max(limit, interval + storm.cluster.choice_count() - choices)
-    for id, slot in storm.cluster.nodes {
-      node = slot else panic("a controller is down")
+    for board in storm.cluster.boards {
+      node = board.node()
       expect node.histories.all(history => history.records.kept.size <= limit)
       expect longest_list_in(node.links) <= limit
-      expect longest_list_in(storm.cluster.saved[id].checkpoint.links) <= limit
+      expect longest_list_in(board.flash.checkpoint.links) <= limit
       expect node.held.is_empty() and node.unwritten.is_empty()
-      expect node.replies.is_empty() and storm.cluster.snapshots[id].is_empty()
+      expect node.replies.is_empty() and board.live_memory().snapshots.is_empty()
     }
   }
 
@@ -224,7 +225,7 @@ test "after any storm, those that stay down hold up no action, while enough othe
 
     for id in 0..size { storm.cluster.sense(id, Word(storm.rng.below(64))) }
     storm.keep_retrying()
-    expect storm.cluster.nodes.all(node => node is not some(up) or up.held.is_empty())
+    expect storm.cluster.boards.all(board => board.is_down() or board.node().held.is_empty())
     actions += storm.cluster.take_notices().count(notice => notice.news is :acted(_))
   }
 
@@ -258,8 +259,8 @@ test "short counts are sent whenever they may be, and are never misread, however
         roll => {
           recent = network.last_items(if roll < 45 { network.size } else { 6 })
           Witnessed { sent, restarts } = rng.choice(recent) else continue
-          known = cluster.nodes[sent.to]?.restarts else continue
-          reading = cluster.read(sent).restarts
+          known = cluster.boards[sent.to].memory?.node.restarts else continue
+          reading = cluster.boards[sent.to].read(sent).restarts
           if reading != restarts and restarts[sent.to] < known[sent.to] {
             expect reading.all(count => count == 0)
             lookalikes += Int(restarts.sum() == known.sum())
@@ -391,10 +392,12 @@ test "when a storm ends with some down for good, the rest finish their work and 
 
     // Those that were recovering die, with their last frames lost.
     for id in 0..size {
-      if storm.cluster.nodes[id]?.phase is some(:pooling(_)) { storm.cluster.crash(id) }
+      if storm.cluster.boards[id].memory?.node.phase is some(:pooling(_)) {
+        storm.cluster.crash(id)
+      }
     }
 
-    views = Set.of(storm.cluster.nodes.filter_map(node => node?.restarts))
+    views = Set.of(storm.cluster.boards.filter_map(board => board.memory?.node.restarts))
     disagreements += Int(views.size > 1)
     _ = storm.cluster.take_notices()
     expect_progress(edit storm.cluster, rounds: 2 * size)
@@ -416,7 +419,9 @@ test "after any storm, those that keep restarting hold up no others, and then ca
 
     // The bad boards are those that have failed, and one more if the limit allows.
     for id in 0..size {
-      if storm.cluster.nodes[id]?.phase is some(:pooling(_)) { storm.cluster.crash(id) }
+      if storm.cluster.boards[id].memory?.node.phase is some(:pooling(_)) {
+        storm.cluster.crash(id)
+      }
     }
 
     victim = storm.rng.below(size)
@@ -484,7 +489,7 @@ fn TimedRun.wait(edit self, ms: Size) {
 
     @now += 1
     for sent in @arrivals.swap_remove(@now) else [] { @cluster.deliver(sent) }
-    for id in 0..@cluster.nodes.size {
+    for id in 0..@cluster.size() {
       if @now % 30 == 0 and @cluster.is_waiting(id) { @cluster.retry(id) }
     }
   }
@@ -580,14 +585,14 @@ fn echo_cluster() -> Cluster<Echo> {
 
 test "an action that's released too soon is caught, before its device acts" {
   var cluster = Cluster.new([Echo {}, Echo {}], tolerance: 0)
-  cluster.audit = Audit.new(cluster.programs, tolerance: 1)
+  cluster.audit = Audit.new(cluster.boards.map(board => board.flash.program), tolerance: 1)
   expect cluster.sense(0, 5) fails :action_at_risk
   expect cluster.take_notices().is_empty()
 }
 
 test "a recovery from a peer that has secretly lost its records is caught" {
   var cluster = echo_cluster()
-  cluster.nodes[1] = Node.new(cluster.group, 1)
+  cluster.boards[1] = Board.new(1, cluster.boards[1].firmware, Echo {})
   cluster.crash(0)
   cluster.restart(0)
   expect cluster.deliver_all() fails :action_at_risk
@@ -598,23 +603,23 @@ test "a program that does something else in its replay is caught" {
   cluster.sense(0, 1)
   cluster.deliver_all()
   cluster.crash(0)
-  cluster.programs[0].digest = 1
   cluster.restart(0)
+  cluster.boards[0].live_memory().program.digest = 1
   expect cluster.deliver_all() fails :replay_differs
 }
 
 test "an action that would reach its device out of turn is caught" {
   var cluster = echo_cluster()
-  cluster.hardware[0].actions_done = 0
+  cluster.boards[0].actions_done = 0
   cluster.sense(0, 6)
   expect cluster.deliver_all() fails :action_skipped
 }
 
 test "a checkpoint that's written too soon is caught, before it reaches flash" {
   var cluster = Cluster.new(List.filled(2, Gossip { id: 0, size: 2 }), tolerance: 0, interval: 1)
-  cluster.audit = Audit.new(cluster.programs, tolerance: 1)
+  cluster.audit = Audit.new(cluster.boards.map(board => board.flash.program), tolerance: 1)
   expect cluster.sense(0, 0) fails :checkpoint_at_risk
-  expect cluster.saved[0].checkpoint.choices == 0
+  expect cluster.boards[0].flash.checkpoint.choices == 0
 }
 
 test "a checkpoint that differs from its history is caught, at the first restart or a later one" {
@@ -628,14 +633,14 @@ test "a checkpoint that differs from its history is caught, at the first restart
 
   for word in 0..20 { storm.cluster.sense(word % 2, Word(word)) }
   storm.calm_down()
-  edit saved = storm.cluster.saved[0]
+  edit flash = storm.cluster.boards[0].flash
   match each(0..5) {
-    0 => saved.program.digest = 0
-    1 => saved.checkpoint.choices -= 1
-    2 => saved.checkpoint.action_count += 1
-    3 => saved.checkpoint.links[1].send(7)
-    else => saved.checkpoint.links[1] =
-      saved.checkpoint.links[1].as_of(Mark { ..saved.checkpoint.links[1].mark(), taken: 0 })
+    0 => flash.program.digest = 0
+    1 => flash.checkpoint.choices -= 1
+    2 => flash.checkpoint.action_count += 1
+    3 => flash.checkpoint.links[1].send(7)
+    else => flash.checkpoint.links[1] =
+      flash.checkpoint.links[1].as_of(Mark { ..flash.checkpoint.links[1].mark(), taken: 0 })
   }
 
   storm.cluster.crash(0)

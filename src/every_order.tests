@@ -1,7 +1,8 @@
 // Tries every order of frames, timers, readings, crashes and restarts in the smallest groups, with
 // the referee watching. A frame stays in the network for good, so it may arrive at any later time,
 // any number of times, or never.
-import ./cluster { Cluster, Interval }
+import ./board { Interval }
+import ./cluster { Cluster }
 import ./group { Id, Word }
 import ./history { History }
 import ./node { Input, Phase }
@@ -95,8 +96,8 @@ fn State.moves(self, frames: Map<WireFrame, Size>) -> List<Move> {
     if @network.has(at) { moves.push(:deliver(sent)) }
   }
 
-  for id, node in @world.cluster.nodes {
-    up = node else {
+  for id, board in @world.cluster.boards {
+    up = board.memory?.node else {
       moves.push(:restart(id))
       continue
     }
@@ -112,9 +113,10 @@ fn State.moves(self, frames: Map<WireFrame, Size>) -> List<Move> {
 // Whether the frame can never matter again. Its receiver knows of more restarts than it tells of,
 // and won't crash and forget them. It's tried once more, to be sure that it's ignored.
 fn World.is_spent(self, sent: WireFrame) -> Bool {
-  receiver = @cluster.nodes[sent.to] else return false
+  board = @cluster.boards[sent.to]
+  receiver = board.memory?.node else return false
   if @crashes_left > 0 { return false }
-  frame = @cluster.read(sent)
+  frame = board.read(sent)
   is_older = every id, count in frame.restarts { count <= receiver.restarts[id] }
   if not is_older or frame.restarts == receiver.restarts { return false }
 
@@ -176,9 +178,11 @@ fn Search.expand(edit self, take state: State) -> List<State> {
 
 // Returns false if this world has been seen with all of these frames, so nothing new can follow.
 fn Search.visit(edit self, state: State) -> Bool {
-  outline: Outline = state.world.cluster.nodes.map(
-    node => node.map(up => (up.phase, up.restarts, up.histories, up.handled, up.is_waiting()))
-  )
+  outline: Outline = state.world.cluster.boards.map(board => {
+    node = try board.memory?.node
+    (node.phase, node.restarts, node.histories, node.handled, node.is_waiting())
+  })
+
   edit bucket = @visits.get_or_insert(outline, [])
   if edit bucket.first_where(visit => visit.world == state.world) is some(visit) {
     if visit.networks.any(network => network.has_all(state.network)) { return false }
@@ -207,7 +211,7 @@ fn Search.count_notices(edit self, edit world: World) {
 fn expect_recovery(take world: World, tolerance: Size) {
   var cluster = world.cluster
   for _ in 0..4 {
-    for id in 0..cluster.nodes.size {
+    for id in 0..cluster.size() {
       if cluster.is_down(id) { cluster.restart(id) } else { cluster.retry(id) }
     }
 
@@ -221,12 +225,12 @@ fn expect_recovery(take world: World, tolerance: Size) {
   }
 
   expect world.most_failed > tolerance
-  expect cluster.nodes.any(node => node?.phase is some(:halted))
+  expect cluster.boards.any(board => board.memory?.node.phase is some(:halted))
 }
 
 // And those that are running have to get on without those that are down.
 fn expect_progress_while_down(world: World) {
-  if world.cluster.nodes.all(node => node is not none) { return }
+  if not world.cluster.boards.any(board => board.is_down()) { return }
   var cluster = copy world.cluster
   expect_progress(edit cluster, rounds: 4)
 }

@@ -27,7 +27,7 @@ pub fn expect_progress<P: Program + Copy + Equal>(edit cluster: Cluster<P>, roun
 }
 
 fn running_nodes<P: Program + Copy + Equal>(cluster: Cluster<P>) -> List<Node> {
-  cluster.nodes.filter_map(slot => if slot?.phase is some(:running) { slot } else { none })
+  cluster.boards.filter_map(board => if board.has_failed() { none } else { some(board.node()) })
 }
 
 fn has_nothing_held(node: Node) -> Bool { node.held.is_empty() and node.unwritten.is_empty() }
@@ -43,7 +43,7 @@ fn has_all_messages(receiver: Node, sender: Node) -> Bool {
 
 // Fires each timer that's set, and delivers frames until there are no more. Returns all of them.
 fn retry_and_deliver<P: Program + Copy + Equal>(edit cluster: Cluster<P>) -> List<WireFrame> {
-  for id in 0..cluster.nodes.size {
+  for id in 0..cluster.size() {
     if cluster.is_waiting(id) { cluster.retry(id) }
   }
 
@@ -64,7 +64,7 @@ pub fn expect_progress_despite_restarts<P: Program + Copy + Equal>(
   edit rng: random.Rng,
 ) {
   before = running_nodes(cluster)
-  bad_boards = List.filled_by(cluster.nodes.size, id => Id(id)).filter(id => cluster.is_down(id))
+  bad_boards = List.filled_by(cluster.size(), id => Id(id)).filter(id => cluster.is_down(id))
   for _ in 0..rounds {
     for node in before {
       if cluster.is_waiting(node.id) { cluster.retry(node.id) }

@@ -70,14 +70,14 @@ pub data Totals {
   replayed: Size = 0,
   abandoned: Size = 0,
   actions: Size = 0,
-  boards: Map<Id, Board> = Map(),
+  boards: Map<Id, BoardTotals> = Map(),
 }
 
 // The counts for one controller.
-pub data Board { checkpoints: Size = 0, restarts: Size = 0, longest_replay: Size = 0 }
+pub data BoardTotals { checkpoints: Size = 0, restarts: Size = 0, longest_replay: Size = 0 }
 
 pub fn Totals.add(edit self, notice: Notice) {
-  edit board = @boards.get_or_insert(notice.id, Board {})
+  edit board = @boards.get_or_insert(notice.id, BoardTotals {})
   match notice.news {
     :crashed => @crashes += 1
     :restarted(_) => board.restarts += 1
@@ -98,7 +98,7 @@ pub fn flash_table(totals: Totals, outcome: Outcome) -> Text {
     ["Controller", "Choices", "Checkpoints", "Restarts", "Longest replay"],
   ]
   for id, history_size in outcome.history_sizes {
-    board = totals.boards.get(id) else Board {}
+    board = totals.boards.get(id) else BoardTotals {}
     counts = [history_size, board.checkpoints, board.restarts, board.longest_replay]
     rows.push([name_of(id)] + counts.map(count => count.with_commas()))
   }

@@ -1,8 +1,9 @@
 // Runs an elevator through a day of passengers, lost frames and crashes. Time is simulated, and the
 // same settings always give the same run.
 import random
+import ./board { Interval }
 import ./building { Building }
-import ./cluster { Cluster, Interval, Notice, Peaks }
+import ./cluster { Cluster, Notice, Peaks }
 import ./elevator { Controller, Floor, Signal }
 import ./group { Id }
 import ./network { LossPercent, Network, Usage }
@@ -132,7 +133,7 @@ fn Simulation.outcome(self, ending: Ending) -> Outcome {
   }
 }
 
-fn Simulation.size(self) -> Size { @cluster.nodes.size }
+fn Simulation.size(self) -> Size { @cluster.size() }
 
 fn Simulation.book(edit self, delay: Duration, take event: Event) {
   @agenda.push(Appointment { at: @now + delay, serial: @serial, event }, is_earlier)

@@ -39,10 +39,3 @@ pub fn WireFrame.in_full(take frame: Frame) -> WireFrame {
   Frame { from, to, restarts, body } = take frame
   WireFrame { from, to, counts: :full(restarts), body }
 }
-
-// Undoes `in_full`. Only a Shorthand can read short counts.
-pub fn WireFrame.into_frame(take self) -> Frame {
-  WireFrame { from, to, counts, body } = take self
-  :full(restarts) = take counts else panic("the counts are in full")
-  Frame { from, to, restarts, body }
-}
