@@ -154,9 +154,9 @@ pub fn History.append(edit self, choice: Choice) {
   @note_holder(@keeper, @records.size)
 }
 
-// Adds the records that a peer sent, and what it knew of them. It didn't know that the holders in
-// `restarted` have lost their copies.
-pub fn History.absorb(edit self, excerpt: Excerpt, restarted: [Id] = []) {
+// Adds the records that a peer sent, and what it knew of them. `former_holders` are those that it
+// names as holders, and that have since restarted and lost their copies.
+pub fn History.absorb(edit self, excerpt: Excerpt, former_holders: [Id]) {
   require excerpt.first <= max(excerpt.safe, @records.size), excerpt.forgotten <= excerpt.safe
   claim @keeps_records_of(old self)
   claim @records.forgotten == max(old @records.forgotten, excerpt.forgotten)
@@ -171,7 +171,7 @@ pub fn History.absorb(edit self, excerpt: Excerpt, restarted: [Id] = []) {
 
   // It counts on itself, and on the holders that the peer named and that haven't restarted.
   claim every holder, held in @reach {
-    is_named = any named in excerpt.holders { named == holder and not restarted.has(named) }
+    is_named = any named in excerpt.holders { named == holder and not former_holders.has(named) }
     held >= (old @reach)[holder]
       and (held == (old @reach)[holder]
         or (holder == @keeper and held <= @records.size)
@@ -202,7 +202,7 @@ pub fn History.absorb(edit self, excerpt: Excerpt, restarted: [Id] = []) {
 
   @note_holder(@keeper, @records.size)
   for holder in excerpt.holders {
-    if not restarted.has(holder) { @note_holder(holder, excerpt.end()) }
+    if not former_holders.has(holder) { @note_holder(holder, excerpt.end()) }
   }
 }
 

@@ -7,6 +7,9 @@ fn own_history(senders: [Id]) -> History {
   history
 }
 
+// Absorbs an excerpt whose holders all still have their copies.
+fn History.take_in(edit self, excerpt: Excerpt) { @absorb(excerpt, former_holders: []) }
+
 test "a record is safe once it has one more holder than the crashes to survive" {
   var history = own_history([1, 2, 3])
   history.note_holder(1, 3)
@@ -49,44 +52,51 @@ test "a holder that has restarted no longer counts, but what was safe stays safe
 
 test "records are passed along until they're safe, and no further" {
   var second = History.new(four, owner: 0, keeper: 1)
-  second.absorb(own_history([3]).news_for(1) else panic("no news"))
+  second.take_in(own_history([3]).news_for(1) else panic("no news"))
   expect second.safe == 0 and second.news_for(0) is none
 
   var third = History.new(four, owner: 0, keeper: 2)
-  third.absorb(second.news_for(2) else panic("no news"))
+  third.take_in(second.news_for(2) else panic("no news"))
   expect third.safe == 1 and third.news_for(3) is none
+}
+
+test "a holder that has restarted since a peer named it isn't counted" {
+  var history = History.new(four, owner: 0, keeper: 2)
+  excerpt = Excerpt { owner: 0, safe: 0, first: 0, choices: [:reading(9)], holders: [0, 1] }
+  history.absorb(excerpt, former_holders: [1])
+  expect history.reach == [1, 0, 1, 0] and history.safe == 0
 }
 
 test "records that became safe elsewhere leave a gap" {
   var history = History.new(four, owner: 0, keeper: 3)
-  history.absorb(Excerpt { owner: 0, safe: 2, first: 2, choices: [:reading(9)], holders: [0] })
+  history.take_in(Excerpt { owner: 0, safe: 2, first: 2, choices: [:reading(9)], holders: [0] })
   expect history.records.kept == [none, none, :reading(9)] and history.safe == 2
 }
 
 test "a restarted peer is given every record, on both sides of a gap" {
   var history = History.new(four, owner: 0, keeper: 3)
-  history.absorb(Excerpt { owner: 0, safe: 0, first: 0, choices: [:reading(8)], holders: [0] })
-  history.absorb(Excerpt { owner: 0, safe: 2, first: 2, choices: [:reading(9)], holders: [0] })
+  history.take_in(Excerpt { owner: 0, safe: 0, first: 0, choices: [:reading(8)], holders: [0] })
+  history.take_in(Excerpt { owner: 0, safe: 2, first: 2, choices: [:reading(9)], holders: [0] })
 
   var restarted = History.new(four, owner: 0, keeper: 1)
-  for excerpt in history.all_excerpts() { restarted.absorb(excerpt) }
+  for excerpt in history.all_excerpts() { restarted.take_in(excerpt) }
   expect restarted.records.kept == [:reading(8), none, :reading(9)]
 }
 
 test "whoever is given later records forgets those behind the checkpoint, and a late copy is ignored" {
   var owner = own_history([1, 2]), holder = History.new(four, owner: 0, keeper: 1)
   late = owner.news_for(1) else panic("no news")
-  holder.absorb(late)
+  holder.take_in(late)
   owner.forget(2)
   owner.append(:message(3))
-  holder.absorb(owner.news_for(1) else panic("no news"))
-  holder.absorb(late)
+  holder.take_in(owner.news_for(1) else panic("no news"))
+  holder.take_in(late)
   expect holder.records.kept == [:message(3)] and holder.records.size == 3
 }
 
 test "a restarted peer is told of a checkpoint that has no record after it" {
   var owner = own_history([1, 2]), restarted = History.new(four, owner: 0, keeper: 1)
   owner.forget(2)
-  for excerpt in owner.all_excerpts() { restarted.absorb(excerpt) }
+  for excerpt in owner.all_excerpts() { restarted.take_in(excerpt) }
   expect restarted.records.forgotten == 2 and restarted.safe == 2
 }

@@ -288,16 +288,6 @@ spec fn Node.are_safe(self, needs: [Size]) -> Bool {
   every owner, count in needs { owner < @histories.size and @histories[owner].safe >= count }
 }
 
-// Whether the frame is from a run or for a run that's known here to have ended. An answer is also
-// stale if it left before its sender knew of any other restart that's known here.
-pub spec fn Node.is_stale(self, frame: Frame) -> Bool {
-  any id, count in @restarts {
-    id < frame.restarts.size
-      and frame.restarts[id] < count
-      and (id == frame.from or id == @id or frame.body is :answer(_, _, _))
-  }
-}
-
 spec fn Node.has_learned_nothing_since(self, earlier: Node) -> Bool {
   @links.size == earlier.links.size
     and @histories.size == earlier.histories.size
@@ -427,13 +417,31 @@ pub fn Node.receive(edit self, frame: Frame) {
   }
 }
 
-// A frame from an earlier run may rest on abandoned choices, and one for an earlier run leaves out
-// what that run had. A third controller's restart does no such harm. If the frame has its old
-// records, then it gets them back from the sender, or else hears of the sender's crash and asks
-// everyone again. So only answers have to agree on every restart.
+// The rule for stale frames, as the claims state it. `has_to_drop` is the code that applies it.
+//
+// A frame is stale if it's from a run or for a run that's known here to have ended. One from an
+// earlier run may rest on abandoned choices, and one for an earlier run leaves out what that run
+// had. A third controller's restart does no such harm. If the frame has its old records, then it
+// gets them back from the sender, or else hears of the sender's crash and asks everyone again. So
+// only an answer is stale if it left before its sender knew of any other restart that's known here.
+pub spec fn Node.is_stale(self, frame: Frame) -> Bool {
+  any id, count in @restarts {
+    id < frame.restarts.size
+      and frame.restarts[id] < count
+      and (id == frame.from or id == @id or frame.body is :answer(_, _, _))
+  }
+}
+
+// Whether the frame `is_stale` and isn't a question. A stale question is still answered, since it
+// has nothing to store, and its sender needs the news.
 fn Node.has_to_drop(self, frame: Frame) -> Bool {
+  // The frame's restarts have been learned by now, so a count that differs is out of date.
+  proved require frame.restarts.size == @restarts.size
+    and every id, count in @restarts { frame.restarts[id] <= count }
+  claim result == (@is_stale(frame) and frame.body is not :question)
+
   match frame.body {
-    :question => false  // It carries nothing, and its sender needs the news.
+    :question => false
     :answer(_, _, _) => frame.restarts != @restarts
     else =>
       frame.restarts[frame.from] < @restarts[frame.from] or frame.restarts[@id] < @restarts[@id]
@@ -499,9 +507,10 @@ fn Node.note_answer(edit self, peer: Id, is_intact: Bool) {
   }
 }
 
-// `restarts` are the counts of the frame that brought the excerpts.
-fn Node.absorb(edit self, excerpts: [Excerpt], restarts: [Size]) -> List<Holding> {
-  require restarts.size == @restarts.size
+// Stores a frame's records. `sender_counts` are its restart counts. A holder that it names is only
+// counted on if that holder hasn't restarted since.
+fn Node.absorb(edit self, excerpts: [Excerpt], sender_counts: [Size]) -> List<Holding> {
+  require sender_counts.size == @restarts.size
   claim every excerpt in excerpts { @has_stored(excerpt) }
   claim @has_holdings(result)
   claim every owner, history in @histories {
@@ -526,15 +535,15 @@ fn Node.absorb(edit self, excerpts: [Excerpt], restarts: [Size]) -> List<Holding
     every holder, held in history.reach {
       held == (old @histories)[owner].reach[holder]
         or (holder == @id and held <= history.records.size)
-        or (says_held(excerpts, owner, holder, held) and restarts[holder] == @restarts[holder])
+        or (says_held(excerpts, owner, holder, held) and sender_counts[holder] == @restarts[holder])
     }
   }
 
   for at, excerpt in excerpts {
     invariant every done in excerpts[..at] { @has_stored(done) }
 
-    restarted = excerpt.holders.filter(holder => restarts[holder] != @restarts[holder])
-    @histories[excerpt.owner].absorb(excerpt, restarted)
+    former_holders = excerpt.holders.filter(holder => sender_counts[holder] != @restarts[holder])
+    @histories[excerpt.owner].absorb(excerpt, former_holders)
   }
 
   excerpts.map(excerpt => Holding { owner: excerpt.owner, count: excerpt.end() })
