@@ -30,14 +30,14 @@ pub spec fn Checkpoint.is_blank(self) -> Bool {
 }
 
 // A checkpoint that has been taken, and isn't written yet. Its messages are still in the links.
-pub data HeldCheckpoint {
+pub data PendingCheckpoint {
   choices: Size,
   action_count: Size,
   marks: List<Mark>,  // By peer.
   needs: List<Size>,  // As for an action.
 }
 
-pub spec fn HeldCheckpoint.is_no_later_than(self, other: HeldCheckpoint) -> Bool {
+pub spec fn PendingCheckpoint.is_no_later_than(self, other: PendingCheckpoint) -> Bool {
   @choices <= other.choices
     and @marks.size == other.marks.size
     and every peer, mark in @marks { mark.taken <= other.marks[peer].taken }

@@ -187,7 +187,7 @@ test "with checkpoints, memory and flash stay small through one storm after anot
       expect node.histories.all(history => history.records.kept.size <= limit)
       expect longest_list_in(node.links) <= limit
       expect longest_list_in(board.flash.checkpoint.links) <= limit
-      expect node.held.is_empty() and node.unwritten.is_empty()
+      expect node.held_actions.is_empty() and node.unwritten.is_empty()
       expect node.replies.is_empty() and board.live_memory().snapshots.is_empty()
     }
   }
@@ -225,7 +225,9 @@ test "after any storm, those that stay down hold up no action, while enough othe
 
     for id in 0..size { storm.cluster.sense(id, Word(storm.rng.below(64))) }
     storm.keep_retrying()
-    expect storm.cluster.boards.all(board => board.is_down() or board.node().held.is_empty())
+    expect storm.cluster.boards.all(
+      board => board.is_down() or board.node().held_actions.is_empty()
+    )
     actions += storm.cluster.take_notices().count(notice => notice.news is :acted(_))
   }
 

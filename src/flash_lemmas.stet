@@ -1,5 +1,5 @@
 // Why a checkpoint is a true copy of a past state, and why nobody forgets more than flash allows.
-import ./checkpoint { Checkpoint, HeldCheckpoint }
+import ./checkpoint { Checkpoint, PendingCheckpoint }
 import ./frame { Frame }
 import ./node { Node }
 import ./pooling_lemmas { a_run_only_learns }
@@ -28,9 +28,9 @@ pub spec fn is_past(node: Node, checkpoint: Checkpoint) -> Bool {
   checkpoint.links.size == node.links.size
     and checkpoint.choices <= node.handled
     and (every peer, saved in checkpoint.links { saved.taken <= node.links[peer].taken })
-    and every held in node.unwritten.items() {
-      checkpoint.choices <= held.choices
-        and every peer, saved in checkpoint.links { saved.taken <= held.marks[peer].taken }
+    and every pending in node.unwritten.items() {
+      checkpoint.choices <= pending.choices
+        and every peer, saved in checkpoint.links { saved.taken <= pending.marks[peer].taken }
     }
 }
 
@@ -82,18 +82,18 @@ pub proof fn writers_are_past(writer: Node, checkpoint: Checkpoint) {
   claim is_past(writer, checkpoint)
 }
 
-// The event at which a held checkpoint was taken.
-pub spec fn taking_of(line: Timeline, at: Int, held: HeldCheckpoint) -> Int {
+// The event at which a pending checkpoint was taken.
+pub spec fn taking_of(line: Timeline, at: Int, pending: PendingCheckpoint) -> Int {
   opaque
 
-  require line.has(at), line.node(at).unwritten.items().has(held)
+  require line.has(at), line.node(at).unwritten.items().has(pending)
   decreases at
-  claim 0 <= result <= at and line.node(result).is_marked_by(held)
+  claim 0 <= result <= at and line.node(result).is_marked_by(pending)
   claim line.id(result) == line.id(at) and line.run(result) == line.run(at)
 
   previous = line.previous(at) else return at
-  if line.node(previous).unwritten.items().has(held) {
-    taking_of(line, previous, held)
+  if line.node(previous).unwritten.items().has(pending) {
+    taking_of(line, previous, pending)
   } else {
     previous
   }

@@ -94,15 +94,17 @@ proof fn holders_get_their_copies_back(line: Timeline, at: Int, choice: Int) {
   require line.has(choice), line.is_spread(choice), line.has_held(line.id(at), choice)
   claim line.holds(at, choice)
 
-  prove every held in 0..=at {
-    if line.id(held) == line.id(at) and line.holds(held, choice) { line.holds(at, choice) }
+  prove every holder_event in 0..=at {
+    if line.id(holder_event) == line.id(at) and line.holds(holder_event, choice) {
+      line.holds(at, choice)
+    }
   } by {
-    runs_are_in_order(line, held, at)
-    if line.run(held) == line.run(at) {
-      a_run_only_learns(line, held, at)
+    runs_are_in_order(line, holder_event, at)
+    if line.run(holder_event) == line.run(at) {
+      a_run_only_learns(line, holder_event, at)
     } else {
       recovery = recovery_before(line, at)
-      spread_records_are_pooled(line, recovery, choice, held)
+      spread_records_are_pooled(line, recovery, choice, holder_event)
       a_run_only_learns(line, recovery, at)
     }
   }
@@ -148,7 +150,8 @@ proof fn own_history_has_no_gap(line: Timeline, at: Int, position: Int) {
 proof fn actions_wait_for_their_past(line: Timeline, at: Int, held: HeldAction, asking: Int) {
   require 0 <= asking <= at < line.events.size
   require line.id(asking) == line.id(at) and line.run(asking) == line.run(at)
-  require line.node(at).held.items().has(held), line.node(asking).action_count <= held.action.number
+  require line.node(at).held_actions.items().has(held),
+    line.node(asking).action_count <= held.action.number
   decreases at
   claim held.needs.size == line.group.size
   claim every owner, history in line.node(asking).histories {
@@ -158,18 +161,18 @@ proof fn actions_wait_for_their_past(line: Timeline, at: Int, held: HeldAction, 
   held_actions_were_requested(line, at, held)
   if line.previous(at) is some(previous) {
     a_run_only_learns(line, asking, previous)
-    if line.node(previous).held.items().has(held) {
+    if line.node(previous).held_actions.items().has(held) {
       actions_wait_for_their_past(line, previous, held, asking)
     }
   }
 }
 
 proof fn held_actions_were_requested(line: Timeline, at: Int, held: HeldAction) {
-  require line.has(at), line.node(at).held.items().has(held)
+  require line.has(at), line.node(at).held_actions.items().has(held)
   decreases at
   claim held.action.number < line.node(at).action_count
 
-  if line.previous(at) is some(previous) and line.node(previous).held.items().has(held) {
+  if line.previous(at) is some(previous) and line.node(previous).held_actions.items().has(held) {
     held_actions_were_requested(line, previous, held)
   }
 }
@@ -190,7 +193,7 @@ proof fn released_choices_are_spread(
   records_follow_their_effects(line, asking, choice)
   if line.holds(asking, choice) {
     a_run_only_learns(line, asking, release)
-    actions_wait_for_their_past(line, release, line.node(release).held.items()[0], asking)
+    actions_wait_for_their_past(line, release, line.node(release).held_actions.items()[0], asking)
     safe_choices_are_spread(line, release, choice)
   }
 }

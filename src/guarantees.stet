@@ -162,7 +162,7 @@ pub proof fn a_restart_is_from_a_past_state(run: FreeRun, at: Int) {
     node.id == taker.id
       and node.handled == taker.handled
       and node.action_count == taker.action_count
-      and (every held in run.timeline.node(origin.written).held.items() {
+      and (every held in run.timeline.node(origin.written).held_actions.items() {
         held.action.number >= node.action_count
       })
       and every peer, link in node.links {

@@ -69,14 +69,14 @@ pub type History {
 pub fn History.new(group: Group, owner: Id, keeper: Id) -> History {
   require keeper < group.size
   claim result.tolerance == group.tolerance and result.safe == 0 and result.records.size == 0
-  claim result.reach.size == group.size and every held in result.reach { held == 0 }
+  claim result.reach.size == group.size and every reached in result.reach { reached == 0 }
 
   History { owner, keeper, tolerance: group.tolerance, reach: List.filled(group.size, 0) }
 }
 
 // Whether the first `count` records have enough holders for one to outlive any tolerated failure.
 pub spec fn History.is_spread(self, count: Int) -> Bool {
-  @reach.count(held => held >= count) >= @tolerance + 1
+  @reach.count(reached => reached >= count) >= @tolerance + 1
 }
 
 // Whether it has each of the earlier records, apart from those behind a checkpoint.
@@ -120,7 +120,9 @@ pub fn History.note_holder(edit self, holder: Id, count: Size) {
   claim @safe == @records.size or not @is_spread(@safe + 1)
 
   @reach[holder] = max(@reach[holder], count)
-  while @safe < @records.size and @reach.count(held => held > @safe) > @tolerance { @safe += 1 }
+  while @safe < @records.size and @reach.count(reached => reached > @safe) > @tolerance {
+    @safe += 1
+  }
 }
 
 // Stops counting on a controller that has restarted. Safe records stay safe, since that controller
@@ -170,12 +172,12 @@ pub fn History.absorb(edit self, excerpt: Excerpt, former_holders: [Id]) {
   }
 
   // It counts on itself, and on the holders that the peer named and that haven't restarted.
-  claim every holder, held in @reach {
+  claim every holder, reached in @reach {
     is_named = any named in excerpt.holders { named == holder and not former_holders.has(named) }
-    held >= (old @reach)[holder]
-      and (held == (old @reach)[holder]
-        or (holder == @keeper and held <= @records.size)
-        or (is_named and held == excerpt.first + excerpt.choices.size))
+    reached >= (old @reach)[holder]
+      and (reached == (old @reach)[holder]
+        or (holder == @keeper and reached <= @records.size)
+        or (is_named and reached == excerpt.first + excerpt.choices.size))
   }
 
   claim @has_stored(excerpt)
@@ -193,8 +195,8 @@ pub fn History.absorb(edit self, excerpt: Excerpt, former_holders: [Id]) {
 
     position = excerpt.first + at
     if position < @records.forgotten { continue }
-    if @records.get(position) is some(some(held)) {
-      if held != choice { panic("a history has two versions") }
+    if @records.get(position) is some(some(recorded)) {
+      if recorded != choice { panic("a history has two versions") }
     } else {
       @records.set(position, choice)
     }
@@ -269,8 +271,8 @@ fn History.excerpt(self, first: Size, end: Size) -> Excerpt {
   }
 
   if end > @safe {
-    for holder, held in @reach {
-      if held >= end { holders.push(holder) }
+    for holder, reached in @reach {
+      if reached >= end { holders.push(holder) }
     }
   }
 

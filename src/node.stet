@@ -7,7 +7,7 @@
 // program beside `Node.restarted`, whose inputs begin with the old ones from there on.
 part node_checkpoints, node_frames, node_steps
 
-import ./checkpoint { Checkpoint, HeldCheckpoint }
+import ./checkpoint { Checkpoint, PendingCheckpoint }
 import ./frame { Body, Frame, Holding, says_holding }
 import ./group { Choice, Group, Id, Word }
 import ./history { Excerpt, History, covers, says_forgotten, says_held, says_safe }
@@ -35,9 +35,9 @@ pub type Node {
   pub readonly histories: List<History>,  // By owner, including this controller's own.
   pub readonly handled: Size = 0,         // How many choices the program has been given.
   pub readonly links: List<Link>,         // By peer.
-  pub readonly held: Deque<HeldAction> = Deque(),
+  pub readonly held_actions: Deque<HeldAction> = Deque(),
   pub readonly action_count: Size = 0,
-  pub readonly unwritten: Deque<HeldCheckpoint> = Deque(),
+  pub readonly unwritten: Deque<PendingCheckpoint> = Deque(),
   pub readonly replies: List<Frame> = [],
   due: Set<Id> = Set(),         // The peers that are owed traffic.
   is_spread_due: Bool = false,  // Whether to send records out for a new action or checkpoint.
@@ -57,15 +57,15 @@ pub type Node {
   claim every at in 0..@handled { @histories[@id].accounts_for(at) }
 
   // Its unwritten checkpoints are of its own past, and are in order.
-  claim every held in @unwritten.items() {
-    held.marks.size == @group.size
-      and held.needs.size == @group.size
-      and held.choices <= min(@handled, held.needs[@id])
-      and every peer, link in @links { held.marks[peer].taken <= link.taken }
+  claim every pending in @unwritten.items() {
+    pending.marks.size == @group.size
+      and pending.needs.size == @group.size
+      and pending.choices <= min(@handled, pending.needs[@id])
+      and every peer, link in @links { pending.marks[peer].taken <= link.taken }
   }
 
-  claim every at, held in @unwritten.items() {
-    every earlier in 0..at { @unwritten.items()[earlier].is_no_later_than(held) }
+  claim every at, pending in @unwritten.items() {
+    every earlier in 0..at { @unwritten.items()[earlier].is_no_later_than(pending) }
   }
 
   // It stops pooling as soon as everyone has answered.
@@ -85,7 +85,7 @@ pub type Node {
   }
 
   claim every method except [request, release_action] {
-    @held.items() == old @held.items() and @action_count == old @action_count
+    @held_actions.items() == old @held_actions.items() and @action_count == old @action_count
   }
 
   claim every method except [take_checkpoint, note_written] {
@@ -138,11 +138,11 @@ pub spec fn Node.is_at_power_on(self) -> Bool {
   @phase is :running
     and (every count in @restarts { count == 0 })
     and (every history in @histories {
-      history.records.size == 0 and every held in history.reach { held == 0 }
+      history.records.size == 0 and every reached in history.reach { reached == 0 }
     })
     and (every link in @links { link.is_unused() })
     and @handled == 0
-    and @held.is_empty()
+    and @held_actions.is_empty()
     and @unwritten.is_empty()
     and @action_count == 0
     and @replies.is_empty()
@@ -237,16 +237,17 @@ pub fn Node.send(edit self, to: Id, word: Word) {
 
 // Holds a command to a device until every record that's known here is safe.
 pub fn Node.request(edit self, word: Word) {
-  claim (old @held.items()).is_prefix_of(@held.items()) and @held.size == old @held.size + 1
-  claim @held[old @held.size].action == Action { number: old @action_count, word }
+  claim (old @held_actions.items()).is_prefix_of(@held_actions.items())
+    and @held_actions.size == old @held_actions.size + 1
+  claim @held_actions[old @held_actions.size].action == Action { number: old @action_count, word }
   claim @action_count == old @action_count + 1
-  claim @held[old @held.size].needs.size == @histories.size
+  claim @held_actions[old @held_actions.size].needs.size == @histories.size
   claim every owner, history in @histories {
-    @held[old @held.size].needs[owner] == history.records.size
+    @held_actions[old @held_actions.size].needs[owner] == history.records.size
   }
 
   needs = @record_counts()
-  @held.push_back(HeldAction { action: Action { number: @action_count, word }, needs })
+  @held_actions.push_back(HeldAction { action: Action { number: @action_count, word }, needs })
   @action_count += 1
   @is_spread_due = true
 }
@@ -255,19 +256,21 @@ fn Node.record_counts(self) -> List<Size> { @histories.map(history => history.re
 
 pub fn Node.release_action(edit self) -> Action? {
   // The oldest action is released exactly when all that it waits for is safe.
-  claim (result is not none) == (old @held.size > 0 and (old self).are_safe((old @held)[0].needs))
+  claim (result is not none)
+    == (old @held_actions.size > 0 and (old self).are_safe((old @held_actions)[0].needs))
   claim if result is some(action) {
-    action == (old @held)[0].action and @held.items() == (old @held.items())[1..]
+    action == (old @held_actions)[0].action
+      and @held_actions.items() == (old @held_actions.items())[1..]
   } else {
-    @held.items() == old @held.items()
+    @held_actions.items() == old @held_actions.items()
   }
 
   claim if result is some(action) { (old self).may_release(action) }
   claim @action_count == old @action_count
 
-  oldest = try @held.first()
+  oldest = try @held_actions.first()
   if not @has_made_safe(oldest.needs) { return none }
-  @held.pop_front()?.action
+  @held_actions.pop_front()?.action
 }
 
 fn Node.has_made_safe(self, needs: [Size]) -> Bool {
@@ -281,7 +284,9 @@ fn Node.has_made_safe(self, needs: [Size]) -> Bool {
 }
 
 pub spec fn Node.may_release(self, action: Action) -> Bool {
-  @held.items().first() is some(oldest) and oldest.action == action and @are_safe(oldest.needs)
+  @held_actions.items().first() is some(oldest)
+    and oldest.action == action
+    and @are_safe(oldest.needs)
 }
 
 spec fn Node.are_safe(self, needs: [Size]) -> Bool {
@@ -305,8 +310,8 @@ pub spec fn Node.has_stored(self, excerpt: Excerpt) -> Bool {
 spec fn Node.counts_on(self, holder: Int, holdings: [Holding]) -> Bool {
   every holding in holdings {
     @histories.get(holding.owner) is some(history)
-      and history.reach.get(holder) is some(held)
-      and held >= holding.count
+      and history.reach.get(holder) is some(reached)
+      and reached >= holding.count
   }
 }
 
@@ -454,8 +459,8 @@ fn Node.learn_of_restarts(edit self, restarts: [Size]) {
   claim every id, count in @restarts { count == max((old @restarts)[id], restarts[id]) }
   claim @has_learned_nothing_since(old self)
   claim every owner, history in @histories {
-    every peer, held in history.reach {
-      held
+    every peer, reached in history.reach {
+      reached
         == if @restarts[peer] == (old @restarts)[peer] {
           (old @histories)[owner].reach[peer]
         } else {
@@ -532,10 +537,11 @@ fn Node.absorb(edit self, excerpts: [Excerpt], sender_counts: [Size]) -> List<Ho
   }
 
   claim every owner, history in @histories {
-    every holder, held in history.reach {
-      held == (old @histories)[owner].reach[holder]
-        or (holder == @id and held <= history.records.size)
-        or (says_held(excerpts, owner, holder, held) and sender_counts[holder] == @restarts[holder])
+    every holder, reached in history.reach {
+      reached == (old @histories)[owner].reach[holder]
+        or (holder == @id and reached <= history.records.size)
+        or (says_held(excerpts, owner, holder, reached)
+          and sender_counts[holder] == @restarts[holder])
     }
   }
 
@@ -557,9 +563,9 @@ fn Node.note_holdings(edit self, holder: Id, holdings: [Holding]) {
   }
 
   claim every owner, history in @histories {
-    every peer, held in history.reach {
-      held == (old @histories)[owner].reach[peer]
-        or (peer == holder and says_holding(holdings, owner, held))
+    every peer, reached in history.reach {
+      reached == (old @histories)[owner].reach[peer]
+        or (peer == holder and says_holding(holdings, owner, reached))
     }
   }
 
@@ -582,7 +588,7 @@ pub fn Node.is_waiting(self) -> Bool {
 }
 
 // Whether an action or a checkpoint is waiting for records to become safe.
-fn Node.needs_helpers(self) -> Bool { not @held.is_empty() or not @unwritten.is_empty() }
+fn Node.needs_helpers(self) -> Bool { not @held_actions.is_empty() or not @unwritten.is_empty() }
 
 pub fn Node.retry(edit self) {
   for peer, link in @links {

@@ -8,7 +8,7 @@ pub fn Node.take_checkpoint(edit self) {
   claim @unwritten.size == old @unwritten.size + 1
   claim (old self).is_marked_by(@unwritten[old @unwritten.size])
 
-  @unwritten.push_back(HeldCheckpoint {
+  @unwritten.push_back(PendingCheckpoint {
     choices: @handled,
     action_count: @action_count,
     marks: @links.map(link => link.mark()),
@@ -18,14 +18,14 @@ pub fn Node.take_checkpoint(edit self) {
   @is_spread_due = true
 }
 
-// Whether `held` is of the controller just as it is, and waits for every record that it has.
-pub spec fn Node.is_marked_by(self, held: HeldCheckpoint) -> Bool {
-  held.choices == @handled
-    and held.action_count == @action_count
-    and held.marks.size == @links.size
-    and held.needs.size == @histories.size
-    and (every peer, link in @links { held.marks[peer] == link.mark() })
-    and every owner, history in @histories { held.needs[owner] == history.records.size }
+// Whether `pending` is of the controller just as it is, and waits for every record that it has.
+pub spec fn Node.is_marked_by(self, pending: PendingCheckpoint) -> Bool {
+  pending.choices == @handled
+    and pending.action_count == @action_count
+    and pending.marks.size == @links.size
+    and pending.needs.size == @histories.size
+    and (every peer, link in @links { pending.marks[peer] == link.mark() })
+    and every owner, history in @histories { pending.needs[owner] == history.records.size }
 }
 
 // Returns the oldest unwritten checkpoint, once it may be written. Then call `note_written`.
@@ -38,7 +38,7 @@ pub fn Node.checkpoint_to_write(self) -> Checkpoint? {
 
   // An earlier action never waits for more records than a checkpoint does. So it's no delay to have
   // it released first, and then a crash can't lose it.
-  if @held.any(held => held.action.number < oldest.action_count) { return none }
+  if @held_actions.any(held => held.action.number < oldest.action_count) { return none }
 
   Checkpoint {
     choices: oldest.choices,
@@ -52,16 +52,16 @@ pub fn Node.checkpoint_to_write(self) -> Checkpoint? {
 pub spec fn Node.may_write(self) -> Bool {
   @unwritten.items().first() is some(oldest)
     and @are_safe(oldest.needs)
-    and every held in @held.items() { held.action.number >= oldest.action_count }
+    and every held in @held_actions.items() { held.action.number >= oldest.action_count }
 }
 
-// Whether `checkpoint` is `held`, with the messages and the restart counts that are here.
-pub spec fn Node.fills_in(self, held: HeldCheckpoint, checkpoint: Checkpoint) -> Bool {
-  checkpoint.choices == held.choices
-    and checkpoint.action_count == held.action_count
+// Whether `checkpoint` is `pending`, with the messages and the restart counts that are here.
+pub spec fn Node.fills_in(self, pending: PendingCheckpoint, checkpoint: Checkpoint) -> Bool {
+  checkpoint.choices == pending.choices
+    and checkpoint.action_count == pending.action_count
     and checkpoint.restarts == @restarts
-    and held.marks.size == @links.size
-    and every peer, link in checkpoint.links { @links[peer].is_saved_in(link, held.marks[peer]) }
+    and pending.marks.size == @links.size
+    and every peer, link in checkpoint.links { @links[peer].is_saved_in(link, pending.marks[peer]) }
 }
 
 // The checkpoint from `checkpoint_to_write` is now in flash, so the records and the messages behind
@@ -94,11 +94,11 @@ pub spec fn Node.is_rebuilt_from(self, checkpoint: Checkpoint) -> Bool {
     and (every owner, history in @histories {
       history.records.size == (if owner == @id { checkpoint.choices } else { 0 })
         and history.records.forgotten == history.records.size
-        and every held in history.reach { held == 0 }
+        and every reached in history.reach { reached == 0 }
     })
     and @handled == checkpoint.choices
     and @action_count == checkpoint.action_count
-    and @held.is_empty()
+    and @held_actions.is_empty()
     and @unwritten.is_empty()
     and @replies.is_empty()
 }

@@ -78,13 +78,13 @@ pub spec fn Node.holders_follow(self, earlier: Node, heard: Frame?) -> Bool {
   require @group == earlier.group
 
   every owner, history in @histories {
-    every holder, held in history.reach {
-      held == 0
-        or (holder == @id and held <= history.records.size)
+    every holder, reached in history.reach {
+      reached == 0
+        or (holder == @id and reached <= history.records.size)
         or (heard is some(frame)
-          and frame.vouches_for(owner, holder, held)
+          and frame.vouches_for(owner, holder, reached)
           and frame.restarts.get(holder) == @restarts[holder])
-        or (held == earlier.histories[owner].reach[holder]
+        or (reached == earlier.histories[owner].reach[holder]
           and @restarts[holder] == earlier.restarts[holder])
     }
   }
@@ -141,8 +141,8 @@ pub spec fn Node.is_decided_by(self, standings: [Standing]) -> Bool {
 
 // A newly held action has the next number, and waits for every record that was known.
 pub spec fn Node.actions_follow(self, earlier: Node) -> Bool {
-  @action_count >= earlier.action_count and every held in @held.items() {
-    earlier.held.items().has(held)
+  @action_count >= earlier.action_count and every held in @held_actions.items() {
+    earlier.held_actions.items().has(held)
       or (held.action.number == earlier.action_count
         and @action_count > earlier.action_count
         and held.needs.size == earlier.histories.size
@@ -150,14 +150,14 @@ pub spec fn Node.actions_follow(self, earlier: Node) -> Bool {
   }
 }
 
-// The program only moves on, and a newly held checkpoint is of the controller as it was.
+// The program only moves on, and a newly taken checkpoint is of the controller as it was.
 pub spec fn Node.checkpoints_follow(self, earlier: Node) -> Bool {
   require @group == earlier.group
 
   @handled >= earlier.handled
     and (every peer, link in @links { link.taken >= earlier.links[peer].taken })
-    and every held in @unwritten.items() {
-      earlier.unwritten.items().has(held) or earlier.is_marked_by(held)
+    and every pending in @unwritten.items() {
+      earlier.unwritten.items().has(pending) or earlier.is_marked_by(pending)
     }
 }
 

@@ -222,18 +222,18 @@ pub proof fn spread_records_are_pooled(line: Timeline, recovery: Int, choice: In
 
   standings = standings_at(line, recovery)
   reaches_a_holder(standings, line.group.tolerance, line.holders(choice))
-  prove every held in 0..line.events.size {
-    if line.holds(held, choice) and standings[line.id(held)] is :intact {
+  prove every holder_event in 0..line.events.size {
+    if line.holds(holder_event, choice) and standings[line.id(holder_event)] is :intact {
       line.holds(recovery, choice)
     }
   } by {
-    if is_outlived(line, held, recovery) {
-      answer = answer_to(line, recovery, line.id(held))
+    if is_outlived(line, holder_event, recovery) {
+      answer = answer_to(line, recovery, line.id(holder_event))
       earlier = recovery_before(line, answer)
-      spread_records_are_pooled(line, earlier, choice, held)
+      spread_records_are_pooled(line, earlier, choice, holder_event)
       a_run_only_learns(line, earlier, answer)
     } else {
-      survivors_records_are_pooled(line, recovery, held, choice, outlived)
+      survivors_records_are_pooled(line, recovery, holder_event, choice, outlived)
     }
   }
 }

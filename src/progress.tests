@@ -30,7 +30,9 @@ fn running_nodes<P: Program + Copy + Equal>(cluster: Cluster<P>) -> List<Node> {
   cluster.boards.filter_map(board => if board.has_failed() { none } else { some(board.node()) })
 }
 
-fn has_nothing_held(node: Node) -> Bool { node.held.is_empty() and node.unwritten.is_empty() }
+fn has_nothing_held(node: Node) -> Bool {
+  node.held_actions.is_empty() and node.unwritten.is_empty()
+}
 
 // Each message is in the receiver's memory, or else is behind its checkpoint.
 fn has_all_messages(receiver: Node, sender: Node) -> Bool {
@@ -78,8 +80,8 @@ pub fn expect_progress_despite_restarts<P: Program + Copy + Equal>(
   for at, node in after {
     for sender in before { expect has_all_messages(node, sender) }
     if after.size > node.group.tolerance {
-      expect node.held.all(held => held.action.number >= before[at].action_count)
-      expect node.unwritten.all(held => held.choices > before[at].handled)
+      expect node.held_actions.all(held => held.action.number >= before[at].action_count)
+      expect node.unwritten.all(pending => pending.choices > before[at].handled)
     }
   }
 }

@@ -90,8 +90,8 @@ pub proof fn records_are_real(line: Timeline, at: Int, owner: Int, position: Int
 pub spec fn is_live(line: Timeline, choice: Int, at: Int) -> Bool {
   require line.has(at), line.has(choice)
 
-  line.is_spread(choice) or any held in 0..line.events.size {
-    line.holds(held, choice) and not is_outlived(line, held, at)
+  line.is_spread(choice) or any holder_event in 0..line.events.size {
+    line.holds(holder_event, choice) and not is_outlived(line, holder_event, at)
   }
 }
 
@@ -103,10 +103,12 @@ proof fn live_choices_are_pooled(line: Timeline, at: Int, choice: Int, recovery:
   claim line.holds(recovery, choice)
 
   if line.is_spread(choice) { spread_records_are_pooled(line, recovery, choice, choice) }
-  prove every held in 0..line.events.size {
-    if line.holds(held, choice) and not is_outlived(line, held, at) { line.holds(recovery, choice) }
+  prove every holder_event in 0..line.events.size {
+    if line.holds(holder_event, choice) and not is_outlived(line, holder_event, at) {
+      line.holds(recovery, choice)
+    }
   } by {
-    survivors_records_are_pooled(line, recovery, held, choice, choice)
+    survivors_records_are_pooled(line, recovery, holder_event, choice, choice)
   }
 }
 
@@ -146,22 +148,23 @@ pub proof fn live_choices_agree(line: Timeline, at: Int, one: Int, other: Int) {
   if other < one { live_choices_arent_replaced(line, at, other, one) }
 }
 
-// Whether `held` is a state of the holder's run, as `at` knows it, that had reached the position.
+// Whether `holder_event` is a state of the holder's run, as `at` knows it, that had reached the
+// position.
 spec fn is_receipt(
   line: Timeline,
   at: Int,
   owner: Int,
   position: Int,
   holder: Int,
-  held: Int,
+  holder_event: Int,
 ) -> Bool {
   require line.has(at), 0 <= owner < line.group.size, 0 <= holder < line.group.size
 
-  0 <= held <= at
-    and line.id(held) == holder
-    and line.run(held) == line.node(at).restarts[holder]
-    and knows_as_much(line, at, held)
-    and position < line.node(held).histories[owner].records.size
+  0 <= holder_event <= at
+    and line.id(holder_event) == holder
+    and line.run(holder_event) == line.node(at).restarts[holder]
+    and knows_as_much(line, at, holder_event)
+    and position < line.node(holder_event).histories[owner].records.size
 }
 
 // Nobody is counted as a holder without having been one.
@@ -169,7 +172,7 @@ proof fn holders_are_real(line: Timeline, at: Int, owner: Int, position: Int, ho
   require line.has(at), 0 <= owner < line.group.size, 0 <= holder < line.group.size
   require 0 <= position < line.node(at).histories[owner].reach[holder]
   decreases at
-  claim any held in 0..=at { is_receipt(line, at, owner, position, holder, held) }
+  claim any holder_event in 0..=at { is_receipt(line, at, owner, position, holder, holder_event) }
 
   unfold can_follow(line.events, at, line.events[at])
   if is_receipt(line, at, owner, position, holder, at) { return }
@@ -196,27 +199,27 @@ pub spec fn is_settled(line: Timeline, at: Int, owner: Int, position: Int) -> Bo
 }
 
 // A state that has reached a live choice's position either holds that very choice, or needn't.
-proof fn same_position_same_choice(line: Timeline, at: Int, choice: Int, held: Int) {
-  require line.has(at), line.has(held), line.is_choice(choice), is_live(line, choice, at)
-  require knows_as_much(line, at, choice), knows_as_much(line, at, held)
-  require not is_outlived(line, held, at)
-  require line.node(held).histories[line.id(choice)].accounts_for(line.position(choice))
-    or is_settled(line, held, line.id(choice), line.position(choice))
-  claim line.holds(held, choice) or line.is_spread(choice)
+proof fn same_position_same_choice(line: Timeline, at: Int, choice: Int, holder_event: Int) {
+  require line.has(at), line.has(holder_event), line.is_choice(choice), is_live(line, choice, at)
+  require knows_as_much(line, at, choice), knows_as_much(line, at, holder_event)
+  require not is_outlived(line, holder_event, at)
+  require line.node(holder_event).histories[line.id(choice)].accounts_for(line.position(choice))
+    or is_settled(line, holder_event, line.id(choice), line.position(choice))
+  claim line.holds(holder_event, choice) or line.is_spread(choice)
 
   (owner, position) = (line.id(choice), line.position(choice))
-  if line.node(held).histories[owner].accounts_for(position) {
-    records_are_real(line, held, owner, position)
+  if line.node(holder_event).histories[owner].accounts_for(position) {
+    records_are_real(line, holder_event, owner, position)
   }
 
   prove every other in 0..line.events.size {
     if is_choice_at(line, other, owner, position)
-        and (line.holds(held, other)
-          or (line.is_spread(other) and knows_as_much(line, held, other))) {
+        and (line.holds(holder_event, other)
+          or (line.is_spread(other) and knows_as_much(line, holder_event, other))) {
       other == choice
     }
   } by {
-    if line.holds(held, other) { holders_are_informed(line, held, other) }
+    if line.holds(holder_event, other) { holders_are_informed(line, holder_event, other) }
     live_choices_agree(line, at, choice, other)
   }
 }
@@ -261,16 +264,16 @@ pub proof fn safe_records_are_spread(line: Timeline, at: Int, owner: Int, positi
       }
     } by {
       holders_are_real(line, at, owner, position, holder)
-      prove every held in 0..=at {
-        if is_receipt(line, at, owner, position, holder, held) {
-          line.holds(held, choice) or line.is_spread(choice)
+      prove every holder_event in 0..=at {
+        if is_receipt(line, at, owner, position, holder, holder_event) {
+          line.holds(holder_event, choice) or line.is_spread(choice)
         }
       } by {
-        if not line.node(held).histories[owner].accounts_for(position) {
-          safe_records_are_spread(line, held, owner, position)
+        if not line.node(holder_event).histories[owner].accounts_for(position) {
+          safe_records_are_spread(line, holder_event, owner, position)
         }
 
-        same_position_same_choice(line, at, choice, held)
+        same_position_same_choice(line, at, choice, holder_event)
       }
     }
 
@@ -281,8 +284,8 @@ pub proof fn safe_records_are_spread(line: Timeline, at: Int, owner: Int, positi
 }
 
 proof fn counts_at_most(reach: [Size], count: Int, holders: [Bool]) {
-  require reach.size == holders.size, every id, held in reach { held < count or holders[id] }
-  claim reach.count(held => held >= count) <= holders.count(is_holder => is_holder)
+  require reach.size == holders.size, every id, reached in reach { reached < count or holders[id] }
+  claim reach.count(reached => reached >= count) <= holders.count(is_holder => is_holder)
 }
 
 pub proof fn safe_choices_are_spread(line: Timeline, at: Int, choice: Int) {
@@ -348,15 +351,17 @@ pub proof fn records_follow_their_effects(line: Timeline, at: Int, choice: Int) 
       // The frame may leave the record out, as this run had it already.
       holders_are_informed(line, source, choice)
       holders_are_real(line, source, owner, position, line.id(at))
-      prove every held in 0..=source {
-        if is_receipt(line, source, owner, position, line.id(at), held) { line.holds(at, choice) }
+      prove every holder_event in 0..=source {
+        if is_receipt(line, source, owner, position, line.id(at), holder_event) {
+          line.holds(at, choice)
+        }
       } by {
-        if not line.node(held).histories[owner].accounts_for(position) {
-          safe_records_are_spread(line, held, owner, position)
+        if not line.node(holder_event).histories[owner].accounts_for(position) {
+          safe_records_are_spread(line, holder_event, owner, position)
         }
 
-        same_position_same_choice(line, source, choice, held)
-        a_run_only_learns(line, held, at)
+        same_position_same_choice(line, source, choice, holder_event)
+        a_run_only_learns(line, holder_event, at)
       }
     } else {
       prove line.heard(at) is some(frame) and covers(frame.excerpts(), owner, position)

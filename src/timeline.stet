@@ -110,7 +110,7 @@ pub spec fn can_write(writer: Node, checkpoint: Checkpoint, taker: Node) -> Bool
     and (every owner, history in taker.histories {
       history.records.size <= writer.histories[owner].safe
     })
-    and (every held in writer.held.items() { held.action.number >= taker.action_count })
+    and (every held in writer.held_actions.items() { held.action.number >= taker.action_count })
     and (every peer, count in writer.restarts {
       peer == writer.id or checkpoint.restarts[peer] == count
     })
