@@ -105,12 +105,14 @@ pub type FreeRun {
 
 // Every controller is off at first.
 pub fn FreeRun.new(group: Group) -> FreeRun {
+  // A shorthand is only used while its controller is up, and each start makes a new one.
+  placeholder = Shorthand.new([])
   FreeRun {
     group,
     nodes: List.filled(group.size, none),
     starts: List.filled(group.size, 0),
     flash: List.filled(group.size, Checkpoint.at_power_on(group.size)),
-    shorthands: List.filled(group.size, Shorthand.new([])),
+    shorthands: List.filled(group.size, placeholder),
     timeline: proof_only(Timeline.empty(group)),
     origins: proof_only(range_list(0, group.size).map(_ => Origin { taken: -1, written: -1 })),
   }

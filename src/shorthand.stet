@@ -6,6 +6,7 @@
 // Node sends.
 import ./frame { Frame }
 import ./group { Id }
+import ./wire
 import ./wire_frame { Counts, WireFrame, tells_of_restarts }
 
 pub type Shorthand {
@@ -69,7 +70,7 @@ pub fn Shorthand.shorten(self, take frame: Frame) -> WireFrame {
     :zero
   } else if @peers.has(to) and restarts == @restarts {
     :agreed(restarts.sum(), receiver: restarts[to])
-  } else if 1 + 2 * restarted < restarts.size {
+  } else if wire.is_sparse_shorter(restarted, restarts.size) {
     :sparse(restarts)
   } else {
     :full(restarts)

@@ -28,10 +28,13 @@ const kind_mask: u8 = 0x07
 type Form = full | sparse | zero | agreed
 
 const form_shift = 3
+const form_mask: u8 = 0x03
 
-// The two after those have the lowest bits of an agreed total. So the rest of it fits in one byte,
-// even when every controller of the largest group has restarted.
-const total_shift = 5
+// The two after those are spare, so they carry the lowest bits of an agreed total. The rest of it
+// then fits in one byte, even when every controller of the largest group has restarted.
+const spare_shift = 5
+const spare_bits = 2
+const spare_mask = (1 << spare_bits) - 1
 
 // This is set in the kind's byte if the frame tells of any checkpoint. Otherwise the counts that
 // would tell of one are left out, so they cost nothing until a checkpoint has been written.
@@ -73,7 +76,7 @@ fn flags_of(counts: Counts) -> u8 {
     :full(_) => Form.full.flags()
     :sparse(_) => Form.sparse.flags()
     :zero => Form.zero.flags()
-    :agreed(total, _) => Form.agreed.flags() | (u8(total % 4) << total_shift)
+    :agreed(total, _) => Form.agreed.flags() | (u8(total & spare_mask) << spare_shift)
   }
 }
 
@@ -84,6 +87,14 @@ type Writer {
   has_checkpoints: Bool,
   record_bytes: Size = 0,
   checkpoint_bytes: Size = 0,
+}
+
+// Whether `Writer.counts` takes fewer bytes for the sparse form than for the full one, when
+// `restarted` of a group's `size` counts aren't zero. Those counts take the same bytes in both.
+pub fn is_sparse_shorter(restarted: Size, size: Size) -> Bool {
+  sparse_overhead = 1 + restarted  // A byte says how many there are, and each has an address.
+  zeros = size - restarted         // The full form spends a byte on each of these.
+  sparse_overhead < zeros
 }
 
 fn Writer.counts(edit self, counts: Counts) {
@@ -99,7 +110,7 @@ fn Writer.counts(edit self, counts: Counts) {
     }
     :zero => {}
     :agreed(total, receiver) => {
-      @number(total / 4)
+      @number(total >> spare_bits)
       @number(receiver)
     }
   }
@@ -201,7 +212,7 @@ fn Reader.frame(edit self) -> WireFrame {
 }
 
 fn Reader.counts(edit self, code: u8) -> Counts {
-  match Form.all[(code >> form_shift) & 3] {
+  match Form.all[(code >> form_shift) & form_mask] {
     :full => {
       var restarts = List<Size>()
       for _ in 0..@size { restarts.push(@number()) }
@@ -218,7 +229,8 @@ fn Reader.counts(edit self, code: u8) -> Counts {
     }
     :zero => :zero
     :agreed => {
-      total = Size.of(@number() * 4 + Int((code >> total_shift) & 3)) else fail Malformed {}
+      lowest_bits = Int((code >> spare_shift) & spare_mask)
+      total = Size.of((@number() << spare_bits) + lowest_bits) else fail Malformed {}
       :agreed(total, receiver: @number())
     }
   }

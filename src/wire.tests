@@ -33,6 +33,15 @@ test "sparse counts cost two bytes for each controller that has restarted, and o
   expect cost_of(:sparse(List.filled_by(256, id => Int(id % 100 == 0)))) == 7
 }
 
+test "is_sparse_shorter agrees with the bytes that are written" {
+  (size, count) = (each(2, 3, 4, 5, 255, 256), each(1, 200))
+  for restarted in 1..=size {
+    restarts: List<Size> = List.filled_by(size, id => if id < restarted { count } else { 0 })
+    expect is_sparse_shorter(restarted, size)
+      == (cost_of(:sparse(restarts)) < cost_of(:full(restarts)))
+  }
+}
+
 test "every frame reads back" (from: Id, to: Id, count: Size, body: Body) {
   restarts: List<Size> = List.filled_by(256, id => if id == from or id == to { count } else { 0 })
   counts = each(
