@@ -255,53 +255,12 @@ fn FreeRun.post(edit self, id: Id, frame: Frame, has_short_counts: Bool) {
 
 // Delivers a copy of `wire[at]`, which is all that its receiver has to go on.
 pub fn FreeRun.deliver(edit self, at: Size) {
-  var node = @node(@wire[at].to)
-  reading = @shorthands[node.id].expand(@wire[at])
-  spec frame = @network[at]
-  spec previous = @timeline.latest(frame.to)
-  proof counts_are_read_well(@timeline, @shorthands[node.id], @wire[at], frame, reading)
-  spec cause: Cause = if node.is_stale(reading) {
-    :ran(previous)
-  } else {
-    :heard(previous, @timeline.author_of(frame), frame)
-  }
-
-  spec before = node
+  sent = @wire[at]
+  var node = @node(sent.to), shorthand = copy @shorthands[sent.to]
+  reading = shorthand.expand(sent)
   node.receive(reading)
-  prove if not before.is_stale(reading) {
-    node.follows(before, frame) and node.forgets_only(before, frame)
-  } by {
-    readings_do_the_same(node, before, frame, reading)
-  }
-
-  proof stays_past(node, before, @flash[frame.to])
-  prove keeps_what_flash_lacks(node, @flash) by {
-    if before.is_stale(reading) {
-      calls_forget_nothing(node, before, @flash)
-    } else {
-      news_of_checkpoints_is_true(
-        node,
-        before,
-        frame,
-        @timeline.node(@timeline.author_of(frame)),
-        @flash,
-      )
-    }
-  }
-
-  spec earlier = @shorthands[node.id]
-  var shorthand = copy @shorthands[node.id]
   shorthand.note(reading, node.restarts)
-  proof counts_stay_dated(shorthand, earlier, earlier.restarts)
-  prove every event in @timeline.events {
-    if can_date(earlier, event.node.restarts) { can_date(shorthand, event.node.restarts) }
-  } by {
-    counts_stay_dated(shorthand, earlier, event.node.restarts)
-  }
-
-  @timeline = proof_only(@timeline.with_event(Event { node, cause }))
-  @shorthands[node.id] = shorthand
-  @nodes[node.id] = node
+  @note_delivery(at, reading, node, shorthand)
 }
 
 fn FreeRun.node(self, id: Id) -> Node { @nodes[id] else panic("the controller is down") }
@@ -325,4 +284,84 @@ fn FreeRun.note_call(edit self, take node: Node) {
   @timeline =
     proof_only(@timeline.with_event(Event { node, cause: :ran(@timeline.latest(node.id)) }))
   @nodes[node.id] = node
+}
+
+// Stores a controller's state and its shorthand, after it has read `wire[at]` as `reading` and has
+// received that.
+fn FreeRun.note_delivery(
+  edit self,
+  at: Size,
+  reading: Frame,
+  take node: Node,
+  take shorthand: Shorthand,
+) {
+  proved require at < @wire.size and @wire[at].to == node.id
+  proved require @nodes.get(node.id) is some(some(before)) and has_received(node, before, reading)
+  proved require @shorthands[node.id].reads_as(@wire[at], reading)
+  proved require has_noted(shorthand, @shorthands[node.id], reading, node.restarts)
+
+  spec frame = @network[at]
+  spec previous = @timeline.latest(node.id)
+  spec before = @timeline.node(previous)
+  spec author = @timeline.author_of(frame)
+  spec earlier = @shorthands[node.id]
+
+  // The reading has done just what the frame would have, so the timeline can have the frame.
+  proof counts_are_read_well(@timeline, earlier, @wire[at], frame, reading)
+  prove if not before.is_stale(reading) {
+    node.follows(before, frame) and node.forgets_only(before, frame)
+  } by {
+    readings_do_the_same(node, before, frame, reading)
+  }
+
+  // The controller has forgotten nothing that flash lacks.
+  proof stays_past(node, before, @flash[node.id])
+  prove keeps_what_flash_lacks(node, @flash) by {
+    if before.is_stale(reading) {
+      calls_forget_nothing(node, before, @flash)
+    } else {
+      news_of_checkpoints_is_true(node, before, frame, @timeline.node(author), @flash)
+    }
+  }
+
+  // The shorthand can still date all the counts that it could before.
+  proof counts_stay_dated(shorthand, earlier, earlier.restarts)
+  prove every event in @timeline.events {
+    if can_date(earlier, event.node.restarts) { can_date(shorthand, event.node.restarts) }
+  } by {
+    counts_stay_dated(shorthand, earlier, event.node.restarts)
+  }
+
+  spec cause: Cause = if before.is_stale(reading) {
+    :ran(previous)
+  } else {
+    :heard(previous, author, frame)
+  }
+
+  // A stale frame counts as no frame at all. The proof is much quicker with the two cases apart.
+  prove can_follow(@timeline.events, @timeline.events.size, Event { node, cause }) by {
+    cases before.is_stale(reading)
+  }
+
+  @timeline = proof_only(@timeline.with_event(Event { node, cause }))
+  @shorthands[node.id] = shorthand
+  @nodes[node.id] = node
+}
+
+// What the guarantees need of `Node.receive`'s claims.
+spec fn has_received(node: Node, before: Node, frame: Frame) -> Bool {
+  node.follows(before, before.accepted(frame))
+    and node.forgets_only(before, before.accepted(frame))
+    and frame.restarts.size == node.restarts.size
+    and (every id, count in node.restarts { count == max(before.restarts[id], frame.restarts[id]) })
+    and every reply in node.replies { before.replies.has(reply) or node.is_author_of(reply) }
+}
+
+// What the guarantees need of `Shorthand.note`'s claims.
+spec fn has_noted(shorthand: Shorthand, earlier: Shorthand, frame: Frame, known: [Size]) -> Bool {
+  shorthand.restarts == known and shorthand.has_dated_changes_since(earlier) and every peer: Id {
+    if shorthand.peers.has(peer) {
+      (peer == frame.from and frame.restarts == known) or earlier.has_agreed(peer, known)
+    }
+  }
 }
