@@ -1,6 +1,7 @@
 // These tests are harsher than any elevator: everyone talks to everyone, any frame may turn up at
 // any later time, and crashes are frequent. The referee fails a test as soon as a rule is broken.
 import random
+import ./harness { Herald, Tally, deliver_all }
 import ./link { Link, Mark }
 import ./program { Effect }
 import ./progress { expect_progress, expect_progress_despite_restarts }
@@ -90,11 +91,8 @@ fn Storm.calm_down(edit self) {
 fn Storm.keep_retrying(edit self) {
   for _ in 0..10 {
     for id in 0..@cluster.size() { @cluster.retry(id) }
-    loop {
-      @in_flight.append(@cluster.take_frames())
-      if @in_flight.is_empty() { break }
-      for sent in replace(edit @in_flight, []) { @cluster.deliver(sent) }
-    }
+    for sent in replace(edit @in_flight, []) { @cluster.deliver(sent) }
+    deliver_all(edit @cluster)
   }
 }
 
@@ -124,7 +122,7 @@ test "within the limit, the rules hold and everyone recovers" {
   interval = each(intervals)
   has_short_counts = each(false, true)
   (size, tolerance) = each((2, 1), (3, 1), (3, 2), (4, 1), (4, 2), (4, 3), (5, 2), (6, 3))
-  var abandoned = 0, cut_short = 0, actions = 0, from_checkpoints = 0
+  var tally = Tally {}
   for seed in 0..1000 {
     var storm = Storm.new(size, tolerance, seed, interval, has_short_counts)
     storm.rage(steps: 600, overlap: tolerance)
@@ -134,17 +132,12 @@ test "within the limit, the rules hold and everyone recovers" {
 
     notices = storm.cluster.take_notices()
     storm.expect_each_checkpoint_once(notices)
-    for notice in notices {
-      if notice.news is :restarted(1..) { from_checkpoints += 1 }
-      if notice.news is :pooled(_, count) { abandoned += count }
-      if notice.news is :replayed(_, false) { cut_short += 1 }
-      if notice.news is :acted(_) { actions += 1 }
-    }
+    tally.add(notices)
   }
 
   // The storms have to reach the cases that they're here for.
-  expect abandoned > 0 and cut_short > 0 and actions > 0
-  expect (from_checkpoints > 0) == (interval is not none)
+  expect tally.abandoned > 0 and tally.cut_short > 0 and tally.actions > 0
+  expect (tally.from_checkpoints > 0) == (interval is not none)
 }
 
 test "past the limit, the rules still hold, and the run either settles or halts" {
@@ -158,7 +151,7 @@ test "past the limit, the rules still hold, and the run either settles or halts"
     storm.rage(steps: 200, overlap: tolerance)
     storm.rage(steps: 200, overlap: size)
     storm.calm_down()
-    has_halted = storm.cluster.take_notices().any(notice => notice.news is :halted)
+    has_halted = Tally.of(storm.cluster.take_notices()).halts > 0
     expect storm.cluster.is_settled() != has_halted
     halts += Int(has_halted)
   }
@@ -211,7 +204,7 @@ test "a replay doesn't make a device act again" {
 test "after any storm, those that stay down hold up no action, while enough others are running" {
   set_time_limit(120s)
   (size, tolerance) = each((3, 1), (4, 1), (4, 2), (5, 2), (6, 2), (6, 3))
-  var actions = 0
+  var tally = Tally {}
   for seed in 0..200 {
     var storm = Storm.new(size, tolerance, seed)
     storm.rage(steps: 200, overlap: tolerance)
@@ -228,10 +221,10 @@ test "after any storm, those that stay down hold up no action, while enough othe
     expect storm.cluster.boards.all(
       board => board.is_down() or board.node().held_actions.is_empty()
     )
-    actions += storm.cluster.take_notices().count(notice => notice.news is :acted(_))
+    tally.add(storm.cluster.take_notices())
   }
 
-  expect actions > 0
+  expect tally.actions > 0
 }
 
 // A frame, beside the counts that its sender really had.
@@ -298,16 +291,6 @@ test "short counts are sent whenever they may be, and are never misread, however
   expect agreed > 0 and lookalikes > 0 and outdated > 0
 }
 
-// A program that acts on each reading, and tells some of its peers of it.
-data Herald { peers: List<Id> }
-
-Herald is Program {
-  fn react(edit self, input: Input) -> List<Effect> {
-    :reading(word) = input else return []
-    @peers.map(peer => Effect.send(peer, word)) + [:act(word)]
-  }
-}
-
 // Returns each subset of the controllers 1 to `size - 1`.
 fn peer_sets(size: Size) -> List<List<Id>> {
   peers = List.filled_by(size - 1, at => Id(at + 1))
@@ -324,7 +307,7 @@ test "an action gets out exactly when enough are running, whoever is down or is 
       cluster.sense(0, 5)
       for _ in 0..size {
         cluster.retry(0)
-        cluster.deliver_all()
+        deliver_all(edit cluster)
       }
 
       has_acted = cluster.take_notices().has(Notice { id: 0, news: :acted(5) })
@@ -342,15 +325,15 @@ fn Cluster.die_while_restarting(edit self, id: Id, hearers: [Id]) {
   }
 
   @crash(id)
-  @deliver_all()
+  deliver_all(edit self)
 }
 
 test "an action gets out though its controller missed the restart of one that then died" {
-  var cluster = Cluster.new(List.filled(6, Herald { peers: [] }), tolerance: 2)
+  var cluster = Cluster.new(List.filled(6, Herald {}), tolerance: 2)
   cluster.die_while_restarting(5, hearers: [1, 2, 3, 4])
   cluster.sense(0, 5)
   for _ in 0..1000 {
-    cluster.deliver_all()
+    deliver_all(edit cluster)
     cluster.retry(0)
   }
 
@@ -387,7 +370,7 @@ test "when a storm ends with some down for good, the rest finish their work and 
   (size, tolerance) = each((3, 1), (4, 1), (4, 2), (5, 2), (6, 2), (6, 3))
   interval = each(intervals)
   has_short_counts = each(false, true)
-  var disagreements = 0, actions = 0
+  var disagreements = 0, tally = Tally {}
   for seed in 0..500 {
     var storm = Storm.new(size, tolerance, seed, interval, has_short_counts)
     storm.rage(steps: 150, overlap: tolerance)
@@ -403,10 +386,10 @@ test "when a storm ends with some down for good, the rest finish their work and 
     disagreements += Int(views.size > 1)
     _ = storm.cluster.take_notices()
     expect_progress(edit storm.cluster, rounds: 2 * size)
-    actions += storm.cluster.take_notices().count(notice => notice.news is :acted(_))
+    tally.add(storm.cluster.take_notices())
   }
 
-  expect disagreements > 0 and actions > 0
+  expect disagreements > 0 and tally.actions > 0
 }
 
 test "after any storm, those that keep restarting hold up no others, and then can recover" {
@@ -414,7 +397,7 @@ test "after any storm, those that keep restarting hold up no others, and then ca
   (size, tolerance) = each((3, 1), (4, 1), (4, 2), (5, 2), (6, 2), (6, 3))
   interval = each(intervals)
   has_short_counts = each(false, true)
-  var actions = 0, recoveries = 0, abandoned = 0
+  var tally = Tally {}
   for seed in 0..300 {
     var storm = Storm.new(size, tolerance, seed, interval, has_short_counts)
     storm.rage(steps: 150, overlap: tolerance)
@@ -434,17 +417,12 @@ test "after any storm, those that keep restarting hold up no others, and then ca
       expect_progress_despite_restarts(edit storm.cluster, rounds: 2 * size, edit storm.rng)
     }
 
-    for notice in storm.cluster.take_notices() {
-      actions += Int(notice.news is :acted(_))
-      recoveries += Int(notice.news is :pooled(_, _))
-      if notice.news is :pooled(_, count) { abandoned += count }
-    }
-
+    tally.add(storm.cluster.take_notices())
     storm.calm_down()
     expect storm.cluster.is_settled()
   }
 
-  expect actions > 0 and recoveries > 0 and abandoned > 0
+  expect tally.actions > 0 and tally.recoveries > 0 and tally.abandoned > 0
 }
 
 // Six controllers with F = 2. Controller 5 is down, and 0 has asked for an action and a checkpoint.
@@ -530,11 +508,11 @@ test "a board that restarts every 100 ms holds up nothing, and recovers once it 
 }
 
 test "a replay can't pass a message whose sender died before resending it, until that one is back" {
-  var programs = List.filled(4, Herald { peers: [] })
+  var programs = List.filled(4, Herald {})
   programs[3] = Herald { peers: [0] }
   var cluster = Cluster.new(programs, tolerance: 2)
   cluster.sense(3, 7)
-  cluster.deliver_all()
+  deliver_all(edit cluster)
 
   // Controller 0 crashes with an action held, and its records with just one peer.
   cluster.sense(0, 5)
@@ -561,60 +539,45 @@ test "a replay can't pass a message whose sender died before resending it, until
 
 // The tests below sabotage a cluster, to show that it really asks the referee.
 
-// A program that acts on each reading.
-data Echo {}
-
-Echo is Program {
-  fn react(edit self, input: Input) -> List<Effect> {
-    if input is :reading(word) { [:act(word)] } else { [] }
-  }
-}
-
-fn Cluster.deliver_all(edit self) {
-  while not @frames.is_empty() {
-    for sent in @take_frames() { @deliver(sent) }
-  }
-}
-
 // Controller 0 has acted on one reading.
-fn echo_cluster() -> Cluster<Echo> {
-  var cluster = Cluster.new([Echo {}, Echo {}], tolerance: 1)
+fn after_one_action() -> Cluster<Herald> {
+  var cluster = Cluster.new([Herald {}, Herald {}], tolerance: 1)
   cluster.sense(0, 5)
-  cluster.deliver_all()
+  deliver_all(edit cluster)
   expect cluster.take_notices() == [Notice { id: 0, news: :acted(5) }]
   cluster
 }
 
 test "an action that's released too soon is caught, before its device acts" {
-  var cluster = Cluster.new([Echo {}, Echo {}], tolerance: 0)
+  var cluster = Cluster.new([Herald {}, Herald {}], tolerance: 0)
   cluster.audit = Audit.new(cluster.boards.map(board => board.flash.program), tolerance: 1)
   expect cluster.sense(0, 5) fails :action_at_risk
   expect cluster.take_notices().is_empty()
 }
 
 test "a recovery from a peer that has secretly lost its records is caught" {
-  var cluster = echo_cluster()
-  cluster.boards[1] = Board.new(1, cluster.boards[1].firmware, Echo {})
+  var cluster = after_one_action()
+  cluster.boards[1] = Board.new(1, cluster.boards[1].firmware, Herald {})
   cluster.crash(0)
   cluster.restart(0)
-  expect cluster.deliver_all() fails :action_at_risk
+  expect deliver_all(edit cluster) fails :action_at_risk
 }
 
 test "a program that does something else in its replay is caught" {
   var cluster = Storm.new(2, tolerance: 1, seed: 0).cluster
   cluster.sense(0, 1)
-  cluster.deliver_all()
+  deliver_all(edit cluster)
   cluster.crash(0)
   cluster.restart(0)
   cluster.boards[0].live_memory().program.digest = 1
-  expect cluster.deliver_all() fails :replay_differs
+  expect deliver_all(edit cluster) fails :replay_differs
 }
 
 test "an action that would reach its device out of turn is caught" {
-  var cluster = echo_cluster()
+  var cluster = after_one_action()
   cluster.boards[0].actions_done = 0
   cluster.sense(0, 6)
-  expect cluster.deliver_all() fails :action_skipped
+  expect deliver_all(edit cluster) fails :action_skipped
 }
 
 test "a checkpoint that's written too soon is caught, before it reaches flash" {

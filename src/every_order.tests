@@ -4,6 +4,7 @@
 import ./board { Interval }
 import ./cluster { Cluster }
 import ./group { Id, Word }
+import ./harness { Tally, deliver_all }
 import ./history { History }
 import ./node { Input, Phase }
 import ./program { Effect, Program }
@@ -47,15 +48,6 @@ fn Network.has_all(self, other: Network) -> Bool {
 }
 
 data State { world: World, network: Network }
-
-// What the runs came to, so that a test can tell that it reached its cases.
-data Tally {
-  actions: Size = 0,
-  replayed: Size = 0,
-  abandoned: Size = 0,
-  halts: Size = 0,
-  from_checkpoints: Size = 0,
-}
 
 data Visit { world: World, networks: List<Network> = [] }
 
@@ -164,7 +156,7 @@ fn Search.expand(edit self, take state: State) -> List<State> {
       if not world.is_spent(sent) { network.add(@frames.get_or_insert(sent, @frames.size)) }
     }
 
-    @count_notices(edit world)
+    @tally.add(world.cluster.take_notices())
     if world != state.world {
       next.push(State { world, network })
     } else if network != state.network {
@@ -197,16 +189,6 @@ fn Search.visit(edit self, state: State) -> Bool {
   true
 }
 
-fn Search.count_notices(edit self, edit world: World) {
-  for notice in world.cluster.take_notices() {
-    if notice.news is :acted(_) { @tally.actions += 1 }
-    if notice.news is :restarted(1..) { @tally.from_checkpoints += 1 }
-    if notice.news is :halted { @tally.halts += 1 }
-    if notice.news is :replayed(replay, _) { @tally.replayed += replay.inputs.size }
-    if notice.news is :pooled(_, count) { @tally.abandoned += count }
-  }
-}
-
 // Even if every frame so far is lost, a calm network has to bring the group to rest.
 fn expect_recovery(take world: World, tolerance: Size) {
   var cluster = world.cluster
@@ -215,12 +197,7 @@ fn expect_recovery(take world: World, tolerance: Size) {
       if cluster.is_down(id) { cluster.restart(id) } else { cluster.retry(id) }
     }
 
-    loop {
-      frames = cluster.take_frames()
-      if frames.is_empty() { break }
-      for sent in frames { cluster.deliver(sent) }
-    }
-
+    deliver_all(edit cluster)
     if cluster.is_settled() { return }
   }
 

@@ -3,13 +3,17 @@
 import random
 import ./cluster { Cluster }
 import ./group { Id, Word }
+import ./harness { deliver_all }
 import ./node { Node }
 import ./program { Program }
 import ./wire_frame { WireFrame }
 
 // Only the retry timers set things going, and only `rounds` times.
 pub fn expect_progress<P: Program + Copy + Equal>(edit cluster: Cluster<P>, rounds: Size) {
-  for _ in 0..rounds { _ = retry_and_deliver(edit cluster) }
+  for _ in 0..rounds {
+    fire_timers(edit cluster)
+    deliver_all(edit cluster)
+  }
 
   running = running_nodes(cluster)
   for sender in running {
@@ -22,7 +26,8 @@ pub fn expect_progress<P: Program + Copy + Equal>(edit cluster: Cluster<P>, roun
 
   // With no action or checkpoint left to get out, there's nothing to say to anyone who's up.
   if running.all(has_nothing_held) {
-    for sent in retry_and_deliver(edit cluster) { expect cluster.is_down(sent.to) }
+    fire_timers(edit cluster)
+    for sent in cluster.take_frames() { expect cluster.is_down(sent.to) }
   }
 }
 
@@ -43,18 +48,10 @@ fn has_all_messages(receiver: Node, sender: Node) -> Bool {
   }
 }
 
-// Fires each timer that's set, and delivers frames until there are no more. Returns all of them.
-fn retry_and_deliver<P: Program + Copy + Equal>(edit cluster: Cluster<P>) -> List<WireFrame> {
+// Fires each retry timer that's set.
+fn fire_timers<P: Program + Copy + Equal>(edit cluster: Cluster<P>) {
   for id in 0..cluster.size() {
     if cluster.is_waiting(id) { cluster.retry(id) }
-  }
-
-  var delivered = List<WireFrame>()
-  loop {
-    frames = cluster.take_frames()
-    if frames.is_empty() { return delivered }
-    for sent in frames { cluster.deliver(sent) }
-    delivered.append(frames)
   }
 }
 
