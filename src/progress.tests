@@ -1,12 +1,11 @@
-// What has to happen from any state once no more frames are lost between running controllers,
-// whether the others never restart or never stop restarting.
-import random
-import ./cluster { Cluster }
+// What has to happen from any state once no more frames are lost between running controllers, even
+// if the others never restart. restart_loops.tests is about those that never stop restarting.
+import ./cluster { Cluster, Notice }
 import ./group { Id, Word }
-import ./harness { deliver_all }
+import ./harness { Herald, Tally, deliver_all }
 import ./node { Node }
 import ./program { Program }
-import ./wire_frame { WireFrame }
+import ./storm { Storm, intervals }
 
 // Only the retry timers set things going, and only `rounds` times.
 pub fn expect_progress<P: Program + Copy + Equal>(edit cluster: Cluster<P>, rounds: Size) {
@@ -31,7 +30,7 @@ pub fn expect_progress<P: Program + Copy + Equal>(edit cluster: Cluster<P>, roun
   }
 }
 
-fn running_nodes<P: Program + Copy + Equal>(cluster: Cluster<P>) -> List<Node> {
+pub fn running_nodes<P: Program + Copy + Equal>(cluster: Cluster<P>) -> List<Node> {
   cluster.boards.filter_map(board => if board.has_failed() { none } else { some(board.node()) })
 }
 
@@ -40,7 +39,7 @@ fn has_nothing_held(node: Node) -> Bool {
 }
 
 // Each message is in the receiver's memory, or else is behind its checkpoint.
-fn has_all_messages(receiver: Node, sender: Node) -> Bool {
+pub fn has_all_messages(receiver: Node, sender: Node) -> Bool {
   sent = sender.links[receiver.id].sent
   received = receiver.links[sender.id].received
   every at in received.forgotten..sent.size {
@@ -55,60 +54,159 @@ fn fire_timers<P: Program + Copy + Equal>(edit cluster: Cluster<P>) {
   }
 }
 
-// Those that are down restart and die again while each frame between the others is on its way.
-// The work that's outstanding now has to get done in `rounds` such hops, though they may add more.
-pub fn expect_progress_despite_restarts<P: Program + Copy + Equal>(
-  edit cluster: Cluster<P>,
-  rounds: Size,
-  edit rng: random.Rng,
-) {
-  before = running_nodes(cluster)
-  bad_boards = List.filled_by(cluster.size(), id => Id(id)).filter(id => cluster.is_down(id))
-  for _ in 0..rounds {
-    for node in before {
-      if cluster.is_waiting(node.id) { cluster.retry(node.id) }
+test "after any storm, those that stay down hold up no action, while enough others are running" {
+  set_time_limit(120s)
+  (size, tolerance) = each((3, 1), (4, 1), (4, 2), (5, 2), (6, 2), (6, 3))
+  var tally = Tally {}
+  for seed in 0..200 {
+    var storm = Storm.new(size, tolerance, seed)
+    storm.rage(steps: 200, overlap: tolerance)
+    storm.calm_down()
+    _ = storm.cluster.take_notices()
+
+    down_count = storm.rng.between(1, size - tolerance - 1)
+    for id in storm.rng.sample(List.filled_by(size, id => id), down_count) {
+      storm.cluster.crash(id)
     }
 
-    for sent in flicker(edit cluster, bad_boards, edit rng) { cluster.deliver(sent) }
+    for id in 0..size { storm.cluster.sense(id, Word(storm.rng.below(64))) }
+    storm.keep_retrying()
+    expect storm.cluster.boards.all(
+      board => board.is_down() or board.node().held_actions.is_empty()
+    )
+    tally.add(storm.cluster.take_notices())
   }
 
-  after = running_nodes(cluster)
-  expect after.map(node => node.id) == before.map(node => node.id)
-  for at, node in after {
-    for sender in before { expect has_all_messages(node, sender) }
-    if after.size > node.group.tolerance {
-      expect node.held_actions.all(held => held.action.number >= before[at].action_count)
-      expect node.unwritten.all(pending => pending.choices > before[at].handled)
+  expect tally.actions > 0
+}
+
+// Returns each subset of the controllers 1 to `size - 1`.
+fn peer_sets(size: Size) -> List<List<Id>> {
+  peers = List.filled_by(size - 1, at => Id(at + 1))
+  List.filled_by(1 << peers.size, bits => peers.filter(peer => (bits >> (peer - 1)) & 1 == 1))
+}
+
+test "an action gets out exactly when enough are running, whoever is down or is sent a message" {
+  size = each(2..=6)
+  tolerance = each(0..size)
+  for peers in peer_sets(size) {
+    for down in peer_sets(size) {
+      var cluster = Cluster.new(List.filled(size, Herald { peers }), tolerance)
+      for id in down { cluster.crash(id) }
+      cluster.sense(0, 5)
+      for _ in 0..size {
+        cluster.retry(0)
+        deliver_all(edit cluster)
+      }
+
+      has_acted = cluster.take_notices().has(Notice { id: 0, news: :acted(5) })
+      expect has_acted == (size - down.size > tolerance)
     }
   }
 }
 
-// Some of the bad boards restart, and live for a few quick exchanges, which may be enough for them
-// to recover and make choices. Only some may hear them. Returns the frames that are still to
-// arrive.
-fn flicker<P: Program + Copy + Equal>(
-  edit cluster: Cluster<P>,
-  bad_boards: [Id],
-  edit rng: random.Rng,
-) -> List<WireFrame> {
-  alive = rng.sample(bad_boards, rng.between(1, bad_boards.size))
-  for id in alive { cluster.restart(id) }
+// A failing board restarts, gets its question through to `hearers` alone, and dies for good.
+fn die_while_restarting(edit cluster: Cluster<Herald>, id: Id, hearers: [Id]) {
+  cluster.crash(id)
+  cluster.restart(id)
+  for question in cluster.take_frames() {
+    if hearers.has(question.to) { cluster.deliver(question) }
+  }
 
-  var slow = List<WireFrame>()
-  late_percent = 40 * rng.below(2)
-  for _ in 0..rng.between(1, 6) {
-    for sent in cluster.take_frames() {
-      is_quick = alive.has(sent.from) or alive.has(sent.to)
-      if is_quick and rng.below(100) >= late_percent {
-        cluster.deliver(sent)
-      } else {
-        slow.push(sent)
+  cluster.crash(id)
+  deliver_all(edit cluster)
+}
+
+test "an action gets out though its controller missed the restart of one that then died" {
+  var cluster = Cluster.new(List.filled(6, Herald {}), tolerance: 2)
+  die_while_restarting(edit cluster, 5, hearers: [1, 2, 3, 4])
+  cluster.sense(0, 5)
+  for _ in 0..1000 {
+    deliver_all(edit cluster)
+    cluster.retry(0)
+  }
+
+  expect cluster.take_notices().has(Notice { id: 0, news: :acted(5) })
+  expect not cluster.is_waiting(0) and cluster.take_frames().is_empty()
+}
+
+test "actions and messages get through, whoever has heard of which of two restarts" {
+  set_time_limit(120s)
+  size = each(3..=6)
+  tolerance = each(0..size)
+  has_short_counts = each(false, true)
+  running = size - 2
+  audiences = peer_sets(running).flat_map(peers => [peers, peers + [0]])
+  for peers in peer_sets(running) {
+    for first_hearers in audiences {
+      for second_hearers in audiences {
+        var cluster =
+          Cluster.new(List.filled(size, Herald { peers }), tolerance, none, has_short_counts)
+        die_while_restarting(edit cluster, running, first_hearers)
+        die_while_restarting(edit cluster, running + 1, second_hearers)
+        cluster.sense(0, 5)
+        expect_progress(edit cluster, rounds: 2 * size)
+
+        has_acted = cluster.take_notices().has(Notice { id: 0, news: :acted(5) })
+        expect has_acted == (running > tolerance)
+      }
+    }
+  }
+}
+
+test "when a storm ends with some down for good, the rest finish their work and fall silent" {
+  set_time_limit(120s)
+  (size, tolerance) = each((3, 1), (4, 1), (4, 2), (5, 2), (6, 2), (6, 3))
+  interval = each(intervals)
+  has_short_counts = each(false, true)
+  var disagreements = 0, tally = Tally {}
+  for seed in 0..500 {
+    var storm = Storm.new(size, tolerance, seed, interval, has_short_counts)
+    storm.rage(steps: 150, overlap: tolerance)
+
+    // Those that were recovering die, with their last frames lost.
+    for id in 0..size {
+      if storm.cluster.boards[id].memory?.node.phase is some(:pooling(_)) {
+        storm.cluster.crash(id)
       }
     }
 
-    for id in alive { cluster.sense(id, Word(rng.below(64))) }
+    views = Set.of(storm.cluster.boards.filter_map(board => board.memory?.node.restarts))
+    disagreements += Int(views.size > 1)
+    _ = storm.cluster.take_notices()
+    expect_progress(edit storm.cluster, rounds: 2 * size)
+    tally.add(storm.cluster.take_notices())
   }
 
-  for id in alive { cluster.crash(id) }
-  slow + cluster.take_frames()
+  expect disagreements > 0 and tally.actions > 0
+}
+
+test "a replay can't pass a message whose sender died before resending it, until that one is back" {
+  var programs = List.filled(4, Herald {})
+  programs[3] = Herald { peers: [0] }
+  var cluster = Cluster.new(programs, tolerance: 2)
+  cluster.sense(3, 7)
+  deliver_all(edit cluster)
+
+  // Controller 0 crashes with an action held, and its records with just one peer.
+  cluster.sense(0, 5)
+  cluster.deliver(cluster.take_frames()[0])
+  cluster.crash(0)
+  cluster.restart(0)
+
+  // Everyone answers, but the message that 3 resends is lost, and then 3 dies.
+  for _ in 0..2 {
+    for sent in cluster.take_frames() {
+      if sent.body is :question | :answer(_, _, _) { cluster.deliver(sent) }
+    }
+  }
+
+  cluster.crash(3)
+  expect_progress(edit cluster, rounds: 8)
+  expect cluster.take_notices().filter(notice => notice.id == 0).map(notice => notice.news)
+    is [:crashed, :restarted(0), :pooled(2, 0)]
+
+  cluster.restart(3)
+  expect_progress(edit cluster, rounds: 8)
+  expect cluster.take_notices().has(Notice { id: 0, news: :acted(5) })
 }
