@@ -163,14 +163,9 @@ test "when a storm ends with some down for good, the rest finish their work and 
   for seed in 0..500 {
     var storm = Storm.new(size, tolerance, seed, interval, has_short_counts)
     storm.rage(steps: 150, overlap: tolerance)
+    storm.crash_those_pooling()
 
-    // Those that were recovering die, with their last frames lost.
-    for id in 0..size {
-      if storm.cluster.boards[id].memory?.node.phase is some(:pooling(_)) {
-        storm.cluster.crash(id)
-      }
-    }
-
+    // The frames that were in flight are lost, so the rest may disagree on who has restarted.
     views = Set.of(storm.cluster.boards.filter_map(board => board.memory?.node.restarts))
     disagreements += Int(views.size > 1)
     _ = storm.cluster.take_notices()

@@ -22,7 +22,7 @@ fn expect_progress_despite_restarts<P: Program + Copy + Equal>(
       if cluster.is_waiting(node.id) { cluster.retry(node.id) }
     }
 
-    for sent in flicker(edit cluster, bad_boards, edit rng) { cluster.deliver(sent) }
+    for sent in revive_briefly(edit cluster, bad_boards, edit rng) { cluster.deliver(sent) }
   }
 
   after = running_nodes(cluster)
@@ -39,7 +39,7 @@ fn expect_progress_despite_restarts<P: Program + Copy + Equal>(
 // Some of the bad boards restart, and live for a few quick exchanges, which may be enough for them
 // to recover and make choices. Only some may hear them. Returns the frames that are still to
 // arrive.
-fn flicker<P: Program + Copy + Equal>(
+fn revive_briefly<P: Program + Copy + Equal>(
   edit cluster: Cluster<P>,
   bad_boards: [Id],
   edit rng: random.Rng,
@@ -77,12 +77,7 @@ test "after any storm, those that keep restarting hold up no others, and then ca
     storm.rage(steps: 150, overlap: tolerance)
 
     // The bad boards are those that have failed, and one more if the limit allows.
-    for id in 0..size {
-      if storm.cluster.boards[id].memory?.node.phase is some(:pooling(_)) {
-        storm.cluster.crash(id)
-      }
-    }
-
+    storm.crash_those_pooling()
     victim = storm.rng.below(size)
     if storm.cluster.can_crash(victim, tolerance) { storm.cluster.crash(victim) }
     _ = storm.cluster.take_notices()
@@ -150,7 +145,7 @@ fn TimedRun.wait(edit self, ms: Size) {
 }
 
 // Controller 5 restarts, lives for `life_ms`, and is due to restart 90 to 110 ms after it last did.
-fn TimedRun.flicker(edit self, life_ms: Size) {
+fn TimedRun.reboot_bad_board(edit self, life_ms: Size) {
   @cluster.restart(5)
   @wait(life_ms)
   @cluster.crash(5)
@@ -167,7 +162,7 @@ test "a board that restarts every 100 ms holds up nothing, and recovers once it 
   // Each reading leads to an action, a message and two checkpoints, all within six restarts.
   for reading in 1..=100 {
     if reading > 1 { run.cluster.sense(0, 5) }
-    for _ in 0..6 { run.flicker(life_ms) }
+    for _ in 0..6 { run.reboot_bad_board(life_ms) }
     notices = run.cluster.take_notices()
     expect notices.has(Notice { id: 0, news: :acted(5) })
     for id in 0..2 {

@@ -1,5 +1,3 @@
-import random
-import ./group { Word }
 import ./storm { Storm, intervals }
 
 // These are all about controller 0.
@@ -75,63 +73,67 @@ test "a receiver that has restarted isn't fooled by having the same total" {
 // A frame, beside the counts that its sender really had.
 data Witnessed { sent: WireFrame, restarts: List<Size> }
 
+// How many frames were of each kind that the storms have to reach.
+data Reached {
+  agreed: Size = 0,
+  lookalikes: Size = 0,  // For an earlier run, though the present one's counts have the same total.
+  outdated: Size = 0,    // For the present run, with a count that has changed since.
+}
+
+// `known` is the receiver's own counts, and `reading` is what it takes the frame's to be.
+fn Witnessed.expect_read_as(self, reading: [Size], known: [Size], edit reached: Reached) {
+  if reading == @restarts { return }
+  if @restarts[@sent.to] < known[@sent.to] {
+    expect reading.all(count => count == 0)
+    reached.lookalikes += Int(@restarts.sum() == known.sum())
+  } else {
+    expect reading
+      == List.filled_by(known.size, id => if @restarts[id] < known[id] { 0 } else { @restarts[id] })
+    reached.outdated += 1
+  }
+}
+
 test "short counts are sent whenever they may be, and are never misread, however late they come" {
   set_time_limit(120s)
   (size, tolerance) = each((2, 1), (3, 2), (5, 2))
   interval = each(intervals)
-  var agreed = 0, lookalikes = 0, outdated = 0
+  var reached = Reached {}
   for seed in 0..200 {
-    var cluster = Storm.new(size, tolerance, seed, interval, has_short_counts: true).cluster
-    var rng = random.new(seed), network = List<Witnessed>()
+    var storm = Storm.new(size, tolerance, seed, interval, has_short_counts: true)
+
+    // Every frame stays here for good, and may arrive any number of times.
+    var network = List<Witnessed>()
 
     // Who has sent each controller which counts, since it last crashed.
     var heard = List.filled(size, Set<(Id, List<Size>)>())
     for _ in 0..600 {
-      id = rng.below(size)
-      match rng.below(100) {
-        0..=5 => cluster.sense(id, Word(rng.below(64)))
-        6..=11 => cluster.retry(id)
-        12..=29 => if cluster.is_down(id) { cluster.restart(id) }
-        30..=31 => if cluster.can_crash(id, tolerance) {
-          cluster.crash(id)
-          heard[id].clear()
-        }
-        roll => {
-          recent = network.last_items(if roll < 45 { network.size } else { 6 })
-          Witnessed { sent, restarts } = rng.choice(recent) else continue
-          known = cluster.boards[sent.to].memory?.node.restarts else continue
-          reading = cluster.boards[sent.to].read(sent).restarts
-          if reading != restarts and restarts[sent.to] < known[sent.to] {
-            expect reading.all(count => count == 0)
-            lookalikes += Int(restarts.sum() == known.sum())
-          } else if reading != restarts {
-            expect reading == List.filled_by(size, peer => if restarts[peer] < known[peer] {
-              0
-            } else {
-              restarts[peer]
-            })
-
-            outdated += 1
-          }
-
-          heard[sent.to].add((sent.from, restarts))
-          cluster.deliver(sent)
-        }
+      if not storm.stir(crash_percent: 2, overlap: tolerance) {
+        window = if storm.rng.below(5) == 0 { network.size } else { 6 }
+        witnessed = storm.rng.choice(network.last_items(window)) else continue
+        Witnessed { sent, restarts } = witnessed
+        board = storm.cluster.boards[sent.to]
+        if board.is_down() { continue }
+        witnessed.expect_read_as(board.read(sent).restarts, board.node().restarts, edit reached)
+        heard[sent.to].add((sent.from, restarts))
+        storm.cluster.deliver(sent)
       }
 
-      for sent in cluster.take_frames() {
-        restarts = cluster.boards[sent.from].node().restarts
+      for id in 0..size {
+        if storm.cluster.is_down(id) { heard[id].clear() }
+      }
+
+      for sent in storm.cluster.take_frames() {
+        restarts = storm.cluster.boards[sent.from].node().restarts
         expect (sent.counts is :zero) == (restarts.sum() == 0)
         if sent.counts is not :zero {
           expect (sent.counts is :agreed(_, _)) == heard[sent.from].has((sent.to, restarts))
         }
 
-        agreed += Int(sent.counts is :agreed(_, _))
+        reached.agreed += Int(sent.counts is :agreed(_, _))
         network.push(Witnessed { sent, restarts })
       }
     }
   }
 
-  // Some frames have to reach a restarted controller that has other counts with the same total.
-  expect agreed > 0 and lookalikes > 0 and outdated > 0
+  expect reached.agreed > 0 and reached.lookalikes > 0 and reached.outdated > 0
 }

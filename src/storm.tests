@@ -55,19 +55,26 @@ pub fn Storm.new(
 
 // Does random things, with no more than `overlap` controllers failed at once.
 pub fn Storm.rage(edit self, steps: Size, overlap: Size) {
-  crash_rate = @rng.between(1, 6)
+  crash_percent = @rng.between(1, 6)
   for _ in 0..steps {
-    id = @rng.below(@cluster.size())
-    match @rng.below(100) {
-      0..=5 => @cluster.sense(id, Word(@rng.below(64)))
-      6..=11 => @cluster.retry(id)
-      12..=29 => if @cluster.is_down(id) { @cluster.restart(id) }
-      roll if roll < 30 + crash_rate => if @cluster.can_crash(id, overlap) { @cluster.crash(id) }
-      else => @move_a_frame()
-    }
-
+    if not @stir(crash_percent, overlap) { @move_a_frame() }
     @in_flight.append(@cluster.take_frames())
   }
+}
+
+// Picks a controller, and tries a reading, a retry, a restart or a crash on it. But most turns are
+// the network's, and then it does nothing and returns false.
+pub fn Storm.stir(edit self, crash_percent: Int, overlap: Size) -> Bool {
+  id = @rng.below(@cluster.size())
+  match @rng.below(100) {
+    0..=5 => @cluster.sense(id, Word(@rng.below(64)))
+    6..=11 => @cluster.retry(id)
+    12..=29 => if @cluster.is_down(id) { @cluster.restart(id) }
+    roll if roll < 30 + crash_percent => if @cluster.can_crash(id, overlap) { @cluster.crash(id) }
+    else => return false
+  }
+
+  true
 }
 
 // Favors the newest frames, so that work gets done while a few others grow very old.
@@ -79,6 +86,13 @@ fn Storm.move_a_frame(edit self) {
     0 => _ = @in_flight.remove(at)
     1 => @cluster.deliver(@in_flight[at])
     else => @cluster.deliver(@in_flight.remove(at))
+  }
+}
+
+// Those that were recovering die, so that every controller is either running or down.
+pub fn Storm.crash_those_pooling(edit self) {
+  for id in 0..@cluster.size() {
+    if @cluster.boards[id].memory?.node.phase is some(:pooling(_)) { @cluster.crash(id) }
   }
 }
 
