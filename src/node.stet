@@ -469,6 +469,13 @@ fn Node.learn_of_restarts(edit self, restarts: [Size]) {
     }
   }
 
+  // A peer that has restarted is owed all of its messages again.
+  claim every peer, link in @links {
+    if @restarts[peer] > (old @restarts)[peer] {
+      link.acknowledged == link.sent.forgotten and (link.sent.kept.is_empty() or @due.has(peer))
+    }
+  }
+
   claim if old @phase is :pooling(_) and @restarts != old @restarts {
     @phase is :pooling(roll_call) and roll_call.standings == unanswered(@group.size, @id)
   } else {
